@@ -1,0 +1,30 @@
+// A puzzle carries the evidence that it's fair, and can't be built without it.
+import ./masks { Mask, Row }
+import ./ropes { Cue, Rigging, Rope }
+import ./shuffle { Peg, peg_count }
+
+pub type Puzzle {
+  pub readonly rigging: Rigging,
+  pub readonly tear: Peg,
+  pub readonly request: Row,
+  pub readonly solution: Cue,
+  routes: List<Cue>,
+}
+  // Any peg's mask can be brought to the tear.
+  claim @routes.size == peg_count
+  claim every peg in 0..peg_count { @rigging.row_after(@routes[peg]).masks[@tear].home == peg }
+  // The requested row can be reached.
+  claim @rigging.row_after(@solution) == @request
+
+// Makes the puzzle that asks for the row which `solution` sets. It returns none unless
+// `routes[peg]` brings each peg's mask to the tear.
+pub fn Puzzle.checked(rigging: Rigging, tear: Peg, routes: List<Cue>, solution: Cue) -> Puzzle? {
+  if routes.size != peg_count { return none }
+  for peg in 0..peg_count {
+    if rigging.carry(peg, routes[peg]) != tear { return none }
+  }
+
+  Puzzle { rigging, tear, request: rigging.row_after(solution), solution, routes }
+}
+
+pub fn Puzzle.mask_at_tear(self, pulls: [Rope]) -> Mask { @rigging.row_after(pulls).masks[@tear] }
