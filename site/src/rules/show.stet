@@ -1,0 +1,111 @@
+// One game, from the opening row to the raising of the curtain.
+import ./acts { Act }
+import ./deal { Night, deal }
+import ./masks { Mask, Row }
+import ./notes { Notes, Peek, Thread }
+import ./puzzle { Puzzle }
+import ./ropes { Cue, Rope, max_pulls }
+import ./shuffle { Peg }
+
+// The curtain is down only while the player is backstage.
+pub type Phase = opening | backstage | over
+
+pub type PeekRefusal = show_is_over | nothing_pulled | already_seen(Mask) | no_coins
+
+pub type Show {
+  pub readonly act: Act,
+  pub readonly night: Night,
+  pub readonly coins: Int,
+  pub readonly phase: Phase = :opening,
+  pub readonly cue: Cue = [],
+  pub readonly peeks: List<Peek> = [],
+  pub readonly notes: Notes = Notes {},
+  puzzle: Puzzle,
+}
+  // Each peek cost one coin, and nothing else costs any.
+  claim @coins >= 0 and @coins == @act.purse - @peeks.size
+  // The tear never lies.
+  claim every peek in @peeks { peek.mask == @puzzle.mask_at_tear(peek.pulls) }
+
+pub fn Show.new(act: Act, night: Night) -> Show {
+  Show { act, night, coins: act.purse, puzzle: deal(act, night) }
+}
+
+pub fn Show.tear(self) -> Peg { @puzzle.tear }
+
+pub fn Show.request(self) -> Row { @puzzle.request }
+
+// This is the only way to the ropes' secret.
+pub fn Show.revealed(self) -> Puzzle? {
+  claim (result is none) == (@phase != :over)
+
+  if @phase == :over { @puzzle } else { none }
+}
+
+pub fn Show.can_pull(self) -> Bool { @phase != :over and @cue.size < max_pulls }
+
+pub fn Show.pull(edit self, rope: Rope) {
+  claim identical(@puzzle, old @puzzle)
+  claim if old @can_pull() { @cue == old @cue + [rope] } else { identical(self, old self) }
+
+  if not @can_pull() { return }
+  @phase = :backstage
+  @cue.push(rope)
+}
+
+// Takes back all but the first `count` pulls.
+pub fn Show.rewind(edit self, count: Size) {
+  claim identical(self, Show { ..old self, cue: @cue })
+
+  if @phase != :over { @cue.truncate(count) }
+}
+
+// A peek that could tell the player nothing new is refused, so that a slip doesn't cost a coin.
+pub fn Show.peek_refusal(self) -> PeekRefusal? {
+  if @phase == :over { return :show_is_over }
+  if @cue.is_empty() { return :nothing_pulled }
+  if @peeks.first_where(peek => peek.pulls == @cue) is some(earlier) {
+    return :already_seen(earlier.mask)
+  }
+
+  if @coins == 0 { :no_coins } else { none }
+}
+
+// Pays to see the mask at the tear. The masks are then rehung in the opening row.
+pub fn Show.peek(edit self) -> Mask? {
+  claim identical(@puzzle, old @puzzle)
+  claim (result is none) == (old @peek_refusal() is not none)
+  claim if result is none { identical(self, old self) }
+  claim if result is some(mask) {
+    mask == @puzzle.rigging.row_after(old @cue).masks[@puzzle.tear] and @coins == old @coins - 1
+  }
+
+  if @peek_refusal() is not none { return none }
+  mask = @puzzle.mask_at_tear(@cue)
+  @peeks.push(Peek { pulls: @cue, mask })
+  @coins -= 1
+  @cue = []
+  mask
+}
+
+pub fn Show.tie(edit self, thread: Thread) {
+  claim identical(self, Show { ..old self, notes: @notes })
+
+  if @phase != :over { @notes.tie(thread) }
+}
+
+pub fn Show.cut(edit self, rope: Rope, from: Peg) {
+  claim identical(self, Show { ..old self, notes: @notes })
+
+  if @phase != :over { @notes.sketches[Int(rope)].cut(from) }
+}
+
+pub fn Show.raise_curtain(edit self) {
+  claim identical(self, Show { ..old self, phase: :over })
+
+  @phase = :over
+}
+
+pub fn Show.is_triumph(self) -> Bool {
+  @phase == :over and @puzzle.rigging.row_after(@cue) == @puzzle.request
+}
