@@ -1,5 +1,3 @@
-import ./masks { Mask }
-
 // Lists every sequence of this many pulls, by counting in base three.
 fn all_sequences(size: Int) -> List<List<Rope>> {
   List.filled_by(3.pow(size), code => List.filled_by(size, at => Rope.all[code / 3.pow(at) % 3]))

@@ -1,0 +1,13 @@
+.stage { display: block; width: 100%; user-select: none }
+text { font-family: var(--font-heading); text-anchor: middle }
+
+.hanger { transition: translate 0.7s cubic-bezier(0.5, -0.15, 0.3, 1.15) }
+.sway { animation: sway 3s ease-in-out infinite alternate }
+.string { stroke: var(--brass); stroke-width: 1.5 }
+.name { fill: var(--cream); font-size: 15px; font-style: italic }
+.caption { fill: var(--cream); font-size: 12px; letter-spacing: 4px }
+
+@keyframes sway {
+  from { rotate: -1.6deg }
+  to { rotate: 1.6deg }
+}

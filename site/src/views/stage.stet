@@ -1,0 +1,44 @@
+// The stage: the masks, the curtain that hides them, and the row that the audience asks for.
+import ../game
+import ../rules/masks { Mask, Row }
+import ../rules/shuffle { pegs }
+import ./faces { Face }
+import ./scenery { Apron, Backdrop, Paints, Proscenium, mask_height, peg_x }
+
+pub view Stage() {
+  <svg class="stage" viewBox="0 0 840 372" role="group" aria-label="The stage">
+    <Paints/>
+    <Backdrop/>
+    <HangingMasks row={Row.opening()}/>
+    <Proscenium tear={game.show.tear()}/>
+    <Apron/>
+    <Request request={game.show.request()}/>
+  </svg>
+}
+
+fn names(row: Row) -> Text { row.masks.map(mask => mask.label).join(", ") }
+
+// The masks are always listed in one order, so that each keeps its element and can slide.
+view HangingMasks(row: Row) {
+  <g id="on-stage" role="img" aria-label="On stage: {names(row)}">
+    for mask in Mask.all {
+      peg = row.masks.find(mask) else panic("every mask is on a peg")
+      <g class="hanger" style.translate="{peg_x(peg)}px 92px">
+        <g class="sway" style.animation-delay="{-700 * mask.home}ms">
+          <path class="string" d="M0 0V44"/>
+          <g transform="translate(0 {mask_height - 92}) scale(0.86)"><Face mask={mask}/></g>
+        </g>
+        <text class="name" y="150">{mask.label}</text>
+      </g>
+    }
+  </g>
+}
+
+view Request(request: Row) {
+  <g id="request" role="img" aria-label="Requested: {names(request)}">
+    <text class="caption" x="420" y="284">"THE AUDIENCE ASKS FOR"</text>
+    for peg in pegs {
+      <g transform="translate({peg_x(peg)} 335) scale(0.5)"><Face mask={request.masks[peg]}/></g>
+    }
+  </g>
+}
