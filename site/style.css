@@ -15,17 +15,35 @@
 }
 
 body {
-  color: var(--cream);
+  min-height: 100dvh;
   background: radial-gradient(70rem 34rem at 38% 8rem, #3a1420, transparent) no-repeat #140a0f;
 }
 
 main {
+  color: var(--cream);
+  background: none;
   display: grid;
   gap: 0.75rem;
   max-width: 84rem;
   margin-inline: auto;
   padding: 0.75rem clamp(0.6rem, 2vw, 1.5rem) 1.5rem;
 }
+
+.theater {
+  display: grid;
+  grid-template-columns: minmax(0, 1fr) 18%;
+  overflow: hidden;
+  border: 1px solid #6b4c2a;
+  border-radius: 12px;
+  background: #1b1014;
+  box-shadow: 0 12px 40px #0008;
+}
+
+.theater > :last-child { grid-column: 1 / -1 }
+
+.rope-sun { --cord: #f6bd4f }
+.rope-moon { --cord: #cdd8f7 }
+.rope-star { --cord: #5fd8c4 }
 
 /* Each mask keeps its color wherever it's drawn. */
 .mask-rage { --paint: #f0604d }

@@ -1,8 +1,13 @@
+import widgets/tooltips
+import ./views/desk { Desk }
+import ./views/marquee { Marquee }
 import ./views/stage { Stage }
+import ./views/wings { Wings }
 
 view Page() {
   <main class="dark">
-    <h1>"Masks Behind the Curtain"</h1>
-    <Stage/>
+    <Marquee/>
+    <div class="theater"><Stage/><Wings/><Desk/></div>
+    <tooltips.Tooltips/>
   </main>
 }

@@ -1,4 +1,5 @@
-import test_tabs { css, open_tab }
+import test_tabs { css, open_tab, wait }
+import ./playing { label, peek_after, pull, text }
 
 with test_tabs
 
@@ -8,4 +9,53 @@ test "the page opens on the masks and the request" {
     == "On stage: Rage, Mischief, Joy, Fright, Grief, Slumber, Love"
   expect tab.attribute(css("#request"), "aria-label")
     == "Requested: Love, Fright, Rage, Joy, Mischief, Grief, Slumber"
+}
+
+test "a pull drops the curtain, and shows nothing for free" {
+  tab = open_tab("/")
+  expect tab.is_visible(css("#on-stage"))
+  pull(tab, "Sun")
+  wait(1s)
+  expect not tab.is_visible(css("#on-stage"))
+  expect label(tab, "#tear") == "Through the tear: darkness"
+  expect text(tab, "#purse") == "16 coins"
+}
+
+test "a peek costs a coin, shows one mask for a moment, and rehangs the row" {
+  tab = open_tab("/")
+  peek_after(tab, "Star, Sun, Moon")
+  expect tab.count(css("#tear .mask-fright")) == 1
+  expect text(tab, "#news")
+    == "You saw Fright, carried from peg 4 to peg 3. The masks are back in the opening row."
+  expect text(tab, "#purse") == "15 coins"
+  expect label(tab, "#pulls") == "Pulled: nothing"
+  wait(3s)
+  expect label(tab, "#tear") == "Through the tear: darkness"
+}
+
+test "the tear goes dark as soon as a rope is pulled" {
+  tab = open_tab("/")
+  peek_after(tab, "Sun")
+  expect label(tab, "#tear") == "Through the tear: Rage"
+  pull(tab, "Moon")
+  expect label(tab, "#tear") == "Through the tear: darkness"
+}
+
+test "the same peek can't be paid for twice" {
+  tab = open_tab("/")
+  peek_after(tab, "Moon")
+  expect tab.is_disabled("Peek")
+  pull(tab, "Moon")
+  expect tab.is_disabled("Peek")
+  expect text(tab, "#news") == "You've already paid for these pulls. They bring Love to the tear."
+}
+
+test "the ropes stop at eight pulls, which can be taken back" {
+  tab = open_tab("/")
+  pull(tab, "Sun, Moon, Star, Sun, Sun, Moon, Moon, Star")
+  expect tab.is_disabled("Pull Sun")
+  tab.click("Take back a pull")
+  expect label(tab, "#pulls") == "Pulled: Sun, Moon, Star, Sun, Sun, Moon, Moon"
+  tab.click("Take back all pulls")
+  expect label(tab, "#pulls") == "Pulled: nothing"
 }

@@ -1,6 +1,7 @@
 .stage { display: block; width: 100%; user-select: none }
 text { font-family: var(--font-heading); text-anchor: middle }
 
+.covered { visibility: hidden; transition: visibility 0s 0.7s }
 .hanger { transition: translate 0.7s cubic-bezier(0.5, -0.15, 0.3, 1.15) }
 .sway { animation: sway 3s ease-in-out infinite alternate }
 .string { stroke: var(--brass); stroke-width: 1.5 }

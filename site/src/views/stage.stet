@@ -2,14 +2,19 @@
 import ../game
 import ../rules/masks { Mask, Row }
 import ../rules/shuffle { pegs }
+import ./curtain { Curtain }
 import ./faces { Face }
 import ./scenery { Apron, Backdrop, Paints, Proscenium, mask_height, peg_x }
 
 pub view Stage() {
+  live is_curtain_down = game.show.phase == :backstage
+
   <svg class="stage" viewBox="0 0 840 372" role="group" aria-label="The stage">
     <Paints/>
     <Backdrop/>
-    <HangingMasks row={Row.opening()}/>
+    // What's drawn behind a lowered curtain never moves, so nothing leaks while it falls.
+    <g class.covered={@is_curtain_down}><HangingMasks row={Row.opening()}/></g>
+    <Curtain is_down={@is_curtain_down} tear={game.show.tear()} glimpse={game.glimpse}/>
     <Proscenium tear={game.show.tear()}/>
     <Apron/>
     <Request request={game.show.request()}/>

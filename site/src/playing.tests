@@ -1,0 +1,22 @@
+// Steps that the page tests share. Most tests play the first night of the first act, and their
+// answers are worked out by hand from its ropes:
+//
+//   Sun swaps pegs 1 and 3, and 2 and 7.
+//   Moon swaps pegs 2 and 5, and 3 and 7.
+//   Star swaps pegs 2 and 4, and 6 and 7.
+//
+// The tear is at peg 3, and Moon, Sun, Star sets the requested row.
+import test_tabs { BrowserTab, css }
+
+pub fn pull(tab: BrowserTab, ropes: Str) {
+  for rope in ropes.split_text(", ") { tab.click("Pull {rope}") }
+}
+
+pub fn peek_after(tab: BrowserTab, ropes: Str) {
+  pull(tab, ropes)
+  tab.click("Peek")
+}
+
+pub fn label(tab: BrowserTab, selector: Str) -> Text { tab.name_of(css(selector)) }
+
+pub fn text(tab: BrowserTab, selector: Str) -> Text { tab.texts(css(selector)).join(" | ") }

@@ -1,0 +1,13 @@
+header { display: flex; flex-wrap: wrap; align-items: center; gap: 0.4rem 1rem }
+h1 { margin: 0 auto 0 0; color: var(--brass); font-size: clamp(1.2rem, 5vw, 1.8rem) }
+i { color: var(--cream); font-size: 0.8em; font-weight: 400 }
+
+p { display: flex; align-items: center; gap: 0.45rem; margin: 0; font-weight: 600 }
+
+p::before {
+  content: "";
+  width: 1.2rem;
+  aspect-ratio: 1;
+  border-radius: 50%;
+  background: radial-gradient(#f8dc8e 42%, #a97a26 46% 52%, var(--brass) 56%);
+}

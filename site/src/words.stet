@@ -1,0 +1,26 @@
+// The sentences that the page makes out of the game.
+import ./rules/ropes { Rope, max_pulls }
+import ./rules/show { Show }
+
+pub fn pulls(ropes: [Rope]) -> Text {
+  if ropes.is_empty() { "nothing" } else { ropes.map(rope => rope.label).join(", ") }
+}
+
+// Says what has just happened, or why the player can't peek.
+pub fn news(show: Show) -> Text {
+  tear = show.tear() + 1
+  match show.peek_refusal() {
+    some(:show_is_over) => "The show is over."
+    some(:already_seen(mask)) =>
+      "You've already paid for these pulls. They bring {mask.label} to the tear."
+    some(:no_coins) => "Your purse is empty. Set the row as best you can, and raise the curtain."
+    some(:nothing_pulled) => if show.peeks.last() is some(peek) {
+      "You saw {peek.mask.label}, carried from peg {peek.mask.home + 1} to peg {tear}. The masks are back in the opening row."
+    } else {
+      "Each rope shuffles the masks in its own secret way. Pull one, then peek through the tear at peg {tear}."
+    }
+    none if not show.can_pull() =>
+      "{max_pulls} pulls is the most that you can make. Peek, or take some back."
+    none => "You've pulled {pulls(show.cue)}. Which mask is on peg {tear} now?"
+  }
+}
