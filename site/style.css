@@ -41,6 +41,24 @@ main {
 
 .theater > :last-child { grid-column: 1 / -1 }
 
+.panel {
+  padding: 0.6rem 0.75rem 0.75rem;
+  border: 1px solid var(--edge);
+  border-radius: 12px;
+  background: var(--panel);
+}
+
+.panel > header {
+  display: flex;
+  flex-wrap: wrap;
+  align-items: baseline;
+  gap: 0 0.75rem;
+  margin-bottom: 0.4rem;
+}
+
+.panel h2 { margin: 0; color: var(--brass); font-size: 1.15rem }
+.panel > header p { margin: 0; color: var(--dim); font-size: 0.82rem }
+
 .rope-sun { --cord: #f6bd4f }
 .rope-moon { --cord: #cdd8f7 }
 .rope-star { --cord: #5fd8c4 }

@@ -1,6 +1,7 @@
 import widgets/tooltips
 import ./views/desk { Desk }
 import ./views/marquee { Marquee }
+import ./views/notebook { Notebook }
 import ./views/stage { Stage }
 import ./views/wings { Wings }
 
@@ -8,6 +9,7 @@ view Page() {
   <main class="dark">
     <Marquee/>
     <div class="theater"><Stage/><Wings/><Desk/></div>
+    <Notebook/>
     <tooltips.Tooltips/>
   </main>
 }

@@ -1,7 +1,9 @@
 // The page's state, and everything that changes it.
 import ./rules/masks { Mask }
+import ./rules/notes { Thread }
 import ./rules/ropes { Rope }
 import ./rules/show { Show }
+import ./rules/shuffle { Peg }
 
 pub var show = Show(:rehearsal, 1)
 
@@ -23,6 +25,10 @@ pub fn rehang() { @show.rewind(0) }
 pub fn peek() {
   if @show.peek() is some(mask) { light_tear(mask) }
 }
+
+pub fn tie(thread: Thread) { @show.tie(thread) }
+
+pub fn cut(rope: Rope, from: Peg) { @show.cut(rope, from) }
 
 action tug(rope: Rope) {
   restart if running

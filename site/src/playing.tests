@@ -20,3 +20,12 @@ pub fn peek_after(tab: BrowserTab, ropes: Str) {
 pub fn label(tab: BrowserTab, selector: Str) -> Text { tab.name_of(css(selector)) }
 
 pub fn text(tab: BrowserTab, selector: Str) -> Text { tab.texts(css(selector)).join(" | ") }
+
+// Ties threads that are written as in "1 to 3, 3 to 1".
+pub fn tie(tab: BrowserTab, rope: Str, threads: Str) {
+  for thread in threads.split_text(", ") {
+    (from, some(to)) = thread.cut_text(" to ") else panic("not a thread")
+    tab.click("{rope} from peg {from}")
+    tab.click("{rope} to peg {to}")
+  }
+}

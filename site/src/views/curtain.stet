@@ -24,7 +24,9 @@ view Tear(glimpse: Mask?) {
     role="img"
     aria-label="Through the tear: {glimpse?.label else "darkness"}"
   >
-    if glimpse is not none { <ellipse class="glimpse" rx="130" ry="140" fill="url(#glow)"/> }
+    if glimpse is not none {
+      <ellipse class="glimpse" rx="130" ry="140" fill="url(#glow)"/>
+    }
     <path class="hole" d={ragged_edge}/>
     if glimpse is some(mask) {
       <g class="glimpse" clip-path="url(#ragged-edge)">

@@ -1,0 +1,125 @@
+// Two rows of pegs, for before and after a pull, between which the player ties threads. That takes
+// a press on each end, in either order, or a drag from one to the other.
+import ../rules/notes { Thread }
+import ../rules/ropes { Rope }
+import ../rules/shuffle { Peg, peg_count, pegs }
+import ../rules/sketch { Sketch }
+import ./threads { column_x, curve, row_width }
+
+pub const loom_height = 72.0
+
+pub type Side = from | to
+pub data Knot { side: Side, peg: Peg }
+
+// `held` is the end that was pressed first, and is waiting for the other.
+pub view Loom(rope: Rope, sketch: Sketch, tear: Peg, edit held: Knot?, on.tie: Thread) {
+  var grabbed: Knot? = none
+  var dragged: Thread? = none
+
+  // A mouse's drag ends with a click on the peg where it began, which mustn't count as a press.
+  var ignores_click = false
+
+  fn press(knot: Knot) {
+    if @ignores_click { return }
+    if @held is some(first) and joining(rope, first, knot) is some(thread) {
+      @held = none
+      on.tie(thread)
+    } else {
+      @held = if @held == knot { none } else { knot }
+    }
+  }
+
+  fn let_go() {
+    @grabbed = none
+    thread = @dragged.take() else return
+    @held = none
+    @ignores_click = true
+    on.tie(thread)
+  }
+
+  <div
+    class="loom"
+    on.pointermove={
+      start = @grabbed else return
+      @dragged = if knot_under(event) is some(end) { joining(rope, start, end) } else { none }
+    }
+    on.pointerup={let_go()}
+    on.pointercancel={
+      @grabbed = none
+      @dragged = none
+    }
+    on.keydown={@ignores_click = false}
+    on.keydown.escape={@held = none}
+  >
+    for side in Side.all {
+      for peg in pegs {
+        knot = Knot { side, peg }
+        <button
+          class="plain {side.name}"
+          class.tied={thread_start(sketch, knot) is not none}
+          class.torn={side == :to and peg == tear}
+          aria-label="{rope.label} {side.name} peg {peg + 1}"
+          aria-pressed={@held == knot}
+          on.pointerdown={
+            if event.button == 0 {
+              @grabbed = knot
+              @ignores_click = false
+            }
+          }
+          on.pointermove={}
+          on.click={press(knot)}
+        >
+          <span>"{peg + 1}"</span>
+        </button>
+      }
+    }
+    <svg
+      viewBox="0 0 {row_width} {loom_height}"
+      preserveAspectRatio="none"
+      role="img"
+      aria-label="{rope.label}: {describe(sketch)}"
+    >
+      for from in pegs {
+        if sketch.target(from) is some(to) {
+          <path class="thread" d={curve(from, 0.0, to, loom_height)}/>
+        }
+      }
+      if @dragged is some(thread) {
+        <path class="loose" d={curve(thread.from, 0.0, thread.to, loom_height)}/>
+      } else if (@grabbed else @held) is some(knot) {
+        <path
+          class="loose"
+          d="M{column_x(knot.peg)} {loom_height / 2.0}V{if knot.side == :from { 0.0 } else { loom_height }}"
+        />
+      }
+    </svg>
+  </div>
+}
+
+// The top end of the thread that's tied here, if there is one.
+pub fn thread_start(sketch: Sketch, knot: Knot) -> Peg? {
+  match knot.side {
+    :from => sketch.target(knot.peg).map(_ => knot.peg)
+    :to => sketch.source(knot.peg)
+  }
+}
+
+fn joining(rope: Rope, a: Knot, b: Knot) -> Thread? {
+  match (a.side, b.side) {
+    (:from, :to) => Thread { rope, from: a.peg, to: b.peg }
+    (:to, :from) => Thread { rope, from: b.peg, to: a.peg }
+    else => none
+  }
+}
+
+fn knot_under(event: PointerEvent) -> Knot? {
+  (across, down) = (event.x / event.width, event.y / event.height)
+  if not (-0.2 < down < 1.2) { return none }
+  peg = try Peg.of(try (across * F64(peg_count)).floor().to_int())
+  Knot { side: if down < 0.5 { :from } else { :to }, peg }
+}
+
+fn describe(sketch: Sketch) -> Text {
+  threads = pegs.filter_map(from => sketch.target(from).map(to => "{from + 1} to {to + 1}"))
+  if threads.is_empty() { "no threads" } else { threads.join(", ") }
+}

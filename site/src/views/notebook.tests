@@ -1,0 +1,59 @@
+import test_tabs { BrowserTab, css, open_blank_tab, open_tab }
+import ../playing { label, tie }
+
+with test_tabs
+
+fn sun_threads(tab: BrowserTab) -> Text { label(tab, ".rope-sun .loom svg") }
+
+test "a thread is tied by pressing its ends in either order" {
+  tab = open_tab("/")
+  tie(tab, "Sun", "1 to 3")
+  expect tab.attribute(css(".loom .thread"), "d") == "M20 0C20 36 100 36 100 72"
+  tab.click("Sun to peg 2")
+  tab.click("Sun from peg 7")
+  expect sun_threads(tab) == "Sun: 1 to 3, 7 to 2"
+  expect label(tab, ".rope-moon .loom svg") == "Moon: no threads"
+}
+
+test "a half-tied thread is dropped by a second press or by Escape" {
+  tab = open_tab("/")
+  tab.click("Sun from peg 1")
+  if each(true, false) { tab.click("Sun from peg 1") } else { tab.press("escape") }
+  tab.click("Sun to peg 2")
+  expect sun_threads(tab) == "Sun: no threads"
+}
+
+test "a thread can be replaced, or cut from either end" {
+  tab = open_tab("/")
+  tie(tab, "Sun", "1 to 3, 2 to 3, 5 to 6")
+  expect sun_threads(tab) == "Sun: 2 to 3, 5 to 6"
+  tab.click(each("Sun from peg 2", "Sun to peg 3"))
+  tab.click("Cut Sun's thread")
+  expect sun_threads(tab) == "Sun: 5 to 6"
+}
+
+test "a drag ties a thread, and leaves no peg held" {
+  tab = open_tab("/")
+  tab.resize(1280, 1100)
+
+  expect tab.bounding_box("Sun from peg 2").y < tab.bounding_box("Sun to peg 7").y
+  tab.drag("Sun from peg 2", "Sun to peg 7")
+  tab.drag("Sun to peg 1", "Sun from peg 3")
+  expect tab.count(css(".loom [aria-pressed=true]")) == 0
+  tie(tab, "Sun", "4 to 4")
+  expect sun_threads(tab) == "Sun: 2 to 7, 3 to 1, 4 to 4"
+}
+
+test "a finger's drag ties nothing if it's interrupted or ends off the card" {
+  tab = open_blank_tab()
+  tab.add_touch_screen()
+  tab.resize(1280, 1100)
+  tab.visit("/")
+  tab.finger_down("Sun from peg 2", 10, 10)
+  tab.finger_move("Sun to peg 7", 10, 10)
+  ending = each("lifted", "interrupted", "strayed")
+  if ending == "strayed" { tab.finger_move("Moon to peg 4", 10, 10) }
+  if ending == "interrupted" { tab.cancel_touch() } else { tab.finger_up() }
+  expect sun_threads(tab) == if ending == "lifted" { "Sun: 2 to 7" } else { "Sun: no threads" }
+  expect tab.count(css(".loose")) == 0
+}
