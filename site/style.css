@@ -29,6 +29,9 @@ main {
   padding: 0.75rem clamp(0.6rem, 2vw, 1.5rem) 1.5rem;
 }
 
+.house { display: grid; grid-template-columns: minmax(0, 1fr) 27%; gap: 0.75rem }
+.house > div { display: flex; flex-direction: column; gap: 0.75rem }
+
 .theater {
   display: grid;
   grid-template-columns: minmax(0, 1fr) 18%;

@@ -1,5 +1,6 @@
 import widgets/tooltips
 import ./views/desk { Desk }
+import ./views/forecast { Forecast }
 import ./views/marquee { Marquee }
 import ./views/notebook { Notebook }
 import ./views/stage { Stage }
@@ -8,8 +9,13 @@ import ./views/wings { Wings }
 view Page() {
   <main class="dark">
     <Marquee/>
-    <div class="theater"><Stage/><Wings/><Desk/></div>
-    <Notebook/>
+    <div class="house">
+      <div>
+        <div class="theater"><Stage/><Wings/><Desk/></div>
+        <Notebook/>
+      </div>
+      <div><Forecast/></div>
+    </div>
     <tooltips.Tooltips/>
   </main>
 }

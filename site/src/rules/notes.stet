@@ -29,7 +29,7 @@ pub fn Notes.carry(self, peg: Peg, pulls: [Rope]) -> Peg? {
 }
 
 // Where the notes say that a mask was before these pulls carried it to `peg`.
-fn Notes.origin(self, peg: Peg, pulls: [Rope]) -> Peg? {
+pub fn Notes.origin(self, peg: Peg, pulls: [Rope]) -> Peg? {
   last = pulls.last() else return peg
   @origin(try @sketch(last).source(peg), pulls[..pulls.size - 1])
 }

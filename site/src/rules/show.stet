@@ -5,7 +5,7 @@ import ./masks { Mask, Row }
 import ./notes { Notes, Peek, Thread }
 import ./puzzle { Puzzle }
 import ./ropes { Cue, Rope, max_pulls }
-import ./shuffle { Peg }
+import ./shuffle { Peg, pegs }
 
 // The curtain is down only while the player is backstage.
 pub type Phase = opening | backstage | over
@@ -98,6 +98,11 @@ pub fn Show.cut(edit self, rope: Rope, from: Peg) {
   claim identical(self, Show { ..old self, notes: @notes })
 
   if @phase != :over { @notes.sketches[Int(rope)].cut(from) }
+}
+
+// How many masks the notes expect to be where they're asked for.
+pub fn Show.expected_matches(self) -> Int {
+  pegs.count(peg => @notes.forecast(peg, @cue) == @puzzle.request.masks[peg])
 }
 
 pub fn Show.raise_curtain(edit self) {

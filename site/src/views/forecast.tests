@@ -1,0 +1,26 @@
+import test_tabs { css, open_tab }
+import ../playing { label, pull, text, tie }
+
+with test_tabs
+
+test "the forecast follows the notes, even false ones, and never the secret" {
+  tab = open_tab("/")
+  pull(tab, "Sun, Moon")
+  expect tab.count(css(".unknown")) == 7 and tab.count(css(".strand")) == 0
+  tie(tab, "Sun", "1 to 2, 5 to 4, 7 to 7")
+  tie(tab, "Moon", "2 to 3, 4 to 1")
+  expect label(tab, "#expected")
+    == "Expected: Grief, unknown, Rage, unknown, unknown, unknown, unknown"
+  expect text(tab, "#matches") == "1 of 7 in the right place"
+  expect tab.attribute(css(".match"), "x") == "81"
+  expect tab.count(css(".strand")) == 5
+  expect tab.attribute(css(".strand.mask-love"), "d") == "M260 52C260 90 260 90 260 128"
+}
+
+test "the line of sight ends at the peg that a peek would ask about" {
+  tab = open_tab("/")
+  pull(tab, "Sun, Moon")
+  expect tab.attribute(css(".asking"), "x") == "100"
+  tie(tab, "Moon", "7 to 3")
+  expect tab.attribute(css(".asking"), "x") == "260"
+}
