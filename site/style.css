@@ -29,6 +29,8 @@ main {
   padding: 0.75rem clamp(0.6rem, 2vw, 1.5rem) 1.5rem;
 }
 
+h2, h3 { font-family: var(--font-heading) }
+
 .house { display: grid; grid-template-columns: minmax(0, 1fr) 27%; gap: 0.75rem }
 .house > div { display: flex; flex-direction: column; gap: 0.75rem }
 

@@ -1,8 +1,12 @@
+import widgets/dialog
 import widgets/tooltips
+import ./game
 import ./views/desk { Desk }
 import ./views/forecast { Forecast }
 import ./views/marquee { Marquee }
 import ./views/notebook { Notebook }
+import ./views/peeks { Peeks }
+import ./views/review { Review }
 import ./views/stage { Stage }
 import ./views/wings { Wings }
 
@@ -11,11 +15,16 @@ view Page() {
     <Marquee/>
     <div class="house">
       <div>
-        <div class="theater"><Stage/><Wings/><Desk/></div>
+        <div class="theater">
+          <Stage/>
+          <Wings/>
+          if game.show.revealed() is some(puzzle) { <Review puzzle={puzzle}/> } else { <Desk/> }
+        </div>
         <Notebook/>
       </div>
-      <div><Forecast/></div>
+      <div><Forecast/><Peeks/></div>
     </div>
+    <dialog.ConfirmDialog/>
     <tooltips.Tooltips/>
   </main>
 }

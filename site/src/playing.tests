@@ -6,7 +6,7 @@
 //   Star swaps pegs 2 and 4, and 6 and 7.
 //
 // The tear is at peg 3, and Moon, Sun, Star sets the requested row.
-import test_tabs { BrowserTab, css }
+import test_tabs { BrowserTab, css, wait }
 
 pub fn pull(tab: BrowserTab, ropes: Str) {
   for rope in ropes.split_text(", ") { tab.click("Pull {rope}") }
@@ -28,4 +28,16 @@ pub fn tie(tab: BrowserTab, rope: Str, threads: Str) {
     tab.click("{rope} from peg {from}")
     tab.click("{rope} to peg {to}")
   }
+}
+
+pub fn tie_true_threads(tab: BrowserTab) {
+  tie(tab, "Sun", "1 to 3, 2 to 7, 3 to 1, 4 to 4, 5 to 5, 6 to 6, 7 to 2")
+  tie(tab, "Moon", "1 to 1, 2 to 5, 3 to 7, 4 to 4, 5 to 2, 6 to 6, 7 to 3")
+  tie(tab, "Star", "1 to 1, 2 to 4, 3 to 3, 4 to 2, 5 to 5, 6 to 7, 7 to 6")
+}
+
+pub fn raise_anyway(tab: BrowserTab) {
+  tab.click("Raise the curtain")
+  tab.click("Raise it anyway")
+  wait(2s)
 }

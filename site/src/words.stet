@@ -1,6 +1,8 @@
 // The sentences that the page makes out of the game.
+import ./rules/puzzle { Puzzle }
 import ./rules/ropes { Rope, max_pulls }
 import ./rules/show { Show }
+import ./rules/shuffle { pegs }
 
 pub fn pulls(ropes: [Rope]) -> Text {
   if ropes.is_empty() { "nothing" } else { ropes.map(rope => rope.label).join(", ") }
@@ -23,4 +25,14 @@ pub fn news(show: Show) -> Text {
       "{max_pulls} pulls is the most that you can make. Peek, or take some back."
     none => "You've pulled {pulls(show.cue)}. Which mask is on peg {tear} now?"
   }
+}
+
+pub fn review(show: Show, puzzle: Puzzle) -> Text {
+  if show.is_triumph() {
+    return "You set the row with {pulls(show.cue)}, after {show.peeks.size.with_noun("peek", "peeks")}."
+  }
+
+  row = puzzle.rigging.row_after(show.cue)
+  placed = pegs.count(peg => row.masks[peg] == puzzle.request.masks[peg])
+  "You had {placed} of {pegs.size} masks in place. The row needed {pulls(puzzle.solution)}."
 }

@@ -44,6 +44,10 @@ pub fn Show.revealed(self) -> Puzzle? {
 
 pub fn Show.can_pull(self) -> Bool { @phase != :over and @cue.size < max_pulls }
 
+pub fn Show.can_chain(self, pulls: [Rope]) -> Bool {
+  @phase != :over and @cue.size + pulls.size <= max_pulls
+}
+
 pub fn Show.pull(edit self, rope: Rope) {
   claim identical(@puzzle, old @puzzle)
   claim if old @can_pull() { @cue == old @cue + [rope] } else { identical(self, old self) }
@@ -111,6 +115,7 @@ pub fn Show.raise_curtain(edit self) {
   @phase = :over
 }
 
-pub fn Show.is_triumph(self) -> Bool {
-  @phase == :over and @puzzle.rigging.row_after(@cue) == @puzzle.request
-}
+// The row that the curtain rose on, if it has.
+pub fn Show.final_row(self) -> Row? { @revealed()?.rigging.row_after(@cue) }
+
+pub fn Show.is_triumph(self) -> Bool { @final_row() == @puzzle.request }

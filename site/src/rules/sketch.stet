@@ -9,6 +9,12 @@ pub type Sketch { targets: [Peg?; 7] = [none; 7] }
 
 pub fn Sketch.new() -> Sketch { Sketch {} }
 
+pub fn Sketch.of_shuffle(shuffle: Shuffle) -> Sketch {
+  var sketch = Sketch()
+  for peg in 0..peg_count { sketch.tie(peg, shuffle.target(peg)) }
+  sketch
+}
+
 pub fn Sketch.target(self, peg: Peg) -> Peg? { @targets[peg] }
 
 pub fn Sketch.source(self, peg: Peg) -> Peg? {

@@ -10,6 +10,7 @@
 
 .row { --gap: 0.25rem }
 .choices { --gap: 0.5rem }
+.ready { background: var(--right); color: var(--hollow) }
 small { color: inherit; font-weight: 400 }
 p { flex-basis: 100%; margin: 0; color: var(--dim) }
 

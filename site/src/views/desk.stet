@@ -2,6 +2,7 @@
 import icons { Icon }
 import ../game
 import ../rules/ropes { Cue, max_pulls }
+import ../rules/shuffle { peg_count }
 import ../words
 import ./emblems { Emblem }
 
@@ -36,6 +37,13 @@ pub view Desk() {
         on.click={game.peek()}
       >
         <Icon name={icons.eye}/>"Peek"<small>"1 coin"</small>
+      </button>
+      <button
+        class.ready={game.show.expected_matches() == peg_count}
+        disabled={game.show.phase == :opening}
+        on.click={game.raise_curtain()}
+      >
+        <Icon name={icons.theater}/>"Raise the curtain"
       </button>
     </div>
     <p id="news" role="status">{words.news(game.show)}</p>

@@ -2,14 +2,16 @@
 
 svg { grid-area: 2 / 1 / 3 / -1; width: 100%; height: 4.6rem; overflow: visible }
 path { fill: none; stroke: var(--cord); stroke-width: 3; vector-effect: non-scaling-stroke }
-.loose { stroke-dasharray: 4 4 }
+.mistaken { stroke: var(--wrong) }
+.loose, .mistaken { stroke-dasharray: 4 4 }
 
-button { display: grid; place-items: center; padding: 0; cursor: pointer; touch-action: none }
+button { display: block; padding: 0; cursor: pointer; touch-action: none }
 
 span {
   display: grid;
   place-items: center;
   width: min(92%, 2.1rem);
+  margin-inline: auto;
   aspect-ratio: 1;
   border: 2px solid #7a5d69;
   border-radius: 50%;
@@ -17,6 +19,7 @@ span {
   transition: background-color 0.15s;
 }
 
+button:disabled { opacity: 1; cursor: default }
 button:enabled:hover span { border-color: var(--cream) }
 .tied span { border-color: var(--cord); color: var(--cord) }
 .torn span { background: #7c1428 }

@@ -2,22 +2,32 @@
 // a press on each end, in either order, or a drag from one to the other.
 import ../rules/notes { Thread }
 import ../rules/ropes { Rope }
-import ../rules/shuffle { Peg, peg_count, pegs }
+import ../rules/shuffle { Peg, Shuffle, peg_count, pegs }
 import ../rules/sketch { Sketch }
 import ./threads { column_x, curve, row_width }
 
-pub const loom_height = 72.0
+const loom_height = 72.0
 
 pub type Side = from | to
 pub data Knot { side: Side, peg: Peg }
 
-// `held` is the end that was pressed first, and is waiting for the other.
-pub view Loom(rope: Rope, sketch: Sketch, tear: Peg, edit held: Knot?, on.tie: Thread) {
+// `held` is the end that was pressed first, and is waiting for the other. Once the `truth` is
+// out, it's drawn in the sketch's place.
+pub view Loom(
+  rope: Rope,
+  sketch: Sketch,
+  truth: Shuffle?,
+  tear: Peg,
+  edit held: Knot?,
+  on.tie: Thread,
+) {
   var grabbed: Knot? = none
   var dragged: Thread? = none
 
   // A mouse's drag ends with a click on the peg where it began, which mustn't count as a press.
   var ignores_click = false
+
+  live shown = truth.map(Sketch.of_shuffle) else sketch
 
   fn press(knot: Knot) {
     if @ignores_click { return }
@@ -56,9 +66,10 @@ pub view Loom(rope: Rope, sketch: Sketch, tear: Peg, edit held: Knot?, on.tie: T
         knot = Knot { side, peg }
         <button
           class="plain {side.name}"
-          class.tied={thread_start(sketch, knot) is not none}
+          class.tied={thread_start(@shown, knot) is not none}
           class.torn={side == :to and peg == tear}
           aria-label="{rope.label} {side.name} peg {peg + 1}"
+          disabled={truth is not none}
           aria-pressed={@held == knot}
           on.pointerdown={
             if event.button == 0 {
@@ -77,10 +88,13 @@ pub view Loom(rope: Rope, sketch: Sketch, tear: Peg, edit held: Knot?, on.tie: T
       viewBox="0 0 {row_width} {loom_height}"
       preserveAspectRatio="none"
       role="img"
-      aria-label="{rope.label}: {describe(sketch)}"
+      aria-label="{rope.label}: {describe(@shown)}"
     >
       for from in pegs {
-        if sketch.target(from) is some(to) {
+        if sketch.target(from) is some(guess) and guess != @shown.target(from) {
+          <path class="mistaken" d={curve(from, 0.0, guess, loom_height)}/>
+        }
+        if @shown.target(from) is some(to) {
           <path class="thread" d={curve(from, 0.0, to, loom_height)}/>
         }
       }

@@ -7,6 +7,6 @@
 article { padding: 0.3rem 0.45rem 0.6rem; border-radius: 8px; outline: none; background: #180d12 }
 
 .heading { display: flex; align-items: center; gap: 0.25rem; height: 2.4rem; margin-bottom: 0.2rem }
-h3 { display: flex; flex: 1; align-items: center; gap: 0.35rem; margin: 0; color: var(--cord) }
+h3 { display: flex; flex: 1; align-items: center; gap: 0.35rem; margin: 0; color: var(--cord); font-size: 1.05rem }
 small { color: var(--cream); font: italic 0.92rem / 1 var(--font-heading) }
 button { flex: none }

@@ -7,12 +7,20 @@ import ./emblems { Emblem }
 import ./loom { Knot, Loom, thread_start }
 
 pub view Notebook() {
+  live is_over = game.show.phase == :over
+
   <section class="panel notebook">
     <header>
-      <h2>"Your notes"</h2>
-      <p>"Tie a thread from a peg (top) to where the rope carries its mask (bottom)."</p>
+      if @is_over {
+        <h2>"What the ropes did"</h2>
+        <p>"Any thread that you had wrong is dashed in red."</p>
+      } else {
+        <h2>"Your notes"</h2>
+        <p>"Press a peg in the top row, then the peg below that the rope carries its mask to."</p>
+      }
     </header>
-    <div class="cards">
+    // The key drops a half-tied thread when the show ends or changes.
+    <div class="cards" key={(game.show.act, game.show.night, @is_over)}>
       for rope in Rope.all { <Card rope={rope}/> }
     </div>
   </section>
@@ -43,6 +51,7 @@ view Card(rope: Rope) {
     <Loom
       rope={rope}
       sketch={@sketch}
+      truth={game.show.revealed()?.rigging.shuffle(rope)}
       tear={game.show.tear()}
       held={edit @held}
       on.tie={game.tie(value)}

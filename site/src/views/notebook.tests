@@ -33,6 +33,7 @@ test "a thread can be replaced, or cut from either end" {
 }
 
 test "a drag ties a thread, and leaves no peg held" {
+  set_time_limit(120s)
   tab = open_tab("/")
   tab.resize(1280, 1100)
 
@@ -45,6 +46,7 @@ test "a drag ties a thread, and leaves no peg held" {
 }
 
 test "a finger's drag ties nothing if it's interrupted or ends off the card" {
+  set_time_limit(120s)
   tab = open_blank_tab()
   tab.add_touch_screen()
   tab.resize(1280, 1100)

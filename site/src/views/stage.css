@@ -6,6 +6,8 @@ text { font-family: var(--font-heading); text-anchor: middle }
 .sway { animation: sway 3s ease-in-out infinite alternate }
 .string { stroke: var(--brass); stroke-width: 1.5 }
 .name { fill: var(--cream); font-size: 15px; font-style: italic }
+.mark { fill: var(--wrong); font-size: 24px }
+.mark.right { fill: var(--right) }
 .caption { fill: var(--cream); font-size: 12px; letter-spacing: 4px }
 
 @keyframes sway {

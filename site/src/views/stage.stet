@@ -4,6 +4,7 @@ import ../rules/masks { Mask, Row }
 import ../rules/shuffle { pegs }
 import ./curtain { Curtain }
 import ./faces { Face }
+import ./ovation { Ovation }
 import ./scenery { Apron, Backdrop, Paints, Proscenium, mask_height, peg_x }
 
 pub view Stage() {
@@ -12,12 +13,15 @@ pub view Stage() {
   <svg class="stage" viewBox="0 0 840 372" role="group" aria-label="The stage">
     <Paints/>
     <Backdrop/>
-    // What's drawn behind a lowered curtain never moves, so nothing leaks while it falls.
-    <g class.covered={@is_curtain_down}><HangingMasks row={Row.opening()}/></g>
+    <g class.covered={@is_curtain_down}><HangingMasks row={game.row_on_stage}/></g>
     <Curtain is_down={@is_curtain_down} tear={game.show.tear()} glimpse={game.glimpse}/>
     <Proscenium tear={game.show.tear()}/>
     <Apron/>
     <Request request={game.show.request()}/>
+    if game.show.phase == :over {
+      <Marks row={game.row_on_stage} request={game.show.request()}/>
+    }
+    if game.show.is_triumph() { <Ovation/> }
   </svg>
 }
 
@@ -46,4 +50,13 @@ view Request(request: Row) {
       <g transform="translate({peg_x(peg)} 335) scale(0.5)"><Face mask={request.masks[peg]}/></g>
     }
   </g>
+}
+
+view Marks(row: Row, request: Row) {
+  for peg in pegs {
+    is_right = row.masks[peg] == request.masks[peg]
+    <text class="mark" class.right={is_right} x={peg_x(peg) + 36} y="362">
+      if is_right { "✓" } else { "✗" }
+    </text>
+  }
 }

@@ -10,7 +10,7 @@ pub view Wings() {
         class="plain rope rope-{rope.name}"
         class.tugged={game.tugged == rope}
         aria-label="Pull {rope.label}"
-        disabled={not game.show.can_pull()}
+        disabled={game.show.phase != :over and not game.show.can_pull()}
         on.click={game.pull(rope)}
       >
         <Cord rope={rope}/>

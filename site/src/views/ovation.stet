@@ -1,0 +1,26 @@
+// The roses that the audience throws.
+
+const rose_count = 20
+
+pub view Ovation() {
+  <g id="ovation" aria-hidden="true">
+    for n in 0..rose_count {
+      // Multiples of a few primes scatter the roses well enough.
+      <g transform="translate({50 + n * 457 % 740} {256 + n * 7 % 9})">
+        <g
+          class="thrown"
+          style.rotate="{60 + n * 37 % 60 + n % 2 * 180}deg"
+          style.animation-delay="{1100 + n * 70}ms"
+        >
+          <Rose/>
+        </g>
+      </g>
+    }
+  </g>
+}
+
+// It fits a box of 20 by 36, round the origin.
+pub view Rose() {
+  <path class="stem" d="M0-5Q2 6-1 17M1 8Q8 7 8 0Q2 1 1 8M0 11Q-7 10-7 4Q-1 5 0 11"/>
+  <path class="bloom" d="M-7-15Q0-20 7-15Q9-3 0-3T-7-15M-7-15Q3-13 3-4M7-15Q2-14 0-11"/>
+}

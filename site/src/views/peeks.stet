@@ -1,0 +1,61 @@
+// Every peek that has been paid for, and how it stands with the notes.
+import icons { Icon }
+import ../game
+import ../rules/notes { Peek, Verdict }
+import ../words
+import ./emblems { Emblem }
+import ./faces { Face }
+
+pub view Peeks() {
+  <section class="panel peeks">
+    <header>
+      <h2>"Your peeks"</h2>
+      if game.show.peeks.any(peek => game.show.can_chain(peek.pulls)) {
+        <p>"Press one to chain its pulls on."</p>
+      }
+    </header>
+    if game.show.peeks.is_empty() {
+      <p class="none">"Nothing yet. What you see through the tear is written down here."</p>
+    } else {
+      <ol reversed>
+        for at, peek in reverse game.show.peeks key at {
+          <li><Entry number={at + 1} peek={peek}/></li>
+        }
+      </ol>
+    }
+  </section>
+}
+
+view Entry(number: Int, peek: Peek) {
+  live verdict = game.show.notes.judge(peek, game.show.tear())
+
+  <button
+    class="plain"
+    aria-label="Peek {number}: {words.pulls(peek.pulls)} showed {peek.mask.label}. {explain(@verdict)}"
+    data-tip={explain(@verdict)}
+    disabled={not game.show.can_chain(peek.pulls)}
+    on.click={game.chain(peek.pulls)}
+  >
+    <small>"{number}"</small>
+    <span class="ropes">
+      for at, rope in peek.pulls key at { <Emblem rope={rope}/> }
+    </span>
+    <svg class="seen" viewBox="-60 -78 120 136" aria-hidden="true"><Face mask={peek.mask}/></svg>
+    <span class="journey mask-{peek.mask.name}">
+      "{peek.mask.home + 1} → {game.show.tear() + 1}"
+    </span>
+    match @verdict {
+      :agrees => <span class="verdict agrees"><Icon name={icons.check}/>"noted"</span>
+      :conflicts => <span class="verdict conflicts"><Icon name={icons.x}/>"clash"</span>
+      :reveals(_) => <span class="verdict reveals"><Icon name={icons.lightbulb}/>"clue"</span>
+      :unexplained => <span class="verdict"><Icon name={icons.hourglass}/>"later"</span>
+    }
+  </button>
+}
+
+table explain(verdict: Verdict) -> Str {
+  :agrees      => "Your threads explain it."
+  :conflicts   => "One of your threads must be wrong."
+  :reveals(_)  => "It gives away a thread that you haven't tied."
+  :unexplained => "Two or more threads on its path are still missing."
+}

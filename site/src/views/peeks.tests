@@ -1,0 +1,26 @@
+import test_tabs { css, open_tab }
+import ../playing { label, peek_after, pull, text, tie }
+
+with test_tabs
+
+test "peeks are listed newest first, and checked against the notes" {
+  tab = open_tab("/")
+  peek_after(tab, "Moon")
+  peek_after(tab, "Star, Moon")
+  expect text(tab, ".journey") == "6 → 3 | 7 → 3"
+  expect text(tab, ".verdict") == "later | clue"
+  tie(tab, "Moon", "7 to 3")
+  expect text(tab, ".verdict") == "clue | noted"
+  tie(tab, "Star", "5 to 7")
+  expect text(tab, ".verdict") == "clash | noted"
+}
+
+test "pressing a peek chains all of its pulls on, or none if they wouldn't fit" {
+  tab = open_tab("/")
+  peek_after(tab, "Star, Sun, Moon")
+  pull(tab, "Moon, Moon")
+  tab.double_click(css(".peeks button"))
+  expect label(tab, "#pulls") == "Pulled: Moon, Moon, Star, Sun, Moon, Star, Sun, Moon"
+  tab.double_click("Take back a pull")
+  expect tab.is_disabled(css(".peeks button"))
+}

@@ -1,0 +1,64 @@
+import test_tabs { css, open_tab, wait }
+import ../playing { label, pull, raise_anyway, text, tie, tie_true_threads }
+
+with test_tabs
+
+const requested = "On stage: Love, Fright, Rage, Joy, Mischief, Grief, Slumber"
+
+test "the right row is a triumph, and sure notes need no second thought" {
+  tab = open_tab("/")
+  tie_true_threads(tab)
+  pull(tab, "Moon, Sun, Star")
+  expect text(tab, "#matches") == "7 of 7 in the right place"
+  tab.click("Raise the curtain")
+  expect text(tab, "#verdict") == "Bravo!" and tab.count(css("#ovation")) == 1
+  expect text(tab, "#review") == "You set the row with Moon, Sun, Star, after 0 peeks."
+  expect label(tab, "#on-stage") == requested
+}
+
+test "a wrong row ends the night, and the ropes are revealed" {
+  tab = open_tab("/")
+  tie(tab, "Sun", "1 to 3, 2 to 2")
+  pull(tab, "Moon, Sun")
+  raise_anyway(tab)
+  expect text(tab, "#verdict") == "A polite cough." and tab.count(css("#ovation")) == 0
+  expect text(tab, "#review") == "You had 3 of 7 masks in place. The row needed Moon, Sun, Star."
+  expect label(tab, "#on-stage") == "On stage: Love, Joy, Rage, Fright, Mischief, Slumber, Grief"
+  expect text(tab, ".mark") == "✓ | ✗ | ✓ | ✗ | ✓ | ✗ | ✗"
+  expect label(tab, ".rope-sun .loom svg")
+    == "Sun: 1 to 3, 2 to 7, 3 to 1, 4 to 4, 5 to 5, 6 to 6, 7 to 2"
+  expect tab.attribute(css(".mistaken"), "d") == "M60 0C60 36 60 36 60 72"
+}
+
+test "someone who isn't sure can leave the curtain down" {
+  tab = open_tab("/")
+  pull(tab, "Moon, Sun, Star")
+  tab.click("Raise the curtain")
+  tab.click("Not yet")
+  expect tab.count(css("#verdict")) == 0
+  expect label(tab, "#pulls") == "Pulled: Moon, Sun, Star"
+}
+
+test "afterward the ropes work in plain sight, but can't change the verdict" {
+  tab = open_tab("/")
+  pull(tab, "Moon, Sun")
+  raise_anyway(tab)
+  pull(tab, "Star")
+  expect label(tab, "#on-stage") == requested
+  expect text(tab, "#verdict") == "A polite cough."
+}
+
+test "the answer plays from the opening row, and stops if the next night begins" {
+  tab = open_tab("/")
+  opening = label(tab, "#on-stage")
+  pull(tab, "Sun")
+  raise_anyway(tab)
+  tab.click("Watch the answer")
+  expect label(tab, "#on-stage") == opening
+  wait(5s)
+  expect label(tab, "#on-stage") == requested
+  tab.click("Watch the answer")
+  tab.click("Next night")
+  wait(5s)
+  expect label(tab, "#on-stage") == opening
+}
