@@ -51,6 +51,8 @@ pub fn tie(thread: Thread) { @show.tie(thread) }
 
 pub fn cut(rope: Rope, from: Peg) { @show.cut(rope, from) }
 
+pub fn tie_the_rest(rope: Rope) { @show.tie_the_rest(rope) }
+
 pub action raise_curtain() {
   skip if running
 

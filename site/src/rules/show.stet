@@ -1,11 +1,13 @@
 // One game, from the opening row to the raising of the curtain.
-import ./acts { Act }
+import ./acts { Act, tag_on }
 import ./deal { Night, deal }
+import ./deduce { only_candidate }
 import ./masks { Mask, Row }
 import ./notes { Notes, Peek, Thread }
 import ./puzzle { Puzzle }
 import ./ropes { Cue, Rope, max_pulls }
-import ./shuffle { Peg, pegs }
+import ./shuffle { Peg, Shuffle, pegs }
+import ./sketch
 
 // The curtain is down only while the player is backstage.
 pub type Phase = opening | backstage | over
@@ -102,6 +104,21 @@ pub fn Show.cut(edit self, rope: Rope, from: Peg) {
   claim identical(self, Show { ..old self, notes: @notes })
 
   if @phase != :over { @notes.sketches[Int(rope)].cut(from) }
+}
+
+// The one way to finish a rope's unfinished sketch, if its tag leaves no other. This goes by the
+// player's threads, so it's wrong if they are.
+pub fn Show.forced_finish(self, rope: Rope) -> Shuffle? {
+  if @phase == :over or @notes.sketch(rope).is_complete() { return none }
+  only_candidate(@notes.sketch(rope), tag_on(@act, rope))
+}
+
+pub fn Show.tie_the_rest(edit self, rope: Rope) {
+  claim identical(self, Show { ..old self, notes: @notes })
+
+  if @forced_finish(rope) is some(shuffle) {
+    @notes.sketches[Int(rope)] = sketch.Sketch.of_shuffle(shuffle)
+  }
 }
 
 // How many masks the notes expect to be where they're asked for.

@@ -1,5 +1,5 @@
 // What the player believes about one rope, as threads from peg to peg.
-import ./shuffle { Peg, Shuffle, peg_count }
+import ./shuffle { Peg, Shuffle, peg_count, pegs }
 
 pub type Sketch { targets: [Peg?; 7] = [none; 7] }
   // No two threads end on one peg.
@@ -25,6 +25,13 @@ pub fn Sketch.source(self, peg: Peg) -> Peg? {
   }
 
   none
+}
+
+// Returns none if a thread is missing.
+pub fn Sketch.to_shuffle(self) -> Shuffle? {
+  var targets = pegs
+  for peg in pegs { targets[peg] = try @targets[peg] }
+  Shuffle.from_targets(targets)
 }
 
 pub fn Sketch.is_complete(self) -> Bool { @targets.all(target => target is not none) }

@@ -10,3 +10,4 @@ article { padding: 0.3rem 0.45rem 0.6rem; border-radius: 8px; outline: none; bac
 h3 { display: flex; flex: 1; align-items: center; gap: 0.35rem; margin: 0; color: var(--cord); font-size: 1.05rem }
 small { color: var(--cream); font: italic 0.92rem / 1 var(--font-heading) }
 button { flex: none }
+.rest { background: var(--cord); color: var(--hollow) }

@@ -46,6 +46,18 @@ view Card(rope: Rope) {
         >
           <Icon name={icons.scissors}/>"Cut"
         </button>
+      } else if game.show.forced_finish(rope) is not none {
+        <button
+          class="small rest"
+          aria-label="Tie the rest of {rope.label}"
+          data-tip="Your threads leave only one way to finish."
+          on.click={
+            game.tie_the_rest(rope)
+            @held = none
+          }
+        >
+          "Tie the rest"
+        </button>
       }
     </div>
     <Loom

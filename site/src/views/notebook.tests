@@ -59,3 +59,13 @@ test "a finger's drag ties nothing if it's interrupted or ends off the card" {
   expect sun_threads(tab) == if ending == "lifted" { "Sun: 2 to 7" } else { "Sun: no threads" }
   expect tab.count(css(".loose")) == 0
 }
+
+test "the rest of a rope can be tied once there's only one way, even a mistaken one" {
+  tab = open_tab("/")
+  tie(tab, "Sun", "1 to 3")
+  expect not tab.is_visible("Tie the rest of Sun")
+  tie(tab, "Sun", "4 to 5")
+  tab.click("Tie the rest of Sun")
+  expect sun_threads(tab) == "Sun: 1 to 3, 2 to 2, 3 to 1, 4 to 5, 5 to 4, 6 to 6, 7 to 7"
+  expect not tab.is_visible("Tie the rest of Sun")
+}
