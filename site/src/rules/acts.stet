@@ -2,12 +2,13 @@
 import ./ropes { Rope }
 import ./tags { Tag }
 
-// The requested row is `pulls` pulls away, and the player starts with `purse` coins.
-pub table Act | numeral: Str | title: Str  | pulls: Int | purse: Int {
-  rehearsal   | "I"          | "Rehearsal" | 3          | 16
-  matinee     | "II"         | "Matinee"   | 4          | 16
-  premiere    | "III"        | "Premiere"  | 5          | 16
-  gala        | "IV"         | "Gala"      | 6          | 20
+// The requested row is `pulls` pulls away, and the player starts with `purse` coins. The prompter
+// never needs more than `par` peeks.
+pub table Act | numeral: Str | title: Str  | pulls: Int | purse: Int | par: Int {
+  rehearsal   | "I"          | "Rehearsal" | 3          | 16         | 11
+  matinee     | "II"         | "Matinee"   | 4          | 16         | 13
+  premiere    | "III"        | "Premiere"  | 5          | 16         | 12
+  gala        | "IV"         | "Gala"      | 6          | 20         | 18
 }
 
 pub table tag_on(act: Act, rope: Rope) -> Tag {

@@ -7,7 +7,7 @@ import ./notes { Notes, Peek, Thread }
 import ./puzzle { Puzzle }
 import ./ropes { Cue, Rope, max_pulls }
 import ./shuffle { Peg, Shuffle, pegs }
-import ./sketch
+import ./sketch { Sketch }
 
 // The curtain is down only while the player is backstage.
 pub type Phase = opening | backstage | over
@@ -117,7 +117,7 @@ pub fn Show.tie_the_rest(edit self, rope: Rope) {
   claim identical(self, Show { ..old self, notes: @notes })
 
   if @forced_finish(rope) is some(shuffle) {
-    @notes.sketches[Int(rope)] = sketch.Sketch.of_shuffle(shuffle)
+    @notes.sketches[Int(rope)] = Sketch.of_shuffle(shuffle)
   }
 }
 

@@ -1,0 +1,91 @@
+// The prompter's next piece of advice. It knows only what the player knows.
+import ./acts { tag_on }
+import ./deduce { candidates }
+import ./masks { Row }
+import ./notes { Thread }
+import ./ropes { Cue, Rope, max_pulls }
+import ./search { shortest_cues }
+import ./show { Show }
+import ./shuffle { Peg, Shuffle, pegs }
+
+pub type Advice =
+  | recheck_peek(index: Int)
+  | recheck_tag(Rope)
+  | recheck_everything
+  | tie_from_peek(index: Int, thread: Thread)
+  | tie_from_tag(Thread)
+  | tie_the_rest(Rope)
+  | ask(Question)
+  | guess
+  | set_row(Cue)
+
+// To see what `rope` brings to `peg`, pull it and then `route`, which leads on to the tear.
+pub data Question { rope: Rope, peg: Peg, route: List<Rope> }
+
+pub fn Question.pulls(self) -> List<Rope> { [@rope] + @route }
+
+pub fn advise(show: Show) -> Advice {
+  verdicts = show.peeks.map(peek => show.notes.judge(peek, show.tear()))
+  if verdicts.find(:conflicts) is some(index) { return :recheck_peek(index) }
+
+  possible = Rope.all.map(rope => candidates(show.notes.sketch(rope), tag_on(show.act, rope)))
+  for rope in Rope.all {
+    if possible[Int(rope)].is_empty() { return :recheck_tag(rope) }
+  }
+
+  for index, verdict in verdicts {
+    if verdict is :reveals(thread) { return :tie_from_peek(index, thread) }
+  }
+
+  if advise_from_tags(show, possible) is some(advice) { return advice }
+  if plan(show) is some(cue) { return :set_row(cue) }
+  question = best_question(show, possible) else return :recheck_everything
+  if show.coins == 0 { :guess } else { :ask(question) }
+}
+
+fn advise_from_tags(show: Show, possible: [List<Shuffle>]) -> Advice? {
+  for rope in Rope.all {
+    if show.forced_finish(rope) is not none { return :tie_the_rest(rope) }
+    for to in pegs {
+      if show.notes.sketch(rope).source(to) is none and sources(possible[Int(rope)], to) is [from] {
+        return :tie_from_tag(Thread { rope, from, to })
+      }
+    }
+  }
+
+  none
+}
+
+// The best question has the most possible answers, and then the fewest pulls.
+fn best_question(show: Show, possible: [List<Shuffle>]) -> Question? {
+  var best: Question? = none, most_answers = 1
+  ways_back = shortest_cues<Peg>(
+    show.tear(),
+    max_pulls - 1,
+    (peg, rope) => show.notes.sketch(rope).source(peg),
+  )
+  for peg, way_back in ways_back {
+    for rope in Rope.all {
+      answers = sources(possible[Int(rope)], peg).size
+      if answers > most_answers {
+        most_answers = answers
+        best = Question { rope, peg, route: way_back.reversed() }
+      }
+    }
+  }
+
+  best
+}
+
+// The pegs that any of these shuffles brings to `to`.
+fn sources(shuffles: [Shuffle], to: Peg) -> List<Peg> {
+  pegs.filter(from => shuffles.any(shuffle => shuffle.target(from) == to))
+}
+
+// The pulls that set the requested row, if the notes are true.
+fn plan(show: Show) -> Cue? {
+  shuffles = show.notes.sketches.map(sketch => sketch.to_shuffle())
+  cues =
+    shortest_cues(Row.opening(), show.act.pulls, (row, rope) => row.after(try shuffles[Int(rope)]))
+  cues.get(show.request())
+}
