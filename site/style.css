@@ -64,6 +64,13 @@ h2, h3 { font-family: var(--font-heading) }
 .panel h2 { margin: 0; color: var(--brass); font-size: 1.15rem }
 .panel > header p { margin: 0; color: var(--dim); font-size: 0.82rem }
 
+/* The control that the prompter is pointing at. */
+.prompted { box-shadow: 0 0 0 2px #fff, 0 0 14px 3px #fff9; animation: beckon 0.9s infinite alternate }
+
+@keyframes beckon {
+  from { box-shadow: 0 0 0 1px #fff9, 0 0 2px #fff4 }
+}
+
 .rope-sun { --cord: #f6bd4f }
 .rope-moon { --cord: #cdd8f7 }
 .rope-star { --cord: #5fd8c4 }

@@ -6,6 +6,7 @@ import ./views/forecast { Forecast }
 import ./views/marquee { Marquee }
 import ./views/notebook { Notebook }
 import ./views/peeks { Peeks }
+import ./views/prompter { PrompterBox }
 import ./views/review { Review }
 import ./views/stage { Stage }
 import ./views/wings { Wings }
@@ -20,6 +21,7 @@ view Page() {
           <Wings/>
           if game.show.revealed() is some(puzzle) { <Review puzzle={puzzle}/> } else { <Desk/> }
         </div>
+        if game.show.phase != :over { <PrompterBox/> }
         <Notebook/>
       </div>
       <div><Forecast/><Peeks/></div>

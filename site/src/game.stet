@@ -1,5 +1,6 @@
 // The page's state, and everything that changes it.
 import widgets/dialog
+import ./rules/advice { Advice, advise }
 import ./rules/deal { last_night }
 import ./rules/masks { Mask, Row }
 import ./rules/notes { Thread }
@@ -8,6 +9,14 @@ import ./rules/show { Show }
 import ./rules/shuffle { Peg, peg_count }
 
 pub var show = Show(:rehearsal, 1)
+
+pub live advice: Advice? = if @show.prompter == :speaking and @show.phase != :over {
+  advise(@show)
+} else {
+  none
+}
+
+pub live prompted_step = @advice?.next_step(@show.cue)
 
 // These two last only a moment.
 pub var glimpse: Mask? = none
@@ -52,6 +61,8 @@ pub fn tie(thread: Thread) { @show.tie(thread) }
 pub fn cut(rope: Rope, from: Peg) { @show.cut(rope, from) }
 
 pub fn tie_the_rest(rope: Rope) { @show.tie_the_rest(rope) }
+
+pub fn toggle_prompter() { @show.toggle_prompter() }
 
 pub action raise_curtain() {
   skip if running

@@ -1,6 +1,8 @@
 // The sentences that the page makes out of the game.
+import ./rules/acts { Act }
 import ./rules/puzzle { Puzzle }
 import ./rules/ropes { Rope, max_pulls }
+import ./rules/roses { Feat }
 import ./rules/show { Show }
 import ./rules/shuffle { pegs }
 
@@ -35,4 +37,13 @@ pub fn review(show: Show, puzzle: Puzzle) -> Text {
   row = puzzle.rigging.row_after(show.cue)
   placed = pegs.count(peg => row.masks[peg] == puzzle.request.masks[peg])
   "You had {placed} of {pegs.size} masks in place. The row needed {pulls(puzzle.solution)}."
+}
+
+pub fn feat(kind: Feat, act: Act) -> Text {
+  match kind {
+    :row => "Set the row"
+    :thrift => "Use {act.par} peeks or fewer"
+    :flair if act.is_tutorial() => "Take only {act.pulls} pulls"
+    :flair => "Take only {act.pulls} pulls, unprompted"
+  }
 }

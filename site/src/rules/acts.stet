@@ -11,6 +11,9 @@ pub table Act | numeral: Str | title: Str  | pulls: Int | purse: Int | par: Int 
   gala        | "IV"         | "Gala"      | 6          | 20         | 18
 }
 
+// In the tutorial, the prompter speaks without being asked, and costs nothing.
+pub fn Act.is_tutorial(self) -> Bool { self == :rehearsal }
+
 pub table tag_on(act: Act, rope: Rope) -> Tag {
   :rehearsal | _     => :two_pairs
   :matinee   | :sun  => :ring_of_three

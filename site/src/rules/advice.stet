@@ -24,6 +24,22 @@ pub data Question { rope: Rope, peg: Peg, route: List<Rope> }
 
 pub fn Question.pulls(self) -> List<Rope> { [@rope] + @route }
 
+// The one control that the prompter points at.
+pub type Step = pull(Rope) | take_back | peek | tie(Thread) | tie_the_rest(Rope)
+
+pub fn Advice.next_step(self, cue: Cue) -> Step? {
+  match self {
+    :tie_from_peek(_, thread) | :tie_from_tag(thread) => :tie(thread)
+    :tie_the_rest(rope) => :tie_the_rest(rope)
+    :ask(question) => {
+      wanted = question.pulls()
+      if cue.size > wanted.size or wanted[..cue.size] != cue { return :take_back }
+      if wanted.get(cue.size) is some(rope) { :pull(rope) } else { :peek }
+    }
+    else => none
+  }
+}
+
 pub fn advise(show: Show) -> Advice {
   verdicts = show.peeks.map(peek => show.notes.judge(peek, show.tear()))
   if verdicts.find(:conflicts) is some(index) { return :recheck_peek(index) }

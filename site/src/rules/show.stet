@@ -12,6 +12,8 @@ import ./sketch { Sketch }
 // The curtain is down only while the player is backstage.
 pub type Phase = opening | backstage | over
 
+pub type Prompter = unasked | speaking | hushed
+
 pub type PeekRefusal = show_is_over | nothing_pulled | already_seen(Mask) | no_coins
 
 pub type Show {
@@ -22,6 +24,7 @@ pub type Show {
   pub readonly cue: Cue = [],
   pub readonly peeks: List<Peek> = [],
   pub readonly notes: Notes = Notes {},
+  pub readonly prompter: Prompter,
   puzzle: Puzzle,
 }
   // Each peek cost one coin, and nothing else costs any.
@@ -30,7 +33,8 @@ pub type Show {
   claim every peek in @peeks { peek.mask == @puzzle.mask_at_tear(peek.pulls) }
 
 pub fn Show.new(act: Act, night: Night) -> Show {
-  Show { act, night, coins: act.purse, puzzle: deal(act, night) }
+  prompter: Prompter = if act.is_tutorial() { :speaking } else { :unasked }
+  Show { act, night, coins: act.purse, prompter, puzzle: deal(act, night) }
 }
 
 pub fn Show.tear(self) -> Peg { @puzzle.tear }
@@ -124,6 +128,14 @@ pub fn Show.tie_the_rest(edit self, rope: Rope) {
 // How many masks the notes expect to be where they're asked for.
 pub fn Show.expected_matches(self) -> Int {
   pegs.count(peg => @notes.forecast(peg, @cue) == @puzzle.request.masks[peg])
+}
+
+pub fn Show.toggle_prompter(edit self) {
+  claim identical(self, Show { ..old self, prompter: @prompter })
+
+  if @phase != :over {
+    @prompter = if @prompter == :speaking { :hushed } else { :speaking }
+  }
 }
 
 pub fn Show.raise_curtain(edit self) {

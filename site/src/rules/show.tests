@@ -41,6 +41,7 @@ test "once the curtain is up, nothing changes" {
   finished = copy show
   show.pull(:moon)
   show.rewind(0)
+  show.toggle_prompter()
   show.cut(:sun, 0)
   show.tie(Thread { rope: :moon, from: 0, to: 1 })
   expect show.peek() is none

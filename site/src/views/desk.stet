@@ -12,6 +12,7 @@ pub view Desk() {
       <Pulls cue={game.show.cue}/>
       <button
         class="ghost icon"
+        class.prompted={game.prompted_step == :take_back}
         aria-label="Take back a pull"
         data-tip="Take back a pull"
         disabled={game.show.cue.is_empty()}
@@ -32,6 +33,7 @@ pub view Desk() {
     <div class="row choices">
       <button
         class="primary"
+        class.prompted={game.prompted_step == :peek}
         aria-label="Peek"
         disabled={game.show.peek_refusal() is not none}
         on.click={game.peek()}

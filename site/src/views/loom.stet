@@ -17,6 +17,7 @@ pub view Loom(
   rope: Rope,
   sketch: Sketch,
   truth: Shuffle?,
+  prompted: Thread?,
   tear: Peg,
   edit held: Knot?,
   on.tie: Thread,
@@ -67,6 +68,7 @@ pub view Loom(
         <button
           class="plain {side.name}"
           class.tied={thread_start(@shown, knot) is not none}
+          class.prompted={peg == if side == :from { prompted?.from } else { prompted?.to }}
           class.torn={side == :to and peg == tear}
           aria-label="{rope.label} {side.name} peg {peg + 1}"
           disabled={truth is not none}

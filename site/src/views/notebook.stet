@@ -49,6 +49,7 @@ view Card(rope: Rope) {
       } else if game.show.forced_finish(rope) is not none {
         <button
           class="small rest"
+          class.prompted={game.prompted_step == :tie_the_rest(rope)}
           aria-label="Tie the rest of {rope.label}"
           data-tip="Your threads leave only one way to finish."
           on.click={
@@ -64,6 +65,9 @@ view Card(rope: Rope) {
       rope={rope}
       sketch={@sketch}
       truth={game.show.revealed()?.rigging.shuffle(rope)}
+      prompted={
+        if game.prompted_step is some(:tie(thread)) and thread.rope == rope { thread } else { none }
+      }
       tear={game.show.tear()}
       held={edit @held}
       on.tie={game.tie(value)}

@@ -2,7 +2,9 @@
 import icons { Icon }
 import ../game
 import ../rules/puzzle { Puzzle }
+import ../rules/roses { Feat }
 import ../words
+import ./ovation { Rose }
 
 pub view Review(puzzle: Puzzle) {
   <section class="review" class.triumph={game.show.is_triumph()} tabindex="-1" autofocus>
@@ -13,9 +15,28 @@ pub view Review(puzzle: Puzzle) {
       <p id="review">{words.review(game.show, puzzle)}</p>
       <p>"The curtain is up, so pull any rope and watch what it does."</p>
     </div>
+    <Roses/>
     <div class="row">
       <button on.click={game.play_answer()}><Icon name={icons.play}/>"Watch the answer"</button>
       <button class="primary" on.click={game.start_next_night()}>"Next night"</button>
     </div>
   </section>
+}
+
+view Roses() {
+  <ul>
+    for feat in Feat.all {
+      is_earned = feat.is_earned(game.show)
+      <li class.earned={is_earned}>
+        <svg
+          viewBox="-10 -18 20 36"
+          role="img"
+          aria-label={if is_earned { "Rose won:" } else { "Rose missed:" }}
+        >
+          <Rose/>
+        </svg>
+        {words.feat(feat, game.show.act)}
+      </li>
+    }
+  </ul>
 }

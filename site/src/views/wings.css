@@ -38,3 +38,10 @@ svg {
 .tassel { fill: var(--cord) }
 .strands { fill: none; stroke: #0006; stroke-width: 1.5 }
 circle { fill: var(--hollow); stroke: var(--cord); stroke-width: 3 }
+
+.rope.prompted { animation: none; box-shadow: none }
+.rope.prompted svg { filter: drop-shadow(0 0 7px #fff); animation: shimmer 0.9s infinite alternate }
+
+@keyframes shimmer {
+  from { filter: drop-shadow(0 0 1px #fff) }
+}

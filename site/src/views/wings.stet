@@ -9,6 +9,7 @@ pub view Wings() {
       <button
         class="plain rope rope-{rope.name}"
         class.tugged={game.tugged == rope}
+        class.prompted={game.prompted_step == :pull(rope)}
         aria-label="Pull {rope.label}"
         disabled={game.show.phase != :over and not game.show.can_pull()}
         on.click={game.pull(rope)}

@@ -1,0 +1,52 @@
+// What the prompter says for each piece of advice.
+import ./rules/acts { tag_on }
+import ./rules/advice { Advice, Question }
+import ./rules/notes { Thread }
+import ./rules/show { Show }
+import ./words
+
+// The prompter leaves this many of the final pulls for the player to find.
+const pulls_held_back = 2
+
+pub fn whisper(advice: Advice, show: Show) -> Text {
+  match advice {
+    :recheck_peek(index) => "Your threads clash with peek {index + 1}. Follow {show.peeks[index].mask.label} through {words.pulls(show.peeks[index].pulls)}, and cut any thread that was a guess."
+    :recheck_tag(rope) => "{rope.label} {tag_on(show.act, rope).label}, and your threads for it can't do that. Cut any that was a guess."
+    :recheck_everything => "Your threads can't make the row in {show.act.pulls} pulls, so one is wrong. Cut any that was a guess."
+    :tie_from_peek(index, thread) => "{lesson(show, index)} So tie {name(thread)}."
+    :tie_from_tag(thread) => "{thread.rope.label} {tag_on(show.act, thread.rope).label}, so your other threads give you one for free. Tie {name(thread)}."
+    :tie_the_rest(rope) => "There's only one way left to finish {rope.label}. Press “Tie the rest”."
+    :ask(question) => suggestion(question)
+    :guess =>
+      "There's no more peeking. Guess the missing threads, and see which guesses suit your peeks."
+    :set_row(cue) => {
+      start = cue[..max(cue.size - pulls_held_back, 1)]
+      "Your notes can make the row in {cue.size.with_noun("pull", "pulls")}. Begin with {words.pulls(start)}, and try ropes until all seven masks match. Then raise the curtain."
+    }
+  }
+}
+
+fn name(thread: Thread) -> Text {
+  "{thread.rope.label}'s thread from {thread.from + 1} to {thread.to + 1}"
+}
+
+fn lesson(show: Show, index: Int) -> Text {
+  peek = show.peeks[index]
+  journey = "In peek {index + 1}, {peek.mask.label} began on peg {peek.mask.home + 1} and ended on peg {show.tear() + 1}"
+  if peek.pulls.size == 1 {
+    "{journey}."
+  } else {
+    "{journey}, and your threads explain every step but one."
+  }
+}
+
+fn suggestion(question: Question) -> Text {
+  (rope, peg) = (question.rope.label, question.peg + 1)
+  reason = if question.route.is_empty() {
+    "You'll see which mask it brings to the tear."
+  } else {
+    "{rope} brings some mask to peg {peg}, and the rest of the chain carries it on to the tear."
+  }
+
+  "Pull {words.pulls(question.pulls())} and then peek. {reason}"
+}

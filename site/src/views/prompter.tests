@@ -1,0 +1,53 @@
+import test_tabs { BrowserTab, css, open_tab }
+import ../playing { label, peek_after, pull, text, tie }
+
+with test_tabs
+
+fn between(sentence: Str, before: Str, after: Str) -> Text? {
+  (inside, some(_)) = (try sentence.cut_text(before).1).cut_text(after) else return none
+  inside
+}
+
+// Does what the prompter's words say, and returns false if they're not about a peek or a thread.
+fn follow_prompt(tab: BrowserTab) -> Bool {
+  prompt = text(tab, "#prompt").replace("So tie", "Tie")
+  if between(prompt, "Pull ", " and then peek") is some(ropes) {
+    peek_after(tab, ropes)
+  } else if between(prompt, "to finish ", ".") is some(rope) {
+    tab.click("Tie the rest of {rope}")
+  } else if between(prompt, "Tie ", "'s") is some(rope)
+      and between(prompt, "thread from ", ".") is some(ends) {
+    tie(tab, rope, ends)
+  } else {
+    return false
+  }
+
+  true
+}
+
+test "a newcomer who does what the prompter says wins all three roses" {
+  set_time_limit(120s)
+  tab = open_tab("/")
+  while follow_prompt(tab) {}
+  expect text(tab, "#prompt")
+    .starts_with("Your notes can make the row in 3 pulls. Begin with Moon, and")
+  pull(tab, "Moon, Sun, Star")
+  tab.click("Raise the curtain")
+  expect text(tab, "#verdict") == "Bravo!"
+  expect text(tab, ".earned") == "Set the row | Use 11 peeks or fewer | Take only 3 pulls"
+}
+
+test "the prompter points at each control in turn, until it's hushed" {
+  tab = open_tab("/")
+  expect label(tab, ".prompted") == "Pull Sun"
+  pull(tab, "Sun")
+  expect label(tab, ".prompted") == "Peek"
+  pull(tab, "Star")
+  expect label(tab, ".prompted") == "Take back a pull"
+  tab.click("Take back a pull")
+  tab.click("Peek")
+  expect label(tab, ".prompted.from") == "Sun from peg 1"
+  expect label(tab, ".prompted.to") == "Sun to peg 3"
+  tab.click("Hush")
+  expect tab.count(css(".prompted")) == 0 and text(tab, "#prompt") == "The prompter is dozing."
+}
