@@ -1,4 +1,5 @@
 import widgets/dialog
+import widgets/tabs
 import widgets/tooltips
 import ./game
 import ./views/desk { Desk }
@@ -14,7 +15,7 @@ import ./views/wings { Wings }
 view Page() {
   <main class="dark">
     <Marquee/>
-    <div class="house">
+    <tabs.Panel id="acts" class="house">
       <div>
         <div class="theater">
           <Stage/>
@@ -25,7 +26,7 @@ view Page() {
         <Notebook/>
       </div>
       <div><Forecast/><Peeks/></div>
-    </div>
+    </tabs.Panel>
     <dialog.ConfirmDialog/>
     <tooltips.Tooltips/>
   </main>

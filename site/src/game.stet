@@ -1,14 +1,18 @@
 // The page's state, and everything that changes it.
+import storage
 import widgets/dialog
+import ./rules/acts { Act }
 import ./rules/advice { Advice, advise }
-import ./rules/deal { last_night }
 import ./rules/masks { Mask, Row }
 import ./rules/notes { Thread }
 import ./rules/ropes { Rope }
-import ./rules/show { Show }
+import ./rules/season { Season }
 import ./rules/shuffle { Peg, peg_count }
 
-pub var show = Show(:rehearsal, 1)
+live season = storage.slot("season", Season(), on.outside_change: clear_stage())
+
+pub live show = @season.value.show()
+pub live roses = @season.value.roses()
 
 pub live advice: Advice? = if @show.prompter == :speaking and @show.phase != :over {
   advise(@show)
@@ -39,7 +43,7 @@ pub fn pull(rope: Rope) {
   }
 
   if not @show.can_pull() { return }
-  @show.pull(rope)
+  @season.change(it => it.show().pull(rope))
   @glimpse = none
   tug(rope)
 }
@@ -48,25 +52,26 @@ pub fn chain(pulls: [Rope]) {
   for rope in pulls { pull(rope) }
 }
 
-pub fn take_back() { @show.rewind(max(@show.cue.size - 1, 0)) }
+pub fn take_back() { @season.change(it => it.show().take_back()) }
 
-pub fn rehang() { @show.rewind(0) }
+pub fn rehang() { @season.change(it => it.show().rewind(0)) }
 
 pub fn peek() {
-  if @show.peek() is some(mask) { light_tear(mask) }
+  if @season.change(it => it.show().peek()) is some(mask) { light_tear(mask) }
 }
 
-pub fn tie(thread: Thread) { @show.tie(thread) }
+pub fn tie(thread: Thread) { @season.change(it => it.show().tie(thread)) }
 
-pub fn cut(rope: Rope, from: Peg) { @show.cut(rope, from) }
+pub fn cut(rope: Rope, from: Peg) { @season.change(it => it.show().cut(rope, from)) }
 
-pub fn tie_the_rest(rope: Rope) { @show.tie_the_rest(rope) }
+pub fn tie_the_rest(rope: Rope) { @season.change(it => it.show().tie_the_rest(rope)) }
 
-pub fn toggle_prompter() { @show.toggle_prompter() }
+pub fn toggle_prompter() { @season.change(it => it.show().toggle_prompter()) }
 
 pub action raise_curtain() {
   skip if running
 
+  asked_about = copy @show
   expected = @show.expected_matches()
   if expected < peg_count {
     detail = "By your notes, {expected} of {peg_count} masks are in place. Right or wrong, this ends the night."
@@ -76,11 +81,13 @@ pub action raise_curtain() {
       accept: "Raise it anyway",
       decline: "Not yet",
     )
-    if not is_sure { return }
+
+    // Another tab may have changed the show while the question was open.
+    if not is_sure or @show != asked_about { return }
   }
 
   clear_stage()
-  @show.raise_curtain()
+  @season.change(it => it.raise_curtain())
 }
 
 pub action play_answer() {
@@ -96,7 +103,12 @@ pub action play_answer() {
 
 pub fn start_next_night() {
   clear_stage()
-  @show = Show(@show.act, @show.night % last_night + 1)
+  @season.change(it => it.start_next_night())
+}
+
+pub fn choose(act: Act) {
+  clear_stage()
+  @season.change(it => it.choose(act))
 }
 
 fn pull_in_sight(rope: Rope) {

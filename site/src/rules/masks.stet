@@ -1,4 +1,5 @@
 // The seven masks, and a row of them on the pegs.
+import json { Json }
 import ./shuffle { Peg, Shuffle, peg_count }
 
 // `home` is the mask's peg in the opening row.
@@ -14,12 +15,14 @@ pub table Mask | label: Str | home: Peg {
 
 pub type Row { pub readonly masks: [Mask; 7] }
   // Every mask is on a peg, and no mask is on two.
-  claim every mask: Mask {
+  claim every mask in Mask.all {
     any peg in 0..peg_count { @masks[peg] == mask }
   }
   claim every a in 0..peg_count {
     every b in 0..peg_count { a == b or @masks[a] != @masks[b] }
   }
+
+pub Row is Json
 
 pub fn Row.opening() -> Row {
   claim every mask: Mask { result.masks[mask.home] == mask }

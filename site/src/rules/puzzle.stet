@@ -1,4 +1,5 @@
 // A puzzle carries the evidence that it's fair, and can't be built without it.
+import json { Json }
 import ./masks { Mask, Row }
 import ./ropes { Cue, Rigging, Rope }
 import ./shuffle { Peg, peg_count }
@@ -15,6 +16,8 @@ pub type Puzzle {
   claim every peg in 0..peg_count { @rigging.row_after(@routes[peg]).masks[@tear].home == peg }
   // The requested row can be reached.
   claim @rigging.row_after(@solution) == @request
+
+pub Puzzle is Json
 
 // Makes the puzzle that asks for the row which `solution` sets. It returns none unless
 // `routes[peg]` brings each peg's mask to the tear.

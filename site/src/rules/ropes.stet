@@ -28,8 +28,14 @@ pub fn Rigging.carry(self, peg: Peg, pulls: [Rope]) -> Peg {
 pub fn Rigging.row_after(self, pulls: [Rope]) -> Row {
   claim every peg: Peg { result.masks[@carry(peg, pulls)].home == peg }
 
-  last = pulls.last() else return Row.opening()
-  @row_after(pulls[..pulls.size - 1]).after(@shuffle(last))
+  var row = Row.opening()
+  for at, rope in pulls {
+    invariant every peg: Peg { row.masks[@carry(peg, pulls[..at])].home == peg }
+
+    row = row.after(@shuffle(rope))
+  }
+
+  row
 }
 
 // Whatever was pulled before, a rope carries the mask on a given peg to the same place.

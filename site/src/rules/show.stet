@@ -1,4 +1,5 @@
 // One game, from the opening row to the raising of the curtain.
+import json { Json }
 import ./acts { Act, tag_on }
 import ./deal { Night, deal }
 import ./deduce { only_candidate }
@@ -31,6 +32,8 @@ pub type Show {
   claim @coins >= 0 and @coins == @act.purse - @peeks.size
   // The tear never lies.
   claim every peek in @peeks { peek.mask == @puzzle.mask_at_tear(peek.pulls) }
+
+pub Show is Json
 
 pub fn Show.new(act: Act, night: Night) -> Show {
   prompter: Prompter = if act.is_tutorial() { :speaking } else { :unasked }
@@ -69,6 +72,8 @@ pub fn Show.rewind(edit self, count: Size) {
 
   if @phase != :over { @cue.truncate(count) }
 }
+
+pub fn Show.take_back(edit self) { @rewind(max(@cue.size - 1, 0)) }
 
 // A peek that could tell the player nothing new is refused, so that a slip doesn't cost a coin.
 pub fn Show.peek_refusal(self) -> PeekRefusal? {

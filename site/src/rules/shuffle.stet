@@ -1,4 +1,5 @@
 // The pegs, and the ways to rearrange what hangs on them.
+import json { Json }
 
 pub const peg_count = 7
 
@@ -12,6 +13,8 @@ pub type Shuffle { targets: [Peg; 7], sources: [Peg; 7] }
   // No two masks land on one peg, and no peg is left bare.
   claim every peg in 0..peg_count { @sources[@targets[peg]] == peg }
   claim every peg in 0..peg_count { @targets[@sources[peg]] == peg }
+
+pub Shuffle is Json
 
 // Returns none unless `targets` names every peg once.
 pub fn Shuffle.from_targets(targets: [Peg; 7]) -> Shuffle? {

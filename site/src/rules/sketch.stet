@@ -1,4 +1,5 @@
 // What the player believes about one rope, as threads from peg to peg.
+import json { Json }
 import ./shuffle { Peg, Shuffle, peg_count, pegs }
 
 pub type Sketch { targets: [Peg?; 7] = [none; 7] }
@@ -6,6 +7,8 @@ pub type Sketch { targets: [Peg?; 7] = [none; 7] }
   claim every a in 0..peg_count {
     every b in 0..peg_count { a == b or @targets[a] is none or @targets[a] != @targets[b] }
   }
+
+pub Sketch is Json
 
 pub fn Sketch.new() -> Sketch { Sketch {} }
 

@@ -4,7 +4,13 @@ i { color: var(--cream); font-size: 0.8em; font-weight: 400 }
 
 p { display: flex; align-items: center; gap: 0.45rem; margin: 0; font-weight: 600 }
 
-p::before {
+.row { --gap: 0.2rem 1rem; margin-left: auto }
+.acts { border: 0 }
+b { color: var(--brass); font-family: var(--font-heading) }
+#night { color: var(--dim); font-weight: 400 }
+#roses svg { height: 1.5rem; rotate: 20deg }
+
+#purse::before {
   content: "";
   width: 1.2rem;
   aspect-ratio: 1;

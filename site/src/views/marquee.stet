@@ -1,9 +1,29 @@
-// The top of the page.
+// The top of the page, with the choice of act and what the player has.
+import widgets/tabs
 import ../game
+import ../rules/acts { Act }
+import ./ovation { Rose }
 
 pub view Marquee() {
   <header>
     <h1>"Masks " <i>"Behind the"</i> " Curtain"</h1>
-    <p id="purse">{game.show.coins.with_noun("coin", "coins")}</p>
+    <tabs.Tabs
+      id="acts"
+      class="acts"
+      aria-label="Acts"
+      items={Act.all}
+      selected={game.show.act}
+      on.select={game.choose(value)}
+    >
+      view label(act) { <b>{act.numeral}</b>" {act.title}" }
+    </tabs.Tabs>
+    <div class="row">
+      <p id="night">"Night {game.show.night}"</p>
+      <p id="roses">
+        <svg viewBox="-10 -18 20 36" aria-hidden="true"><Rose/></svg>
+        {game.roses.with_noun("rose", "roses")}
+      </p>
+      <p id="purse">{game.show.coins.with_noun("coin", "coins")}</p>
+    </div>
   </header>
 }

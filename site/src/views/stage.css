@@ -8,7 +8,7 @@ text { font-family: var(--font-heading); text-anchor: middle }
 .name { fill: var(--cream); font-size: 15px; font-style: italic }
 .mark { fill: var(--wrong); font-size: 24px }
 .mark.right { fill: var(--right) }
-.caption { fill: var(--cream); font-size: 12px; letter-spacing: 4px }
+.caption { fill: var(--cream); font-size: 16px; font-style: italic; letter-spacing: 0.5px }
 
 @keyframes sway {
   from { rotate: -1.6deg }

@@ -17,7 +17,7 @@ pub view Stage() {
     <Curtain is_down={@is_curtain_down} tear={game.show.tear()} glimpse={game.glimpse}/>
     <Proscenium tear={game.show.tear()}/>
     <Apron/>
-    <Request request={game.show.request()}/>
+    <Request request={game.show.request()} pulls={game.show.act.pulls}/>
     if game.show.phase == :over {
       <Marks row={game.row_on_stage} request={game.show.request()}/>
     }
@@ -43,9 +43,9 @@ view HangingMasks(row: Row) {
   </g>
 }
 
-view Request(request: Row) {
+view Request(request: Row, pulls: Int) {
+  <text class="caption" x="420" y="285">"The audience asks for this row, {pulls} pulls away"</text>
   <g id="request" role="img" aria-label="Requested: {names(request)}">
-    <text class="caption" x="420" y="284">"THE AUDIENCE ASKS FOR"</text>
     for peg in pegs {
       <g transform="translate({peg_x(peg)} 335) scale(0.5)"><Face mask={request.masks[peg]}/></g>
     }

@@ -1,0 +1,74 @@
+import test_tabs { css, open_tab, role, wait }
+import ./playing { label, peek_after, raise_anyway, text }
+
+with test_tabs
+
+test "a show survives a reload, and a visit to another act" {
+  tab = open_tab("/")
+  peek_after(tab, "Sun")
+  playing.tie(tab, "Sun", "1 to 3")
+  playing.pull(tab, "Star")
+  tab.click(role(:tab, "IV Gala"))
+  expect text(tab, "#purse") == "20 coins" and text(tab, ".journey") == ""
+  expect text(tab, ".caption") == "The audience asks for this row, 6 pulls away"
+  tab.reload()
+  tab.click(role(:tab, "I Rehearsal"))
+  expect text(tab, "#purse") == "15 coins" and text(tab, ".journey") == "1 → 3"
+  expect label(tab, ".rope-sun .loom svg") == "Sun: 1 to 3"
+  expect label(tab, "#pulls") == "Pulled: Star"
+}
+
+test "neither a glimpse nor a half-tied thread follows the player to another act" {
+  tab = open_tab("/")
+  peek_after(tab, "Sun")
+  tab.click("Sun from peg 1")
+  expect tab.count(css("#tear .face")) == 1
+  tab.click(role(:tab, "II Matinee"))
+  expect tab.count(css("#tear .face")) == 0
+  expect text(tab, "h3 small") == "turns a ring of three | swaps two pairs | turns a ring of four"
+  tab.click("Sun to peg 3")
+  expect label(tab, ".rope-sun .loom svg") == "Sun: no threads"
+}
+
+test "roses are kept, and the next night starts afresh" {
+  tab = open_tab("/")
+  peek_after(tab, "Sun")
+  playing.pull(tab, "Star, Star, Moon, Sun, Star")
+  raise_anyway(tab)
+  expect text(tab, ".earned") == "Set the row | Use 11 peeks or fewer"
+  tab.reload()
+  tab.click("Next night")
+  expect text(tab, "#night, #roses, #purse") == "Night 2 | 2 roses | 16 coins"
+}
+
+test "two tabs share one show, and a stale yes doesn't raise the curtain" {
+  (first, second) = (open_tab("/"), open_tab("/"))
+  playing.pull(first, "Moon")
+  first.click("Raise the curtain")
+  playing.pull(second, "Star")
+  wait(1s)
+  first.click("Raise it anyway")
+  expect first.count(css("#verdict")) == 0
+  expect label(first, "#pulls") == "Pulled: Moon, Star"
+}
+
+test "a save that breaks a rule is set aside" {
+  tab = open_tab("/")
+  peek_after(tab, "Sun")
+  saved = tab.stored(:local, "season") else panic("nothing was saved")
+  (honest, forged) = each(
+    (`"coins":15`, `"coins":99`),
+    ("[2,6,0,3,4,5,1]", "[2,2,0,3,4,5,1]"),
+    (`"solution":["moon"`, `"solution":["star"`),
+  )
+  tab.store(:local, "season", saved.replace(honest, forged))
+  tab.reload()
+  expect text(tab, "#purse") == "16 coins"
+}
+
+test "the game goes on when nothing can be saved" {
+  tab = open_tab("/")
+  tab.set_storage_full(true)
+  peek_after(tab, "Sun, Moon")
+  expect text(tab, ".journey") == "2 → 3"
+}
