@@ -1,5 +1,6 @@
 import widgets/dialog
 import widgets/tabs
+import widgets/toasts
 import widgets/tooltips
 import ./game
 import ./views/desk { Desk }
@@ -28,6 +29,7 @@ view Page() {
       <div><Forecast/><Peeks/></div>
     </tabs.Panel>
     <dialog.ConfirmDialog/>
+    <toasts.ToastList/>
     <tooltips.Tooltips/>
   </main>
 }

@@ -3,10 +3,12 @@ import storage
 import widgets/dialog
 import ./rules/acts { Act }
 import ./rules/advice { Advice, advise }
+import ./rules/deal { Night }
 import ./rules/masks { Mask, Row }
 import ./rules/notes { Thread }
 import ./rules/ropes { Rope }
 import ./rules/season { Season }
+import ./rules/show { Show }
 import ./rules/shuffle { Peg, peg_count }
 
 live season = storage.slot("season", Season(), on.outside_change: clear_stage())
@@ -110,6 +112,13 @@ pub fn choose(act: Act) {
   clear_stage()
   @season.change(it => it.choose(act))
 }
+
+pub fn start(act: Act, night: Night) {
+  clear_stage()
+  @season.change(it => it.start(act, night))
+}
+
+pub fn show_in(act: Act) -> Show { @season.value.show_in(act) }
 
 fn pull_in_sight(rope: Rope) {
   puzzle = @show.revealed() else return

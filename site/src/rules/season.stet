@@ -19,6 +19,8 @@ pub fn Season.new() -> Season {
 // The show that's on stage.
 pub fn Season.show(self) -> edit Show { @shows[Int(@act)] }
 
+pub fn Season.show_in(self, act: Act) -> read Show { @shows[Int(act)] }
+
 pub fn Season.choose(edit self, act: Act) { @act = act }
 
 pub fn Season.start(edit self, act: Act, night: Night) {

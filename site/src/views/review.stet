@@ -1,6 +1,7 @@
 // Takes the desk's place once the curtain is up.
 import icons { Icon }
 import ../game
+import ../invitations
 import ../rules/acts { Act }
 import ../rules/puzzle { Puzzle }
 import ../rules/roses { Feat }
@@ -19,6 +20,9 @@ pub view Review(puzzle: Puzzle) {
     <Roses/>
     <div class="row">
       <button on.click={game.play_answer()}><Icon name={icons.play}/>"Watch the answer"</button>
+      <button on.click={invitations.copy_link()}>
+        <Icon name={icons.link}/>"Challenge a friend"
+      </button>
       <button class="primary" on.click={game.start_next_night()}>"Next night"</button>
       if game.show.is_triumph() and Act.all.get(Int(game.show.act) + 1) is some(next) {
         <button on.click={game.choose(next)}>

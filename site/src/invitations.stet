@@ -1,0 +1,48 @@
+// Links that let a friend play the same night.
+import browser
+import router
+import widgets/dialog
+import widgets/toasts
+import ./game
+import ./rules/acts { Act }
+import ./rules/deal { Night }
+
+pub action copy_link() {
+  skip if running
+
+  link = "{window.origin}/?act={game.show.act.name}&night={game.show.night}"
+  if await Clipboard.write(link) {
+    toasts.show("Link copied. Your friend will get the same ropes.", kind: :success)
+  } else {
+    toasts.show("Send your friend this link: {link}", duration: 0s)
+  }
+}
+
+task accept_invitation {
+  act_name = router.query("act") else return
+  invited = read_invitation(act_name, router.query("night") else "")
+
+  // The link is used up, so that a reload on some later night doesn't come back to this one.
+  router.replace("/")
+  (act, night) =
+    invited else return toasts.show("That link isn't for any night that we play.", kind: :warning)
+
+  current = game.show_in(act)
+  if current.night == night { return game.choose(act) }
+  if current.phase == :backstage {
+    detail = "You'd lose your unfinished night {current.night}."
+    is_sure = await dialog.confirm(
+      "Play night {night} of the {act.title}?",
+      detail: detail,
+      accept: "Play it",
+      decline: "Keep mine",
+    )
+    if not is_sure { return }
+  }
+
+  game.start(act, night)
+}
+
+fn read_invitation(act: Str, night: Str) -> (Act, Night)? {
+  (try Act.from_name(act), try Night.of(try night.to_int()))
+}
