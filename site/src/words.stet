@@ -1,5 +1,6 @@
 // The sentences that the page makes out of the game.
 import ./rules/acts { Act }
+import ./rules/masks { Mask }
 import ./rules/puzzle { Puzzle }
 import ./rules/ropes { Rope, max_pulls }
 import ./rules/roses { Feat }
@@ -8,6 +9,10 @@ import ./rules/shuffle { pegs }
 
 pub fn pulls(ropes: [Rope]) -> Text {
   if ropes.is_empty() { "nothing" } else { ropes.map(rope => rope.label).join(", ") }
+}
+
+pub fn partial_row(masks: [Mask?]) -> Text {
+  masks.map(mask => mask?.label else "unknown").join(", ")
 }
 
 // Says what has just happened, or why the player can't peek.

@@ -4,6 +4,8 @@ import ../rules/masks { Mask, Row }
 import ../rules/notes { Notes }
 import ../rules/ropes { Cue }
 import ../rules/shuffle { Peg, peg_count, pegs }
+import ../words
+import ./backward { Backward }
 import ./emblems { outline }
 import ./faces { Face }
 import ./threads { column_x, curve, row_width }
@@ -26,6 +28,7 @@ pub view Forecast() {
       <Braid notes={game.show.notes} cue={game.show.cue} tear={game.show.tear()}/>
       <Outcome notes={game.show.notes} cue={game.show.cue} request={game.show.request()}/>
     </svg>
+    <Backward/>
   </section>
 }
 
@@ -77,9 +80,8 @@ view Braid(notes: Notes, cue: Cue, tear: Peg) {
 
 view Outcome(notes: Notes, cue: Cue, request: Row) {
   live expected = pegs.map(peg => notes.forecast(peg, cue))
-  live names = @expected.map(mask => mask?.label else "unknown").join(", ")
 
-  <g id="expected" role="img" aria-label="Expected: {@names}">
+  <g id="expected" role="img" aria-label="Expected: {words.partial_row(@expected)}">
     for peg in pegs {
       x = column_x(peg)
       if @expected[peg] == request.masks[peg] {

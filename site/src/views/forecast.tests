@@ -24,3 +24,11 @@ test "the line of sight ends at the peg that a peek would ask about" {
   tie(tab, "Moon", "7 to 3")
   expect tab.attribute(css(".asking"), "x") == "260"
 }
+
+test "working backward shows the row that each rope would finish from" {
+  tab = open_tab("/")
+  tab.click("Work backward")
+  tie(tab, "Star", "1 to 2, 2 to 3, 3 to 1")
+  expect label(tab, "#before-star")
+    == "Before Star: Fright, Rage, Love, unknown, unknown, unknown, unknown"
+}
