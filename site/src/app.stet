@@ -3,6 +3,7 @@ import widgets/tabs
 import widgets/toasts
 import widgets/tooltips
 import ./game
+import ./keyboard
 import ./views/desk { Desk }
 import ./views/forecast { Forecast }
 import ./views/marquee { Marquee }
@@ -14,7 +15,7 @@ import ./views/stage { Stage }
 import ./views/wings { Wings }
 
 view Page() {
-  <main class="dark">
+  <main class="dark" on.keydown={keyboard.press(event)}>
     <Marquee/>
     <tabs.Panel id="acts" class="house">
       <div>

@@ -1,10 +1,14 @@
 // The top of the page, with the choice of act and what the player has.
+import icons { Icon }
 import widgets/tabs
 import ../game
 import ../rules/acts { Act }
+import ./help { Help }
 import ./ovation { Rose }
 
 pub view Marquee() {
+  var shows_help = false
+
   <header>
     <h1>"Masks " <i>"Behind the"</i> " Curtain"</h1>
     <tabs.Tabs
@@ -25,5 +29,16 @@ pub view Marquee() {
       </p>
       <p id="purse">{game.show.coins.with_noun("coin", "coins")}</p>
     </div>
+    <div class="tools">
+      <button
+        class="ghost icon"
+        aria-label="How to play"
+        data-tip="How to play"
+        on.click={@shows_help = true}
+      >
+        <Icon name={icons.circle_question_mark}/>
+      </button>
+    </div>
   </header>
+  if @shows_help { <Help on.close={@shows_help = false}/> }
 }
