@@ -1,6 +1,7 @@
 // The page's state, and everything that changes it.
 import storage
 import widgets/dialog
+import ./orchestra
 import ./rules/acts { Act }
 import ./rules/advice { Advice, advise }
 import ./rules/deal { Night }
@@ -44,14 +45,14 @@ pub fn pull(rope: Rope) {
     return pull_in_sight(rope)
   }
 
-  if not @show.can_pull() { return }
-  @season.change(it => it.show().pull(rope))
-  @glimpse = none
-  tug(rope)
+  chain([rope])
 }
 
 pub fn chain(pulls: [Rope]) {
-  for rope in pulls { pull(rope) }
+  if not @show.can_chain(pulls) { return }
+  @season.change(it => for rope in pulls { it.show().pull(rope) })
+  @glimpse = none
+  if pulls.last() is some(rope) { tug(rope) }
 }
 
 pub fn take_back() { @season.change(it => it.show().take_back()) }
@@ -90,6 +91,7 @@ pub action raise_curtain() {
 
   clear_stage()
   @season.change(it => it.raise_curtain())
+  orchestra.finale(@show.is_triumph())
 }
 
 pub action play_answer() {
@@ -135,6 +137,7 @@ fn clear_stage() {
 action tug(rope: Rope) {
   restart if running
 
+  orchestra.pluck(rope)
   @tugged = rope
   await sleep(160ms)
   @tugged = none
@@ -143,6 +146,7 @@ action tug(rope: Rope) {
 action light_tear(mask: Mask) {
   restart if running
 
+  orchestra.announce(mask)
   @glimpse = mask
   await sleep(3s)
   @glimpse = none

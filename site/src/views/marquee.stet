@@ -2,6 +2,7 @@
 import icons { Icon }
 import widgets/tabs
 import ../game
+import ../orchestra
 import ../rules/acts { Act }
 import ./help { Help }
 import ./ovation { Rose }
@@ -30,6 +31,15 @@ pub view Marquee() {
       <p id="purse">{game.show.coins.with_noun("coin", "coins")}</p>
     </div>
     <div class="tools">
+      <button
+        class="ghost icon"
+        aria-label="Mute"
+        data-tip="Mute"
+        aria-pressed={orchestra.is_muted}
+        on.click={orchestra.toggle_mute()}
+      >
+        <Icon name={if orchestra.is_muted { icons.volume_x } else { icons.volume_2 }}/>
+      </button>
       <button
         class="ghost icon"
         aria-label="How to play"
