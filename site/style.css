@@ -23,6 +23,7 @@ main {
   color: var(--cream);
   background: none;
   display: grid;
+  grid-template-columns: minmax(0, 1fr);
   gap: 0.75rem;
   max-width: 84rem;
   margin-inline: auto;
@@ -68,7 +69,7 @@ h2, h3 { font-family: var(--font-heading) }
 .prompted { box-shadow: 0 0 0 2px #fff, 0 0 14px 3px #fff9; animation: beckon 0.9s infinite alternate }
 
 @keyframes beckon {
-  from { box-shadow: 0 0 0 1px #fff9, 0 0 2px #fff4 }
+  from { box-shadow: 0 0 0 2px #fffc, 0 0 4px #fff6 }
 }
 
 .rope-sun { --cord: #f6bd4f }
@@ -83,6 +84,16 @@ h2, h3 { font-family: var(--font-heading) }
 .mask-grief { --paint: #6cb8f0 }
 .mask-slumber { --paint: #b39cf5 }
 .mask-love { --paint: #f9a3cb }
+
+@media (max-width: 62rem) {
+  .house { grid-template-columns: repeat(2, minmax(0, 1fr)) }
+  .house > div { display: contents }
+  .theater, .notebook, .house aside { grid-column: 1 / -1 }
+}
+
+@media (max-width: 40rem) {
+  .house, .theater { grid-template-columns: minmax(0, 1fr) }
+}
 
 @media (prefers-reduced-motion: reduce) {
   *, ::before, ::after { animation: none !important; transition: none !important }

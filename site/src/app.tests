@@ -59,3 +59,18 @@ test "the ropes stop at eight pulls, which can be taken back" {
   tab.click("Take back all pulls")
   expect label(tab, "#pulls") == "Pulled: nothing"
 }
+
+test "the page fits a small phone, a tablet and a laptop" {
+  set_time_limit(120s)
+  tab = open_tab("/")
+  peek_after(tab, "Sun, Moon, Star, Sun, Moon, Star, Sun, Moon")
+  for width in [320, 700, 1000] {
+    tab.resize(width, 800)
+    expect not tab.overflows_horizontally(css("html"))
+  }
+}
+
+test "pressing things at random breaks nothing" {
+  set_time_limit(120s)
+  open_tab("/").run_random_steps(150)
+}

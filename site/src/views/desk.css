@@ -27,3 +27,8 @@ p { flex-basis: 100%; margin: 0; color: var(--dim) }
 }
 
 .pulls span:not(:empty) { border-style: solid; background: #140a0f }
+
+@media (max-width: 40rem) {
+  .choices, .choices button { flex: 1 1 auto }
+  p { min-height: 2lh }
+}

@@ -11,3 +11,9 @@ text { fill: var(--dim); font-size: 12px; font-weight: 700; text-anchor: middle 
 .asking { fill: var(--cream); font-size: 14px }
 .unknown { fill: none; stroke: #7a5d69; stroke-width: 1.5; stroke-dasharray: 3 3 }
 .match { fill: #8fdc9b22; stroke: var(--right) }
+
+.spare-ropes { display: none; grid-template-columns: repeat(4, 1fr); gap: 0.4rem; margin-top: 0.5rem }
+
+@media (max-width: 62rem) {
+  .spare-ropes { display: grid }
+}

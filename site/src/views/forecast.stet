@@ -2,11 +2,11 @@
 import ../game
 import ../rules/masks { Mask, Row }
 import ../rules/notes { Notes }
-import ../rules/ropes { Cue }
+import ../rules/ropes { Cue, Rope }
 import ../rules/shuffle { Peg, peg_count, pegs }
 import ../words
 import ./backward { Backward }
-import ./emblems { outline }
+import ./emblems { Emblem, outline }
 import ./faces { Face }
 import ./threads { column_x, curve, row_width }
 
@@ -28,8 +28,30 @@ pub view Forecast() {
       <Braid notes={game.show.notes} cue={game.show.cue} tear={game.show.tear()}/>
       <Outcome notes={game.show.notes} cue={game.show.cue} request={game.show.request()}/>
     </svg>
+    <SpareRopes/>
     <Backward/>
   </section>
+}
+
+// On a small screen the stage is a long way off, so the ropes can be pulled from here too.
+view SpareRopes() {
+  <div class="spare-ropes">
+    for rope in Rope.all {
+      <button
+        aria-label="Try {rope.label}"
+        disabled={not game.show.can_pull()}
+        on.click={game.pull(rope)}
+      >
+        <Emblem rope={rope}/>
+      </button>
+    }
+    <button
+      disabled={game.show.phase == :over or game.show.cue.is_empty()}
+      on.click={game.take_back()}
+    >
+      "Undo"
+    </button>
+  </div>
 }
 
 view Braid(notes: Notes, cue: Cue, tear: Peg) {

@@ -32,3 +32,10 @@ test "working backward shows the row that each rope would finish from" {
   expect label(tab, "#before-star")
     == "Before Star: Fright, Rage, Love, unknown, unknown, unknown, unknown"
 }
+
+test "on a phone, the ropes can be pulled from beside the forecast" {
+  tab = open_tab("/")
+  tab.resize(390, 800)
+  for button in ["Try Moon", "Try Sun", "Undo", "Try Star"] { tab.click(button) }
+  expect label(tab, "#pulls") == "Pulled: Moon, Star"
+}

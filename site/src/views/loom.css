@@ -24,3 +24,7 @@ button:enabled:hover span { border-color: var(--cream) }
 .tied span { border-color: var(--cord); color: var(--cord) }
 .torn span { background: #7c1428 }
 [aria-pressed="true"] span { background: var(--cord); color: var(--hollow) }
+
+@media (max-width: 40rem) {
+  svg { height: 3.2rem }
+}

@@ -17,3 +17,14 @@ b { color: var(--brass); font-family: var(--font-heading) }
   border-radius: 50%;
   background: radial-gradient(#f8dc8e 42%, #a97a26 46% 52%, var(--brass) 56%);
 }
+
+@media (max-width: 70rem) {
+  header { column-gap: 0.5rem }
+  h1 { flex: 1 0 calc(100% - 7rem) }
+  .acts, .row { order: 1 }
+}
+
+@media (max-width: 40rem) {
+  .acts, .row { flex: 1 0 100%; justify-content: space-between }
+  b { display: none }
+}

@@ -18,3 +18,14 @@ svg { flex: none; width: 3rem }
 .hood { fill: #b9852f }
 .inside { fill: var(--hollow) }
 .eyes { stroke: var(--cream); stroke-width: 4; stroke-linecap: round }
+
+/* On a small screen the ropes and the notes are far apart, so the prompter follows the player. */
+@media (max-width: 62rem) {
+  aside.speaking { position: sticky; inset-block: 0.4rem; z-index: 1; box-shadow: 0 0 18px #000 }
+}
+
+@media (max-width: 40rem) {
+  aside.speaking { min-height: 6.8rem }
+  p { font-size: 0.95rem }
+  svg { width: 2rem }
+}

@@ -14,3 +14,7 @@ text { font-family: var(--font-heading); text-anchor: middle }
   from { rotate: -1.6deg }
   to { rotate: 1.6deg }
 }
+
+@media (max-width: 40rem) {
+  .name, .caption { font-size: 24px }
+}

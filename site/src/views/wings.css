@@ -45,3 +45,10 @@ circle { fill: var(--hollow); stroke: var(--cord); stroke-width: 3 }
 @keyframes shimmer {
   from { filter: drop-shadow(0 0 1px #fff) }
 }
+
+/* On a phone, the ropes hang from the front of the stage. */
+@media (max-width: 40rem) {
+  .wings { border-top: 2px solid #6b4c2a; border-left: 0 }
+  .rope { flex-direction: row; justify-content: center; gap: 0.4rem; padding: 0.8rem 0 }
+  svg { width: 2.1rem }
+}
