@@ -1,10 +1,10 @@
-import test_tabs { css, open_tab, wait }
-import ./playing { label, peek_after, pull, text }
+import test_tabs { css, wait }
+import ./playing { label, open_page, peek_after, pull, text }
 
 with test_tabs
 
 test "the page opens on the masks and the request" {
-  tab = open_tab("/")
+  tab = open_page("/")
   expect tab.attribute(css("#on-stage"), "aria-label")
     == "On stage: Rage, Mischief, Joy, Fright, Grief, Slumber, Love"
   expect tab.attribute(css("#request"), "aria-label")
@@ -12,7 +12,7 @@ test "the page opens on the masks and the request" {
 }
 
 test "a pull drops the curtain, and shows nothing for free" {
-  tab = open_tab("/")
+  tab = open_page("/")
   expect tab.is_visible(css("#on-stage"))
   pull(tab, "Sun")
   wait(1s)
@@ -22,7 +22,7 @@ test "a pull drops the curtain, and shows nothing for free" {
 }
 
 test "a peek costs a coin, shows one mask for a moment, and rehangs the row" {
-  tab = open_tab("/")
+  tab = open_page("/")
   peek_after(tab, "Star, Sun, Moon")
   expect tab.count(css("#tear .mask-fright")) == 1
   expect text(tab, "#news")
@@ -34,7 +34,7 @@ test "a peek costs a coin, shows one mask for a moment, and rehangs the row" {
 }
 
 test "the tear goes dark as soon as a rope is pulled" {
-  tab = open_tab("/")
+  tab = open_page("/")
   peek_after(tab, "Sun")
   expect label(tab, "#tear") == "Through the tear: Rage"
   pull(tab, "Moon")
@@ -42,7 +42,7 @@ test "the tear goes dark as soon as a rope is pulled" {
 }
 
 test "the same peek can't be paid for twice" {
-  tab = open_tab("/")
+  tab = open_page("/")
   peek_after(tab, "Moon")
   expect tab.is_disabled("Peek")
   pull(tab, "Moon")
@@ -51,7 +51,7 @@ test "the same peek can't be paid for twice" {
 }
 
 test "the ropes stop at eight pulls, which can be taken back" {
-  tab = open_tab("/")
+  tab = open_page("/")
   pull(tab, "Sun, Moon, Star, Sun, Sun, Moon, Moon, Star")
   expect tab.is_disabled("Pull Sun")
   tab.click("Take back a pull")
@@ -62,7 +62,7 @@ test "the ropes stop at eight pulls, which can be taken back" {
 
 test "the page fits a small phone, a tablet and a laptop" {
   set_time_limit(120s)
-  tab = open_tab("/")
+  tab = open_page("/")
   peek_after(tab, "Sun, Moon, Star, Sun, Moon, Star, Sun, Moon")
   for width in [320, 700, 1000] {
     tab.resize(width, 800)
@@ -72,5 +72,5 @@ test "the page fits a small phone, a tablet and a laptop" {
 
 test "pressing things at random breaks nothing" {
   set_time_limit(120s)
-  open_tab("/").run_random_steps(150)
+  open_page("/").run_random_steps(150)
 }

@@ -1,10 +1,10 @@
-import test_tabs { css, open_tab, role, wait }
-import ./playing { label, peek_after, raise_anyway, text }
+import test_tabs { css, role, wait }
+import ./playing { label, open_page, peek_after, raise_anyway, text }
 
 with test_tabs
 
 test "a show survives a reload, and a visit to another act" {
-  tab = open_tab("/")
+  tab = open_page("/")
   peek_after(tab, "Sun")
   playing.tie(tab, "Sun", "1 to 3")
   playing.pull(tab, "Star")
@@ -19,7 +19,7 @@ test "a show survives a reload, and a visit to another act" {
 }
 
 test "neither a glimpse nor a half-tied thread follows the player to another act" {
-  tab = open_tab("/")
+  tab = open_page("/")
   peek_after(tab, "Sun")
   tab.click("Sun from peg 1")
   expect tab.count(css("#tear .face")) == 1
@@ -31,7 +31,7 @@ test "neither a glimpse nor a half-tied thread follows the player to another act
 }
 
 test "roses are kept, and the next night starts afresh" {
-  tab = open_tab("/")
+  tab = open_page("/")
   peek_after(tab, "Sun")
   playing.pull(tab, "Star, Star, Moon, Sun, Star")
   raise_anyway(tab)
@@ -42,7 +42,7 @@ test "roses are kept, and the next night starts afresh" {
 }
 
 test "two tabs share one show, and a stale yes doesn't raise the curtain" {
-  (first, second) = (open_tab("/"), open_tab("/"))
+  (first, second) = (open_page("/"), open_page("/"))
   playing.pull(first, "Moon")
   first.click("Raise the curtain")
   playing.pull(second, "Star")
@@ -53,7 +53,7 @@ test "two tabs share one show, and a stale yes doesn't raise the curtain" {
 }
 
 test "a save that breaks a rule is set aside" {
-  tab = open_tab("/")
+  tab = open_page("/")
   peek_after(tab, "Sun")
   saved = tab.stored(:local, "season") else panic("nothing was saved")
   (honest, forged) = each(
@@ -67,7 +67,7 @@ test "a save that breaks a rule is set aside" {
 }
 
 test "the game goes on when nothing can be saved" {
-  tab = open_tab("/")
+  tab = open_page("/")
   tab.set_storage_full(true)
   peek_after(tab, "Sun, Moon")
   expect text(tab, ".journey") == "2 → 3"

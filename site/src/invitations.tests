@@ -1,15 +1,15 @@
-import test_tabs { open_tab }
-import ./playing { label, peek_after, pull, raise_anyway, text }
+import test_tabs
+import ./playing { label, open_page, peek_after, pull, raise_anyway, text }
 
 with test_tabs
 
 test "a friend who opens the link gets the same night" {
-  tab = open_tab("/?act=premiere&night=1001")
+  tab = open_page("/?act=premiere&night=1001")
   pull(tab, "Sun")
   raise_anyway(tab)
   tab.click("Challenge a friend")
   expect (tab.copied() else "").ends_with("/?act=premiere&night=1001")
-  friend = open_tab("/?act=premiere&night=1001", browser: "friend")
+  friend = open_page("/?act=premiere&night=1001", browser: "friend")
   expect label(friend, "#request") == label(tab, "#request")
 
   // After the last night comes the first, and a reload doesn't go back to the link's.
@@ -19,7 +19,7 @@ test "a friend who opens the link gets the same night" {
 }
 
 test "a link asks before it replaces an unfinished night" {
-  tab = open_tab("/")
+  tab = open_page("/")
   peek_after(tab, "Sun")
   tab.visit("/?act=rehearsal&night=9")
   (answer, outcome) = each(("Keep mine", "Night 1 | 15 coins"), ("Play it", "Night 9 | 16 coins"))
@@ -28,7 +28,7 @@ test "a link asks before it replaces an unfinished night" {
 }
 
 test "a night that's played again keeps only its best roses" {
-  tab = open_tab("/")
+  tab = open_page("/")
   for pulls in ["Moon, Sun, Star", "Sun, Sun, Moon, Sun, Star"] {
     tab.visit("/?act=rehearsal&night=1")
     pull(tab, pulls)
@@ -39,7 +39,7 @@ test "a night that's played again keeps only its best roses" {
 }
 
 test "a broken link says so" {
-  tab = open_tab(each("/?act=gala&night=1002", "/?act=gala", "/?act=opera&night=3"))
+  tab = open_page(each("/?act=gala&night=1002", "/?act=gala", "/?act=opera&night=3"))
   expect tab.is_visible("That link isn't for any night that we play.")
   expect text(tab, "[aria-selected=true], #night") == "I Rehearsal | Night 1"
 }

@@ -1,16 +1,16 @@
-import test_tabs { open_tab }
-import ./playing { label, text }
+import test_tabs
+import ./playing { label, open_page, text }
 
 with test_tabs
 
 test "the keys pull, take back and peek" {
-  tab = open_tab("/")
+  tab = open_page("/")
   for key in ["2", "2", "x", "3", "1", "1", "backspace", "2", "p", "p"] { tab.press(key) }
   expect text(tab, ".journey") == "4 → 3" and text(tab, "#purse") == "15 coins"
 }
 
 test "the help lists the act's roses, and the keys rest while it's open" {
-  tab = open_tab("/?act=matinee&night=1")
+  tab = open_page("/?act=matinee&night=1")
   tab.click("How to play")
   expect text(tab, "dialog ul li")
     == "Set the row | Use 13 peeks or fewer | Take only 4 pulls, unprompted"

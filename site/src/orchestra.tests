@@ -1,4 +1,5 @@
 import test_tabs { open_tab }
+import ./playing { peek_after, pull, raise_anyway, text }
 
 test "muting lasts through a reload" with test_tabs {
   tab = open_tab("/")
@@ -6,4 +7,13 @@ test "muting lasts through a reload" with test_tabs {
   tab.click("Mute")
   tab.reload()
   expect tab.attribute("Mute", "aria-pressed") == "true"
+}
+
+test "a night can be played with the sound on" with test_tabs {
+  set_time_limit(120s)
+  tab = open_tab("/")
+  peek_after(tab, "Sun")
+  pull(tab, "Moon, Sun, Star")
+  raise_anyway(tab)
+  expect text(tab, "#verdict") == "Bravo!"
 }

@@ -6,7 +6,14 @@
 //   Star swaps pegs 2 and 4, and 6 and 7.
 //
 // The tear is at peg 3, and Moon, Sun, Star sets the requested row.
-import test_tabs { BrowserTab, css, wait }
+import test_tabs { BrowserTab, css, open_tab, wait }
+
+// A test that makes a sound has to move to Chromium, which is much slower.
+pub fn open_page(address: Str, browser: Str = "tab") -> BrowserTab {
+  tab = open_tab(address, browser: browser)
+  tab.store(:local, "muted", "true")
+  tab
+}
 
 pub fn pull(tab: BrowserTab, ropes: Str) {
   for rope in ropes.split_text(", ") { tab.click("Pull {rope}") }

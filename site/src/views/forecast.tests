@@ -1,10 +1,10 @@
-import test_tabs { css, open_tab }
-import ../playing { label, pull, text, tie }
+import test_tabs { css }
+import ../playing { label, open_page, pull, text, tie }
 
 with test_tabs
 
 test "the forecast follows the notes, even false ones, and never the secret" {
-  tab = open_tab("/")
+  tab = open_page("/")
   pull(tab, "Sun, Moon")
   expect tab.count(css(".unknown")) == 7 and tab.count(css(".strand")) == 0
   tie(tab, "Sun", "1 to 2, 5 to 4, 7 to 7")
@@ -18,7 +18,7 @@ test "the forecast follows the notes, even false ones, and never the secret" {
 }
 
 test "the line of sight ends at the peg that a peek would ask about" {
-  tab = open_tab("/")
+  tab = open_page("/")
   pull(tab, "Sun, Moon")
   expect tab.attribute(css(".asking"), "x") == "100"
   tie(tab, "Moon", "7 to 3")
@@ -26,7 +26,7 @@ test "the line of sight ends at the peg that a peek would ask about" {
 }
 
 test "working backward shows the row that each rope would finish from" {
-  tab = open_tab("/")
+  tab = open_page("/")
   tab.click("Work backward")
   tie(tab, "Star", "1 to 2, 2 to 3, 3 to 1")
   expect label(tab, "#before-star")
@@ -34,7 +34,7 @@ test "working backward shows the row that each rope would finish from" {
 }
 
 test "on a phone, the ropes can be pulled from beside the forecast" {
-  tab = open_tab("/")
+  tab = open_page("/")
   tab.resize(390, 800)
   for button in ["Try Moon", "Try Sun", "Undo", "Try Star"] { tab.click(button) }
   expect label(tab, "#pulls") == "Pulled: Moon, Star"

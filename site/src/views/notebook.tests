@@ -1,12 +1,12 @@
-import test_tabs { BrowserTab, css, open_blank_tab, open_tab }
-import ../playing { label, tie }
+import test_tabs { BrowserTab, css, open_blank_tab }
+import ../playing { label, open_page, tie }
 
 with test_tabs
 
 fn sun_threads(tab: BrowserTab) -> Text { label(tab, ".rope-sun .loom svg") }
 
 test "a thread is tied by pressing its ends in either order" {
-  tab = open_tab("/")
+  tab = open_page("/")
   tie(tab, "Sun", "1 to 3")
   expect tab.attribute(css(".loom .thread"), "d") == "M20 0C20 36 100 36 100 72"
   tab.click("Sun to peg 2")
@@ -16,7 +16,7 @@ test "a thread is tied by pressing its ends in either order" {
 }
 
 test "a half-tied thread is dropped by a second press or by Escape" {
-  tab = open_tab("/")
+  tab = open_page("/")
   tab.click("Sun from peg 1")
   if each(true, false) { tab.click("Sun from peg 1") } else { tab.press("escape") }
   tab.click("Sun to peg 2")
@@ -24,7 +24,7 @@ test "a half-tied thread is dropped by a second press or by Escape" {
 }
 
 test "a thread can be replaced, or cut from either end" {
-  tab = open_tab("/")
+  tab = open_page("/")
   tie(tab, "Sun", "1 to 3, 2 to 3, 5 to 6")
   expect sun_threads(tab) == "Sun: 2 to 3, 5 to 6"
   tab.click(each("Sun from peg 2", "Sun to peg 3"))
@@ -34,7 +34,7 @@ test "a thread can be replaced, or cut from either end" {
 
 test "a drag ties a thread, and leaves no peg held" {
   set_time_limit(120s)
-  tab = open_tab("/")
+  tab = open_page("/")
   tab.resize(1280, 1100)
 
   expect tab.bounding_box("Sun from peg 2").y < tab.bounding_box("Sun to peg 7").y
@@ -61,7 +61,7 @@ test "a finger's drag ties nothing if it's interrupted or ends off the card" {
 }
 
 test "the rest of a rope can be tied once there's only one way, even a mistaken one" {
-  tab = open_tab("/")
+  tab = open_page("/")
   tie(tab, "Sun", "1 to 3")
   expect not tab.is_visible("Tie the rest of Sun")
   tie(tab, "Sun", "4 to 5")

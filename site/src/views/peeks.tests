@@ -1,10 +1,10 @@
-import test_tabs { css, open_tab }
-import ../playing { label, peek_after, pull, text, tie }
+import test_tabs { css }
+import ../playing { label, open_page, peek_after, pull, text, tie }
 
 with test_tabs
 
 test "peeks are listed newest first, and checked against the notes" {
-  tab = open_tab("/")
+  tab = open_page("/")
   peek_after(tab, "Moon")
   peek_after(tab, "Star, Moon")
   expect text(tab, ".journey") == "6 → 3 | 7 → 3"
@@ -16,7 +16,7 @@ test "peeks are listed newest first, and checked against the notes" {
 }
 
 test "pressing a peek chains all of its pulls on, or none if they wouldn't fit" {
-  tab = open_tab("/")
+  tab = open_page("/")
   peek_after(tab, "Star, Sun, Moon")
   pull(tab, "Moon, Moon")
   tab.double_click(css(".peeks button"))

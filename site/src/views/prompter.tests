@@ -1,5 +1,5 @@
-import test_tabs { BrowserTab, css, open_tab }
-import ../playing { label, peek_after, pull, text, tie }
+import test_tabs { BrowserTab, css }
+import ../playing { label, open_page, peek_after, pull, text, tie }
 
 with test_tabs
 
@@ -27,7 +27,7 @@ fn follow_prompt(tab: BrowserTab) -> Bool {
 
 test "a newcomer who does what the prompter says wins all three roses" {
   set_time_limit(120s)
-  tab = open_tab("/")
+  tab = open_page("/")
   while follow_prompt(tab) {}
   expect text(tab, "#prompt")
     .starts_with("Your notes can make the row in 3 pulls. Begin with Moon, and")
@@ -38,7 +38,7 @@ test "a newcomer who does what the prompter says wins all three roses" {
 }
 
 test "the prompter points at each control in turn, until it's hushed" {
-  tab = open_tab("/")
+  tab = open_page("/")
   expect label(tab, ".prompted") == "Pull Sun"
   pull(tab, "Sun")
   expect label(tab, ".prompted") == "Peek"

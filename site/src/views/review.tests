@@ -1,12 +1,12 @@
-import test_tabs { css, open_tab, wait }
-import ../playing { label, pull, raise_anyway, text, tie, tie_true_threads }
+import test_tabs { css, wait }
+import ../playing { label, open_page, pull, raise_anyway, text, tie, tie_true_threads }
 
 with test_tabs
 
 const requested = "On stage: Love, Fright, Rage, Joy, Mischief, Grief, Slumber"
 
 test "the right row is a triumph, and sure notes need no second thought" {
-  tab = open_tab("/")
+  tab = open_page("/")
   tie_true_threads(tab)
   pull(tab, "Moon, Sun, Star")
   expect text(tab, "#matches") == "7 of 7 in the right place"
@@ -17,7 +17,7 @@ test "the right row is a triumph, and sure notes need no second thought" {
 }
 
 test "a wrong row ends the night, and the ropes are revealed" {
-  tab = open_tab("/")
+  tab = open_page("/")
   tie(tab, "Sun", "1 to 3, 2 to 2")
   pull(tab, "Moon, Sun")
   raise_anyway(tab)
@@ -31,7 +31,7 @@ test "a wrong row ends the night, and the ropes are revealed" {
 }
 
 test "someone who isn't sure can leave the curtain down" {
-  tab = open_tab("/")
+  tab = open_page("/")
   pull(tab, "Moon, Sun, Star")
   tab.click("Raise the curtain")
   tab.click("Not yet")
@@ -40,7 +40,7 @@ test "someone who isn't sure can leave the curtain down" {
 }
 
 test "afterward the ropes work in plain sight, but can't change the verdict" {
-  tab = open_tab("/")
+  tab = open_page("/")
   pull(tab, "Moon, Sun")
   raise_anyway(tab)
   pull(tab, "Star")
@@ -49,7 +49,7 @@ test "afterward the ropes work in plain sight, but can't change the verdict" {
 }
 
 test "the answer plays from the opening row, and stops if the next night begins" {
-  tab = open_tab("/")
+  tab = open_page("/")
   opening = label(tab, "#on-stage")
   pull(tab, "Sun")
   raise_anyway(tab)
