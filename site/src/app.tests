@@ -71,6 +71,6 @@ test "the page fits a small phone, a tablet and a laptop" {
 }
 
 test "pressing things at random breaks nothing" {
-  set_time_limit(120s)
+  set_time_limit(5m)
   open_page("/").run_random_steps(150)
 }

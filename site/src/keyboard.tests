@@ -1,5 +1,5 @@
 import test_tabs
-import ./playing { label, open_page, text }
+import ./playing { label, open_page, peek_after, text }
 
 with test_tabs
 
@@ -13,9 +13,16 @@ test "the help lists the act's roses, and the keys rest while it's open" {
   tab = open_page("/?act=matinee&night=1")
   tab.click("How to play")
   expect text(tab, "dialog ul li")
-    == "Set the row | Use 13 peeks or fewer | Take only 4 pulls, unprompted"
+    == "Set the row | Use 13 peeks or fewer | Finish in 4 pulls, unprompted"
   tab.press("1")
   tab.click("To the stage")
   tab.press("2")
   expect label(tab, "#pulls") == "Pulled: Moon"
+}
+
+test "the keys still work when the focused button has just been disabled" {
+  tab = open_page("/")
+  peek_after(tab, "Sun")
+  tab.press("3")
+  expect label(tab, "#pulls") == "Pulled: Star"
 }

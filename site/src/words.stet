@@ -17,6 +17,10 @@ pub fn partial_row(masks: [Mask?]) -> Text {
 
 // Says what has just happened, or why the player can't peek.
 pub fn news(show: Show) -> Text {
+  if show.expected_matches() == pegs.size {
+    return "By your notes, this is the row. Raise the curtain!"
+  }
+
   tear = show.tear() + 1
   match show.peek_refusal() {
     some(:show_is_over) => "The show is over."
@@ -26,7 +30,7 @@ pub fn news(show: Show) -> Text {
     some(:nothing_pulled) => if show.peeks.last() is some(peek) {
       "You saw {peek.mask.label}, carried from peg {peek.mask.home + 1} to peg {tear}. The masks are back in the opening row."
     } else {
-      "Each rope shuffles the masks in its own secret way. Pull one, then peek through the tear at peg {tear}."
+      "Each rope shuffles the masks in its own secret way. Learn how through a tear at peg {tear}, then set the row without looking."
     }
     none if not show.can_pull() =>
       "{max_pulls} pulls is the most that you can make. Peek, or take some back."
@@ -48,7 +52,7 @@ pub fn feat(kind: Feat, act: Act) -> Text {
   match kind {
     :row => "Set the row"
     :thrift => "Use {act.par} peeks or fewer"
-    :flair if act.is_tutorial() => "Take only {act.pulls} pulls"
-    :flair => "Take only {act.pulls} pulls, unprompted"
+    :flair if act.is_tutorial() => "Finish in {act.pulls} pulls"
+    :flair => "Finish in {act.pulls} pulls, unprompted"
   }
 }

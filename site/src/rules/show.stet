@@ -73,7 +73,11 @@ pub fn Show.rewind(edit self, count: Size) {
   if @phase != :over { @cue.truncate(count) }
 }
 
-pub fn Show.take_back(edit self) { @rewind(max(@cue.size - 1, 0)) }
+pub fn Show.take_back(edit self) {
+  claim identical(self, Show { ..old self, cue: @cue })
+
+  @rewind(max(@cue.size - 1, 0))
+}
 
 // A peek that could tell the player nothing new is refused, so that a slip doesn't cost a coin.
 pub fn Show.peek_refusal(self) -> PeekRefusal? {
@@ -152,4 +156,8 @@ pub fn Show.raise_curtain(edit self) {
 // The row that the curtain rose on, if it has.
 pub fn Show.final_row(self) -> Row? { @revealed()?.rigging.row_after(@cue) }
 
-pub fn Show.is_triumph(self) -> Bool { @final_row() == @puzzle.request }
+pub fn Show.is_triumph(self) -> Bool {
+  claim result == (@phase == :over and @puzzle.rigging.row_after(@cue) == @puzzle.request)
+
+  @final_row() == @puzzle.request
+}

@@ -24,7 +24,7 @@ pub view Help(on.close) {
       </li>
       <li>
         <b>"Chain your pulls. "</b>
-        "Sun is now your periscope on peg 5. Pull Moon and then Sun, and you'll see what Moon put there."
+        "Sun is now your periscope on peg 5. Pull Moon and then Sun, and you'll see what Moon put there. Under “By your notes”, a red ribbon runs back from the tear to the peg that you're looking at."
       </li>
       <li>
         <b>"Read the tags. "</b>

@@ -1,6 +1,6 @@
 .cards {
   display: grid;
-  grid-template-columns: repeat(auto-fit, minmax(14rem, 1fr));
+  grid-template-columns: repeat(3, minmax(0, 1fr));
   gap: 0.5rem;
 }
 
@@ -11,3 +11,7 @@ h3 { display: flex; flex: 1; align-items: center; gap: 0.35rem; margin: 0; color
 small { color: var(--cream); font: italic 0.92rem / 1 var(--font-heading) }
 button { flex: none }
 .rest { background: var(--cord); color: var(--hollow) }
+
+@media (max-width: 46rem) {
+  .cards { grid-template-columns: minmax(0, 1fr) }
+}

@@ -15,7 +15,7 @@ pub view Peeks() {
       }
     </header>
     if game.show.peeks.is_empty() {
-      <p class="none">"Nothing yet. What you see through the tear is written down here."</p>
+      <p class="none">"What you see through the tear is written down here."</p>
     } else {
       <ol reversed>
         for at, peek in reverse game.show.peeks key at {

@@ -34,7 +34,7 @@ test "a newcomer who does what the prompter says wins all three roses" {
   pull(tab, "Moon, Sun, Star")
   tab.click("Raise the curtain")
   expect text(tab, "#verdict") == "Bravo!"
-  expect text(tab, ".earned") == "Set the row | Use 11 peeks or fewer | Take only 3 pulls"
+  expect text(tab, ".earned") == "Set the row | Use 11 peeks or fewer | Finish in 3 pulls"
 }
 
 test "the prompter points at each control in turn, until it's hushed" {
@@ -50,4 +50,12 @@ test "the prompter points at each control in turn, until it's hushed" {
   expect label(tab, ".prompted.to") == "Sun to peg 3"
   tab.click("Hush")
   expect tab.count(css(".prompted")) == 0 and text(tab, "#prompt") == "The prompter is dozing."
+}
+
+test "in a later act, the prompter names its price and then helps" {
+  tab = open_page("/?act=gala&night=1")
+  expect text(tab, "#prompt").ends_with("it will cost you a rose.")
+  tab.click("Wake the prompter")
+  for _ in 0..4 { expect follow_prompt(tab) }
+  expect text(tab, ".verdict") == "noted | noted"
 }

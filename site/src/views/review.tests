@@ -10,6 +10,7 @@ test "the right row is a triumph, and sure notes need no second thought" {
   tie_true_threads(tab)
   pull(tab, "Moon, Sun, Star")
   expect text(tab, "#matches") == "7 of 7 in the right place"
+  expect text(tab, "#news") == "By your notes, this is the row. Raise the curtain!"
   tab.click("Raise the curtain")
   expect text(tab, "#verdict") == "Bravo!" and tab.count(css("#ovation")) == 1
   expect text(tab, "#review") == "You set the row with Moon, Sun, Star, after 0 peeks."
