@@ -115,9 +115,13 @@ view Outcome(notes: Notes, cue: Cue, request: Row) {
         <ellipse class="unknown" cx={x} cy="226" rx="13" ry="17"/>
         <text x={x} y="230">"?"</text>
       }
-      <SmallFace mask={request.masks[peg]} peg={peg} y={283}/>
     }
     <text class="margin" transform="translate(-10 226) rotate(-90)">"NOW"</text>
+  </g>
+  <g id="asked" aria-hidden="true">
+    for peg in pegs {
+      <SmallFace mask={request.masks[peg]} peg={peg} y={283}/>
+    }
     <text class="margin" transform="translate(-10 281) rotate(-90)">"ASKED"</text>
   </g>
 }
