@@ -66,7 +66,7 @@ h2, h3 { font-family: var(--font-heading) }
 .panel > header p { margin: 0; color: var(--dim); font-size: 0.82rem }
 
 /* The control that the prompter is pointing at. */
-.prompted { box-shadow: 0 0 0 2px #fff, 0 0 14px 3px #fff9; animation: beckon 0.9s infinite alternate }
+.prompted { box-shadow: 0 0 0 2px #fff, 0 0 14px 3px #fff9; animation: beckon 0.7s 5 alternate }
 
 @keyframes beckon {
   from { box-shadow: 0 0 0 2px #fffc, 0 0 4px #fff6 }

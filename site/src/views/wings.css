@@ -40,7 +40,7 @@ svg {
 circle { fill: var(--hollow); stroke: var(--cord); stroke-width: 3 }
 
 .rope.prompted { animation: none; box-shadow: none }
-.rope.prompted svg { filter: drop-shadow(0 0 7px #fff); animation: shimmer 0.9s infinite alternate }
+.rope.prompted svg { filter: drop-shadow(0 0 7px #fff); animation: shimmer 0.7s 5 alternate }
 
 @keyframes shimmer {
   from { filter: drop-shadow(0 0 1px #fff) }
