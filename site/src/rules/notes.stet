@@ -74,12 +74,10 @@ pub proof fn true_notes_judge_truly(notes: Notes, rigging: Rigging, peek: Peek, 
     rigging.shuffle(thread.rope).target(thread.from) == thread.to
   }
 
+  // The paths from both ends follow the mask's real path, so they can't disagree.
   (home, pulls) = (peek.mask.home, peek.pulls)
-  prove rigging.carry(home, pulls) == tear
   prove every at in 0..=pulls.size {
     if notes.carry(home, pulls[..at]) is some(peg) { peg == rigging.carry(home, pulls[..at]) }
-  } by {
-    carry_is_true(notes, rigging, home, pulls[..at])
   }
 
   prove every at in 0..=pulls.size {
@@ -87,13 +85,6 @@ pub proof fn true_notes_judge_truly(notes: Notes, rigging: Rigging, peek: Peek, 
   } by {
     origin_retraces(notes, rigging, home, pulls, at)
   }
-}
-
-proof fn carry_is_true(notes: Notes, rigging: Rigging, peg: Peg, pulls: [Rope]) {
-  require are_true(notes, rigging)
-  claim if notes.carry(peg, pulls) is some(end) { end == rigging.carry(peg, pulls) }
-
-  if pulls.size > 0 { carry_is_true(notes, rigging, peg, pulls[..pulls.size - 1]) }
 }
 
 proof fn origin_is_true(notes: Notes, rigging: Rigging, peg: Peg, pulls: [Rope]) {

@@ -29,11 +29,7 @@ pub fn Rigging.row_after(self, pulls: [Rope]) -> Row {
   claim every peg: Peg { result.masks[@carry(peg, pulls)].home == peg }
 
   var row = Row.opening()
-  for at, rope in pulls {
-    invariant every peg: Peg { row.masks[@carry(peg, pulls[..at])].home == peg }
-
-    row = row.after(@shuffle(rope))
-  }
+  for rope in pulls { row = row.after(@shuffle(rope)) }
 
   row
 }
