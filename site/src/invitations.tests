@@ -18,6 +18,33 @@ test "a friend who opens the link gets the same night" {
   expect text(tab, "[aria-selected=true], #night") == "III Premiere | Night 1"
 }
 
+// rules/deal.tests pins every night, but not in the JavaScript that a browser runs.
+test "an old link leads to the puzzle that it always did" {
+  (link, request, answer) = each(
+    ("rehearsal&night=2", "Fright, Love, Rage, Mischief, Joy, Grief, Slumber", "Sun, Star, Moon"),
+    (
+      "matinee&night=77",
+      "Fright, Grief, Love, Joy, Slumber, Mischief, Rage",
+      "Sun, Sun, Star, Moon",
+    ),
+    (
+      "premiere&night=500",
+      "Grief, Rage, Slumber, Fright, Love, Mischief, Joy",
+      "Star, Sun, Moon, Star, Star",
+    ),
+    (
+      "gala&night=1001",
+      "Fright, Slumber, Joy, Rage, Love, Grief, Mischief",
+      "Moon, Sun, Sun, Star, Moon, Star",
+    ),
+  )
+  tab = open_page("/?act={link}")
+  expect label(tab, "#request") == "Requested: {request}"
+  pull(tab, answer)
+  raise_anyway(tab)
+  expect text(tab, "#verdict") == "Bravo!"
+}
+
 test "a link asks before it replaces an unfinished night" {
   tab = open_page("/")
   peek_after(tab, "Sun")
