@@ -1,5 +1,5 @@
 import test_tabs { BrowserTab, css, open_blank_tab }
-import ../playing { label, open_page, tie }
+import ../playing { label, open_page, text, tie }
 
 with test_tabs
 
@@ -68,4 +68,15 @@ test "the rest of a rope can be tied once there's only one way, even a mistaken 
   tab.click("Tie the rest of Sun")
   expect sun_threads(tab) == "Sun: 1 to 3, 2 to 2, 3 to 1, 4 to 5, 5 to 4, 6 to 6, 7 to 7"
   expect not tab.is_visible("Tie the rest of Sun")
+}
+
+test "each rope's card has that rope's tag" {
+  (act, tags) = each(
+    ("rehearsal", ["swaps two pairs", "swaps two pairs", "swaps two pairs"]),
+    ("matinee", ["turns a ring of three", "swaps two pairs", "turns a ring of four"]),
+    ("premiere", ["turns a ring of five", "swaps three pairs", "turns two rings of three"]),
+    ("gala", ["has lost its tag", "has lost its tag", "has lost its tag"]),
+  )
+  tab = open_page("/?act={act}&night=1")
+  for at, rope in ["sun", "moon", "star"] { expect text(tab, ".rope-{rope} h3 small") == tags[at] }
 }
