@@ -14,4 +14,8 @@ pub fn Feat.is_earned(self, show: Show) -> Bool {
   }
 }
 
-pub fn roses_for(show: Show) -> Int { Feat.all.count(feat => feat.is_earned(show)) }
+pub fn roses_for(show: Show) -> Int {
+  claim if show.is_triumph() { 1 <= result <= 3 } else { result == 0 }
+
+  Feat.all.count(feat => feat.is_earned(show))
+}

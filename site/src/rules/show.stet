@@ -32,10 +32,25 @@ pub type Show {
   claim @coins >= 0 and @coins == @act.purse - @peeks.size
   // The tear never lies.
   claim every peek in @peeks { peek.mask == @puzzle.mask_at_tear(peek.pulls) }
+  claim every method { @continues(old self) }
 
 pub Show is Json
 
+// What stays true from one moment of a night to any later one.
+pub spec fn Show.continues(self, earlier: Show) -> Bool {
+  is_same_night = @act == earlier.act and @night == earlier.night
+  has_same_puzzle = identical(@puzzle, earlier.puzzle)
+  keeps_peeks = @peeks.size >= earlier.peeks.size and @peeks[..earlier.peeks.size] == earlier.peeks
+  remembers_help = earlier.prompter == :unasked or @prompter != :unasked
+  stays_over = earlier.phase != :over or identical(self, earlier)
+  is_same_night and has_same_puzzle and keeps_peeks and remembers_help and stays_over
+}
+
 pub fn Show.new(act: Act, night: Night) -> Show {
+  claim result.act == act and result.night == night and result.phase == :opening
+  claim identical(result.puzzle, deal(act, night))
+  claim result.cue.is_empty() and result.peeks.is_empty()
+
   prompter: Prompter = if act.is_tutorial() { :speaking } else { :unasked }
   Show { act, night, coins: act.purse, prompter, puzzle: deal(act, night) }
 }
@@ -47,6 +62,7 @@ pub fn Show.request(self) -> Row { @puzzle.request }
 // This is the only way to the ropes' secret.
 pub fn Show.revealed(self) -> Puzzle? {
   claim (result is none) == (@phase != :over)
+  claim if result is some(puzzle) { identical(puzzle, @puzzle) }
 
   if @phase == :over { @puzzle } else { none }
 }
@@ -60,6 +76,9 @@ pub fn Show.can_chain(self, pulls: [Rope]) -> Bool {
 pub fn Show.pull(edit self, rope: Rope) {
   claim identical(@puzzle, old @puzzle)
   claim if old @can_pull() { @cue == old @cue + [rope] } else { identical(self, old self) }
+  claim if old @phase != :over and old @cue.size < 8 {
+    @cue.size > old @cue.size and identical(self, Show { ..old self, cue: @cue, phase: :backstage })
+  }
 
   if not @can_pull() { return }
   @phase = :backstage
@@ -69,18 +88,23 @@ pub fn Show.pull(edit self, rope: Rope) {
 // Takes back all but the first `count` pulls.
 pub fn Show.rewind(edit self, count: Size) {
   claim identical(self, Show { ..old self, cue: @cue })
+  claim if @phase != :over { @cue == (old @cue)[..min(count, old @cue.size)] }
 
   if @phase != :over { @cue.truncate(count) }
 }
 
 pub fn Show.take_back(edit self) {
   claim identical(self, Show { ..old self, cue: @cue })
+  claim if @phase != :over and (old @cue).last() is some(rope) { @cue + [rope] == old @cue }
 
   @rewind(max(@cue.size - 1, 0))
 }
 
 // A peek that could tell the player nothing new is refused, so that a slip doesn't cost a coin.
 pub fn Show.peek_refusal(self) -> PeekRefusal? {
+  spec is_new = not @cue.is_empty() and every peek in @peeks { peek.pulls != @cue }
+  claim (result is none) == (@phase != :over and @coins > 0 and is_new)
+
   if @phase == :over { return :show_is_over }
   if @cue.is_empty() { return :nothing_pulled }
   if @peeks.first_where(peek => peek.pulls == @cue) is some(earlier) {
@@ -98,6 +122,12 @@ pub fn Show.peek(edit self) -> Mask? {
   claim if result is some(mask) {
     mask == @puzzle.rigging.row_after(old @cue).masks[@puzzle.tear] and @coins == old @coins - 1
   }
+
+  claim if result is some(mask) {
+    @peeks == old @peeks + [Peek { pulls: old @cue, mask }] and @cue.is_empty()
+  }
+
+  claim @phase == old @phase and identical(@notes, old @notes)
 
   if @peek_refusal() is not none { return none }
   mask = @puzzle.mask_at_tear(@cue)
