@@ -9,7 +9,7 @@ import ./rules/masks { Mask, Row }
 import ./rules/notes { Thread }
 import ./rules/ropes { Rope }
 import ./rules/season { Season }
-import ./rules/show { Show }
+import ./rules/show { Move, Show }
 import ./rules/shuffle { Peg, peg_count }
 
 live season = storage.slot("season", Season(), on.outside_change: clear_stage())
@@ -50,26 +50,26 @@ pub fn pull(rope: Rope) {
 
 pub fn chain(pulls: [Rope]) {
   if not @show.can_chain(pulls) { return }
-  @season.change(it => for rope in pulls { it.show().pull(rope) })
+  _ = play(:chain(pulls))
   @glimpse = none
   if pulls.last() is some(rope) { tug(rope) }
 }
 
-pub fn take_back() { @season.change(it => it.show().take_back()) }
+pub fn take_back() { _ = play(:take_back) }
 
-pub fn rehang() { @season.change(it => it.show().rewind(0)) }
+pub fn rehang() { _ = play(:rehang) }
 
 pub fn peek() {
-  if @season.change(it => it.show().peek()) is some(mask) { light_tear(mask) }
+  if play(:peek) is some(mask) { light_tear(mask) }
 }
 
-pub fn tie(thread: Thread) { @season.change(it => it.show().tie(thread)) }
+pub fn tie(thread: Thread) { _ = play(:tie(thread)) }
 
-pub fn cut(rope: Rope, from: Peg) { @season.change(it => it.show().cut(rope, from)) }
+pub fn cut(rope: Rope, from: Peg) { _ = play(:cut(rope, from)) }
 
-pub fn tie_the_rest(rope: Rope) { @season.change(it => it.show().tie_the_rest(rope)) }
+pub fn tie_the_rest(rope: Rope) { _ = play(:tie_the_rest(rope)) }
 
-pub fn toggle_prompter() { @season.change(it => it.show().toggle_prompter()) }
+pub fn toggle_prompter() { _ = play(:toggle_prompter) }
 
 pub action raise_curtain() {
   skip if running
@@ -121,6 +121,8 @@ pub fn start(act: Act, night: Night) {
 }
 
 pub fn show_in(act: Act) -> Show { @season.value.show_in(act) }
+
+fn play(move: Move) -> Mask? { @season.change(it => it.play(move)) }
 
 fn pull_in_sight(rope: Rope) {
   puzzle = @show.revealed() else return

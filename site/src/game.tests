@@ -41,6 +41,28 @@ test "roses are kept, and the next night starts afresh" {
   expect text(tab, "#night, #roses, #purse") == "Night 2 | 2 roses | 16 coins"
 }
 
+test "a new night in one act leaves another act's unfinished night alone" {
+  tab = open_page("/?act=gala&night=5")
+  peek_after(tab, "Sun")
+  tab.visit("/?act=matinee&night=9")
+  playing.pull(tab, "Sun")
+  raise_anyway(tab)
+  tab.click("Next night")
+  expect text(tab, "[aria-selected=true], #night") == "II Matinee | Night 10"
+  tab.click(role(:tab, "IV Gala"))
+  expect text(tab, "#night, #purse") == "Night 5 | 19 coins"
+}
+
+test "the same night of two acts wins roses in each" {
+  tab = open_page("/")
+  playing.pull(tab, "Moon, Sun, Star")
+  raise_anyway(tab)
+  tab.click("On to the Matinee")
+  playing.pull(tab, "Moon, Sun, Star, Moon")
+  raise_anyway(tab)
+  expect text(tab, "#night, #roses") == "Night 1 | 6 roses"
+}
+
 test "two tabs share one show, and a stale yes doesn't raise the curtain" {
   (first, second) = (open_page("/"), open_page("/"))
   playing.pull(first, "Moon")
@@ -52,6 +74,20 @@ test "two tabs share one show, and a stale yes doesn't raise the curtain" {
   expect label(first, "#pulls") == "Pulled: Moon, Star"
 }
 
+const first_save: [u8] = embed "golden/first_save.json"
+
+test "a season that the first version saved carries on" {
+  tab = open_page("/")
+  tab.store(:local, "season", first_save.utf8_lossy())
+  tab.reload()
+  expect text(tab, "[aria-selected=true], #night, #roses, #purse")
+    == "II Matinee | Night 77 | 3 roses | 15 coins"
+  expect label(tab, ".rope-sun .loom svg") == "Sun: 1 to 1"
+  expect label(tab, "#pulls") == "Pulled: Star"
+  tab.click(role(:tab, "I Rehearsal"))
+  expect text(tab, "#verdict") == "Bravo!"
+}
+
 test "a save that breaks a rule is set aside" {
   tab = open_page("/")
   peek_after(tab, "Sun")
@@ -60,6 +96,7 @@ test "a save that breaks a rule is set aside" {
     (`"coins":15`, `"coins":99`),
     ("[2,6,0,3,4,5,1]", "[2,2,0,3,4,5,1]"),
     (`"solution":["moon"`, `"solution":["star"`),
+    (`"act":"matinee"`, `"act":"premiere"`),
   )
   tab.store(:local, "season", saved.replace(honest, forged))
   tab.reload()

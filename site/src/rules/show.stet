@@ -17,6 +17,17 @@ pub type Prompter = unasked | speaking | hushed
 
 pub type PeekRefusal = show_is_over | nothing_pulled | already_seen(Mask) | no_coins
 
+// What a player can do without ending the night.
+pub type Move =
+  | chain(List<Rope>)
+  | take_back
+  | rehang
+  | peek
+  | tie(Thread)
+  | cut(rope: Rope, from: Peg)
+  | tie_the_rest(Rope)
+  | toggle_prompter
+
 pub type Show {
   pub readonly act: Act,
   pub readonly night: Night,
@@ -67,6 +78,29 @@ pub fn Show.revealed(self) -> Puzzle? {
   if @phase == :over { @puzzle } else { none }
 }
 
+// Returns the mask that was seen, if the move paid for a peek.
+pub fn Show.play(edit self, move: Move) -> Mask? {
+  claim (@phase == :over) == (old @phase == :over)
+  claim @coins == old @coins - if result is none { 0 } else { 1 }
+  claim (result is not none) == (move is :peek and old @peek_refusal() is none)
+  claim if result is some(mask) {
+    mask == @puzzle.rigging.row_after(old @cue).masks[@puzzle.tear]
+  }
+
+  match move {
+    :chain(pulls) => @chain(pulls)
+    :take_back => @take_back()
+    :rehang => @rewind(0)
+    :peek => return @peek()
+    :tie(thread) => @tie(thread)
+    :cut(rope, from) => @cut(rope, from)
+    :tie_the_rest(rope) => @tie_the_rest(rope)
+    :toggle_prompter => @toggle_prompter()
+  }
+
+  none
+}
+
 pub fn Show.can_pull(self) -> Bool { @phase != :over and @cue.size < max_pulls }
 
 pub fn Show.can_chain(self, pulls: [Rope]) -> Bool {
@@ -83,6 +117,20 @@ pub fn Show.pull(edit self, rope: Rope) {
   if not @can_pull() { return }
   @phase = :backstage
   @cue.push(rope)
+}
+
+// Makes all of these pulls, or none if they wouldn't fit.
+fn Show.chain(edit self, pulls: [Rope]) {
+  claim if (old self).can_chain(pulls) {
+    @cue == old @cue + pulls
+  } else {
+    identical(self, old self)
+  }
+
+  claim (@phase == :over) == (old @phase == :over) and @coins == old @coins
+
+  if not @can_chain(pulls) { return }
+  for rope in pulls { @pull(rope) }
 }
 
 // Takes back all but the first `count` pulls.
