@@ -84,14 +84,12 @@ pub action raise_curtain() {
       accept: "Raise it anyway",
       decline: "Not yet",
     )
-
-    // Another tab may have changed the show while the question was open.
-    if not is_sure or @show != asked_about { return }
+    if not is_sure { return }
   }
 
   clear_stage()
-  @season.change(it => it.raise_curtain())
-  orchestra.finale(@show.is_triumph())
+  @season.change(it => it.raise_curtain(asked_about))
+  if @show.phase == :over { orchestra.finale(@show.is_triumph()) }
 }
 
 pub action play_answer() {
@@ -115,14 +113,17 @@ pub fn choose(act: Act) {
   @season.change(it => it.choose(act))
 }
 
-pub fn start(act: Act, night: Night) {
+pub fn open(act: Act, night: Night, giving_up: Night? = none) {
   clear_stage()
-  @season.change(it => it.start(act, night))
+  @season.change(it => it.open(act, night, giving_up))
 }
 
 pub fn show_in(act: Act) -> Show { @season.value.show_in(act) }
 
-fn play(move: Move) -> Mask? { @season.change(it => it.play(move)) }
+fn play(move: Move) -> Mask? {
+  seen = copy @show
+  @season.change(it => it.play(seen, move))
+}
 
 fn pull_in_sight(rope: Rope) {
   puzzle = @show.revealed() else return

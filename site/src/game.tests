@@ -1,4 +1,4 @@
-import test_tabs { css, role, wait }
+import test_tabs { BrowserTab, css, role, wait }
 import ./playing { label, open_page, peek_after, raise_anyway, text }
 
 with test_tabs
@@ -108,4 +108,32 @@ test "the game goes on when nothing can be saved" {
   tab.set_storage_full(true)
   peek_after(tab, "Sun, Moon")
   expect text(tab, ".journey") == "2 → 3"
+}
+
+// A tab that's frozen in the background misses what another tab saves.
+fn save_unheard(tab: BrowserTab, other: BrowserTab) {
+  tab.store(:local, "season", other.stored(:local, "season") else "", is_heard: false)
+}
+
+test "a tab that has fallen behind doesn't skip a night that was begun in another" {
+  (tab, other) = (open_page("/"), open_page("/?act=rehearsal&night=2", browser: "other"))
+  playing.pull(tab, "Sun")
+  raise_anyway(tab)
+  peek_after(other, "Moon")
+  save_unheard(tab, other)
+  tab.click("Next night")
+  expect text(tab, "#night, #purse") == "Night 2 | 15 coins"
+}
+
+test "a tab that has fallen behind neither ends nor pays for a night that it isn't showing" {
+  (tab, other) = (open_page("/"), open_page("/?act=gala&night=5", browser: "other"))
+  playing.pull(tab, "Sun")
+  playing.pull(other, "Moon")
+  save_unheard(tab, other)
+  if each(true, false) { raise_anyway(tab) } else { tab.click("Peek") }
+  expect text(tab, "#night, #purse, #verdict") == "Night 5 | 20 coins"
+
+  // It has caught up, so the next press counts.
+  tab.click("Peek")
+  expect text(tab, "#purse") == "19 coins"
 }

@@ -27,10 +27,12 @@ task accept_invitation {
   (act, night) =
     invited else return toasts.show("That link isn't for any night that we play.", kind: :warning)
 
-  current = game.show_in(act)
-  if current.night == night { return game.choose(act) }
-  if current.phase == :backstage {
-    detail = "You'd lose your unfinished night {current.night}."
+  game.open(act, night)
+
+  // This asks again if another tab begins some other night while the question is open.
+  while game.show_in(act).night != night {
+    unfinished = game.show_in(act).night
+    detail = "You'd lose your unfinished night {unfinished}."
     is_sure = await dialog.confirm(
       "Play night {night} of the {act.title}?",
       detail: detail,
@@ -38,9 +40,8 @@ task accept_invitation {
       decline: "Keep mine",
     )
     if not is_sure { return }
+    game.open(act, night, giving_up: unfinished)
   }
-
-  game.start(act, night)
 }
 
 fn read_invitation(act: Str, night: Str) -> (Act, Night)? {

@@ -1,4 +1,4 @@
-import test_tabs
+import test_tabs { wait }
 import ./playing { label, open_page, peek_after, pull, raise_anyway, text }
 
 with test_tabs
@@ -52,6 +52,21 @@ test "a link asks before it replaces an unfinished night" {
   (answer, outcome) = each(("Keep mine", "Night 1 | 15 coins"), ("Play it", "Night 9 | 16 coins"))
   tab.click(answer)
   expect text(tab, "#night, #purse") == outcome
+}
+
+test "a yes to losing one night doesn't lose another that was begun meanwhile" {
+  (first, second) = (open_page("/"), open_page("/"))
+  pull(first, "Sun")
+  first.visit("/?act=rehearsal&night=9")
+  raise_anyway(second)
+  second.click("Next night")
+  peek_after(second, "Moon")
+  wait(1s)
+  first.click("Play it")
+  expect first.is_visible("You'd lose your unfinished night 2.")
+  (answer, outcome) = each(("Keep mine", "Night 2 | 15 coins"), ("Play it", "Night 9 | 16 coins"))
+  first.click(answer)
+  expect text(first, "#night, #purse") == outcome
 }
 
 test "a night that's played again keeps only its best roses" {

@@ -11,6 +11,16 @@ type RoseCount = Int where 0 <= it <= 3
 pub type Season { act: Act, shows: [Show; 4], best: Map<(Act, Night), RoseCount> = Map() }
   // Each act's slot holds a show of that act.
   claim every act in Act.all { @shows[Int(act)].act == act }
+  // Only a link can cost a player a night that isn't over.
+  claim every pub method except [open] {
+    every act: Act {
+      (old self).show_in(act).phase == :over or @show_in(act).continues((old self).show_in(act))
+    }
+  }
+  // A rose that has been won is never lost.
+  claim every pub method {
+    every billing, roses in old @best { (@best.get(billing) else 0) >= roses }
+  }
 
 pub Season is Json
 
@@ -27,10 +37,14 @@ pub fn Season.show(self) -> read Show { @shows[Int(@act)] }
 
 pub fn Season.show_in(self, act: Act) -> read Show { @shows[Int(act)] }
 
-pub fn Season.play(edit self, move: Move) -> Mask? {
+// `seen` is the show that the player was looking at. If another tab has changed it since, the move
+// wasn't meant for this one.
+pub fn Season.play(edit self, seen: Show, move: Move) -> Mask? {
+  claim if old @show() != seen { identical(self, old self) and result is none }
   claim @act == old @act and @show().continues(old @show())
   claim @keeps_other_acts(old self) and identical(@best, old @best)
 
+  if @show() != seen { return none }
   @shows[Int(@act)].play(move)
 }
 
@@ -41,7 +55,27 @@ pub fn Season.choose(edit self, act: Act) {
   @act = act
 }
 
-pub fn Season.start(edit self, act: Act, night: Night) {
+// Puts a link's night on stage, unless that would lose an unfinished one other than `giving_up`.
+pub fn Season.open(edit self, act: Act, night: Night, giving_up: Night?) {
+  spec current = (old self).show_in(act)
+  claim if current.night == night {
+    identical(self, Season { ..old self, act })
+  } else if current.phase == :backstage and giving_up != current.night {
+    identical(self, old self)
+  } else {
+    @act == act and identical(@show(), Show(act, night))
+  }
+
+  claim @keeps_other_acts(old self) and identical(@best, old @best)
+
+  if @show_in(act).night == night {
+    @choose(act)
+  } else if @show_in(act).phase != :backstage or giving_up == @show_in(act).night {
+    @start(act, night)
+  }
+}
+
+fn Season.start(edit self, act: Act, night: Night) {
   claim @show().act == act and identical(@show(), Show(act, night))
   claim @keeps_other_acts(old self) and identical(@best, old @best)
 
@@ -51,21 +85,34 @@ pub fn Season.start(edit self, act: Act, night: Night) {
 
 pub fn Season.start_next_night(edit self) {
   spec finished = old @show().night
-  claim @act == old @act and @show().night == if finished == 1001 { 1 } else { finished + 1 }
+  claim if old @show().phase == :over {
+    @act == old @act
+      and identical(@show(), Show(@act, if finished == 1001 { 1 } else { finished + 1 }))
+  } else {
+    identical(self, old self)
+  }
+
   claim @keeps_other_acts(old self) and identical(@best, old @best)
 
-  @start(@act, @show().night % last_night + 1)
+  if @show().phase == :over { @start(@act, @show().night % last_night + 1) }
 }
 
 // A night that's played again counts only its best result.
-pub fn Season.raise_curtain(edit self) {
+pub fn Season.raise_curtain(edit self, seen: Show) {
   spec played = (old @show().act, old @show().night)
-  claim @act == old @act and @show().phase == :over and @keeps_other_acts(old self)
-  claim @best.get(played) == max((old @best).get(played) else 0, roses_for(@show()))
+  claim @act == old @act and @show().continues(old @show()) and @keeps_other_acts(old self)
+  claim if old @show() == seen {
+    @show().phase == :over
+      and @best.get(played) == max((old @best).get(played) else 0, roses_for(@show()))
+  } else {
+    identical(self, old self)
+  }
+
   claim every other: (Act, Night) {
     other == played or @best.get(other) == (old @best).get(other)
   }
 
+  if @show() != seen { return }
   @shows[Int(@act)].raise_curtain()
   billing = (@act, @show().night)
   @best[billing] = max(@best.get(billing) else 0, roses_for(@show()))

@@ -54,7 +54,13 @@ pub spec fn Show.continues(self, earlier: Show) -> Bool {
   keeps_peeks = @peeks.size >= earlier.peeks.size and @peeks[..earlier.peeks.size] == earlier.peeks
   remembers_help = earlier.prompter == :unasked or @prompter != :unasked
   stays_over = earlier.phase != :over or identical(self, earlier)
-  is_same_night and has_same_puzzle and keeps_peeks and remembers_help and stays_over
+  stays_begun = earlier.phase == :opening or @phase != :opening
+  is_same_night
+    and has_same_puzzle
+    and keeps_peeks
+    and remembers_help
+    and stays_over
+    and stays_begun
 }
 
 pub fn Show.new(act: Act, night: Night) -> Show {
