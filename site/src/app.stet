@@ -4,6 +4,8 @@ import widgets/toasts
 import widgets/tooltips
 import ./game
 import ./keyboard
+import ./orchestra
+import ./rules/season { Season }
 import ./views/desk { Desk }
 import ./views/forecast { Forecast }
 import ./views/marquee { Marquee }
@@ -13,6 +15,13 @@ import ./views/prompter { PrompterBox }
 import ./views/review { Review }
 import ./views/stage { Stage }
 import ./views/wings { Wings }
+
+// Every handler changes the season by way of `Season.apply` or `Season.open`, and so keeps what
+// they claim. Only the second can replace an unfinished night, and only after a yes.
+claim never uses Storage.set except [game.save, game.open, orchestra.toggle_mute]
+claim never uses Season.apply except [game.save]
+claim never uses Season.open except [game.open]
+claim before game.open(_, _, giving_up) { giving_up is none or dialog.confirm returned true }
 
 view Page() {
   <main class="dark" on.keydown={keyboard.press(event)}>

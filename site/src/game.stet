@@ -8,7 +8,7 @@ import ./rules/deal { Night }
 import ./rules/masks { Mask, Row }
 import ./rules/notes { Thread }
 import ./rules/ropes { Rope }
-import ./rules/season { Season }
+import ./rules/season { Change, Season }
 import ./rules/show { Move, Show }
 import ./rules/shuffle { Peg, peg_count }
 
@@ -88,7 +88,7 @@ pub action raise_curtain() {
   }
 
   clear_stage()
-  @season.change(it => it.raise_curtain(asked_about))
+  _ = save(:raise_curtain(asked_about))
   if @show.phase == :over { orchestra.finale(@show.is_triumph()) }
 }
 
@@ -105,12 +105,12 @@ pub action play_answer() {
 
 pub fn start_next_night() {
   clear_stage()
-  @season.change(it => it.start_next_night())
+  _ = save(:start_next_night)
 }
 
 pub fn choose(act: Act) {
   clear_stage()
-  @season.change(it => it.choose(act))
+  _ = save(:choose(act))
 }
 
 pub fn open(act: Act, night: Night, giving_up: Night? = none) {
@@ -120,10 +120,10 @@ pub fn open(act: Act, night: Night, giving_up: Night? = none) {
 
 pub fn show_in(act: Act) -> Show { @season.value.show_in(act) }
 
-fn play(move: Move) -> Mask? {
-  seen = copy @show
-  @season.change(it => it.play(seen, move))
-}
+fn play(move: Move) -> Mask? { save(:play(@show, move)) }
+
+// The claims in app.stet rule out any way to change the season but this and `open`.
+fn save(change: Change) -> Mask? { @season.change(it => it.apply(change)) }
 
 fn pull_in_sight(rope: Rope) {
   puzzle = @show.revealed() else return

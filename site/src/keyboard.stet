@@ -5,7 +5,8 @@ import ./rules/ropes { Rope }
 
 pub type Move = pull(Rope) | take_back | rehang | peek
 
-pub const commands: List<Command<Move>> = [
+// As a constant, these keys would have to be proved well formed for the claims in app.stet.
+pub live commands: List<Command<Move>> = [
   Command { id: Move.pull(:sun), label: "Pull Sun", keys: "1" },
   Command { id: Move.pull(:moon), label: "Pull Moon", keys: "2" },
   Command { id: Move.pull(:star), label: "Pull Star", keys: "3" },
@@ -17,7 +18,7 @@ pub const commands: List<Command<Move>> = [
 var listener = shortcuts.Listener()
 
 pub fn press(event: KeyEvent) {
-  move = @listener.press(event, commands) else return
+  move = @listener.press(event, @commands) else return
   match move {
     :pull(rope) => game.pull(rope)
     :take_back => game.take_back()

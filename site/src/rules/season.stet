@@ -3,20 +3,28 @@ import json { Json }
 import ./acts { Act }
 import ./deal { Night, last_night }
 import ./masks { Mask }
+import ./notes { Peek }
 import ./roses { roses_for }
 import ./show { Move, Show }
 
 type RoseCount = Int where 0 <= it <= 3
 
+// Everything that the page's controls can ask for. `seen` is the show that the player was looking
+// at. If another tab has changed it since, the change wasn't meant for this one, and isn't made.
+pub type Change =
+  | play(seen: Show, move: Move)
+  | raise_curtain(seen: Show)
+  | start_next_night
+  | choose(Act)
+
 pub type Season { act: Act, shows: [Show; 4], best: Map<(Act, Night), RoseCount> = Map() }
   // Each act's slot holds a show of that act.
   claim every act in Act.all { @shows[Int(act)].act == act }
-  // Only a link can cost a player a night that isn't over.
+  // Apart from a link, nothing replaces a night until it's over.
   claim every pub method except [open] {
-    every act: Act {
-      (old self).show_in(act).phase == :over or @show_in(act).continues((old self).show_in(act))
-    }
+    every act: Act { is_sequel(@show_in(act), (old self).show_in(act)) }
   }
+  claim every pub method { @keeps_other_acts(old self) }
   // A rose that has been won is never lost.
   claim every pub method {
     every billing, roses in old @best { (@best.get(billing) else 0) >= roses }
@@ -37,9 +45,23 @@ pub fn Season.show(self) -> read Show { @shows[Int(@act)] }
 
 pub fn Season.show_in(self, act: Act) -> read Show { @shows[Int(act)] }
 
-// `seen` is the show that the player was looking at. If another tab has changed it since, the move
-// wasn't meant for this one.
-pub fn Season.play(edit self, seen: Show, move: Move) -> Mask? {
+// Returns the mask that was seen, if the change paid for a peek.
+pub fn Season.apply(edit self, change: Change) -> Mask? {
+  claim if result is some(mask) {
+    @show().peeks == (old self).show().peeks + [Peek { pulls: (old self).show().cue, mask }]
+  }
+
+  match change {
+    :play(seen, move) => return @play(seen, move)
+    :raise_curtain(seen) => @raise_curtain(seen)
+    :start_next_night => @start_next_night()
+    :choose(act) => @choose(act)
+  }
+
+  none
+}
+
+fn Season.play(edit self, seen: Show, move: Move) -> Mask? {
   claim if old @show() != seen { identical(self, old self) and result is none }
   claim @act == old @act and @show().continues(old @show())
   claim @keeps_other_acts(old self) and identical(@best, old @best)
@@ -48,7 +70,7 @@ pub fn Season.play(edit self, seen: Show, move: Move) -> Mask? {
   @shows[Int(@act)].play(move)
 }
 
-pub fn Season.choose(edit self, act: Act) {
+fn Season.choose(edit self, act: Act) {
   claim @show().act == act
   claim identical(self, Season { ..old self, act })
 
@@ -83,7 +105,7 @@ fn Season.start(edit self, act: Act, night: Night) {
   @shows[Int(act)] = Show(act, night)
 }
 
-pub fn Season.start_next_night(edit self) {
+fn Season.start_next_night(edit self) {
   spec finished = old @show().night
   claim if old @show().phase == :over {
     @act == old @act
@@ -98,7 +120,7 @@ pub fn Season.start_next_night(edit self) {
 }
 
 // A night that's played again counts only its best result.
-pub fn Season.raise_curtain(edit self, seen: Show) {
+fn Season.raise_curtain(edit self, seen: Show) {
   spec played = (old @show().act, old @show().night)
   claim @act == old @act and @show().continues(old @show()) and @keeps_other_acts(old self)
   claim if old @show() == seen {
@@ -125,4 +147,10 @@ spec fn Season.keeps_other_acts(self, earlier: Season) -> Bool {
   every act: Act {
     act == @act or identical(@show_in(act), earlier.show_in(act))
   }
+}
+
+// The night carries on with the same ropes, or else it was over, and another has been dealt.
+spec fn is_sequel(now: Show, was: Show) -> Bool {
+  now.continues(was)
+    or (was.phase == :over and now.night != was.night and identical(now, Show(was.act, now.night)))
 }
