@@ -1,4 +1,4 @@
-import test_tabs { css, wait }
+import test_tabs { BrowserTab, css, wait }
 import ./playing { label, open_page, peek_after, pull, text }
 
 with test_tabs
@@ -58,6 +58,39 @@ test "the ropes stop at eight pulls, which can be taken back" {
   expect label(tab, "#pulls") == "Pulled: Sun, Moon, Star, Sun, Sun, Moon, Moon"
   tab.click("Take back all pulls")
   expect label(tab, "#pulls") == "Pulled: nothing"
+}
+
+fn exchange(saved: Str, a: Str, b: Str) -> Text {
+  saved.replace(a, "#").replace(b, a).replace("#", b)
+}
+
+// The stage's label is asked for by itself, since the curtain hides it from `screen`.
+fn all_that_shows(tab: BrowserTab) -> Text {
+  tab.screen() + (tab.attribute(css("#on-stage"), "aria-label") else "")
+}
+
+test "two nights that differ only in their ropes look the same until the curtain rises" {
+  set_time_limit(120s)
+  (first, second) = (open_page("/"), open_page("/", browser: "other"))
+  pull(first, "Sun")
+
+  // In the second, Moon does what Star did, and Star what Moon did.
+  saved = first.stored(:local, "season") else panic("nothing was saved")
+  (rehearsal, some(rest)) = saved.cut_text(`"matinee"`) else panic("there's no Matinee")
+  rerigged = exchange(exchange(rehearsal, "moon", "star"), "[0,4,6,3,1,5,2]", "[0,3,2,1,4,6,5]")
+  second.store(:local, "season", rerigged + `"matinee"` + rest)
+  second.reload()
+
+  for step in [
+    "Peek", "Sun from peg 1", "Sun to peg 3", "Work backward", "Pull Moon", "Pull Sun", "Pull Star",
+    "Raise the curtain",
+  ] {
+    for tab in [first, second] { tab.click(step) }
+    expect all_that_shows(first) == all_that_shows(second)
+  }
+
+  for tab in [first, second] { tab.click("Raise it anyway") }
+  expect text(first, "#verdict") == "Bravo!" and text(second, "#verdict") == "A polite cough."
 }
 
 test "the page fits a small phone, a tablet and a laptop" {

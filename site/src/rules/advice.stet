@@ -105,3 +105,8 @@ fn plan(show: Show) -> Cue? {
     shortest_cues(Row.opening(), show.act.pulls, (row, rope) => row.after(try shuffles[Int(rope)]))
   cues.get(show.request())
 }
+
+pub proof fn prompter_keeps_the_secret(a: Show, b: Show) {
+  require a.looks_like(b)
+  claim identical(advise(a), advise(b))
+}

@@ -76,7 +76,7 @@ pub fn Show.tear(self) -> Peg { @puzzle.tear }
 
 pub fn Show.request(self) -> Row { @puzzle.request }
 
-// This is the only way to the ropes' secret.
+// This is the way to the ropes' secret. The limits in package.stet close the others.
 pub fn Show.revealed(self) -> Puzzle? {
   claim (result is none) == (@phase != :over)
   claim if result is some(puzzle) { identical(puzzle, @puzzle) }
@@ -244,4 +244,33 @@ pub fn Show.is_triumph(self) -> Bool {
   claim result == (@phase == :over and @puzzle.rigging.row_after(@cue) == @puzzle.request)
 
   @final_row() == @puzzle.request
+}
+
+// The two differ at most in what the ropes do.
+pub spec fn Show.looks_like(self, other: Show) -> Bool {
+  identical(
+    (@act, @night, @phase, @cue, @peeks, @notes, @prompter, @puzzle.tear, @puzzle.request),
+    (
+      other.act,
+      other.night,
+      other.phase,
+      other.cue,
+      other.peeks,
+      other.notes,
+      other.prompter,
+      other.puzzle.tear,
+      other.puzzle.request,
+    ),
+  )
+}
+
+// Until the curtain is raised, nothing that can be asked for free depends on what the ropes do.
+pub proof fn show_keeps_the_secret(a: Show, b: Show, rope: Rope, pulls: [Rope]) {
+  require a.looks_like(b) and a.phase != :over
+  claim a.revealed() is none and a.final_row() is none and not a.is_triumph()
+  claim a.tear() == b.tear() and a.request() == b.request() and a.coins == b.coins
+  claim a.can_pull() == b.can_pull() and a.can_chain(pulls) == b.can_chain(pulls)
+  claim a.peek_refusal() == b.peek_refusal()
+  claim a.expected_matches() == b.expected_matches()
+  claim a.forced_finish(rope) == b.forced_finish(rope)
 }
