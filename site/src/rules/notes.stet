@@ -87,6 +87,17 @@ pub proof fn true_notes_judge_truly(notes: Notes, rigging: Rigging, peek: Peek, 
   }
 }
 
+// Notes that always said "unknown" would never mislead either. But once every thread is tied, each
+// peg has a forecast.
+pub proof fn full_notes_always_forecast(notes: Notes, peg: Peg, pulls: [Rope]) {
+  require every rope: Rope { every to: Peg { notes.sketch(rope).source(to) is not none } }
+  claim notes.forecast(peg, pulls) is not none
+
+  if pulls.last() is some(last) and notes.sketch(last).source(peg) is some(before) {
+    full_notes_always_forecast(notes, before, pulls[..pulls.size - 1])
+  }
+}
+
 proof fn origin_is_true(notes: Notes, rigging: Rigging, peg: Peg, pulls: [Rope]) {
   require are_true(notes, rigging)
   claim if notes.origin(peg, pulls) is some(start) { rigging.carry(start, pulls) == peg }

@@ -13,6 +13,8 @@ pub Sketch is Json
 pub fn Sketch.new() -> Sketch { Sketch {} }
 
 pub fn Sketch.of_shuffle(shuffle: Shuffle) -> Sketch {
+  claim every peg: Peg { result.target(peg) == shuffle.target(peg) }
+
   var sketch = Sketch()
   for peg in 0..peg_count { sketch.tie(peg, shuffle.target(peg)) }
   sketch
@@ -56,9 +58,15 @@ pub fn Sketch.tie(edit self, from: Peg, to: Peg) {
   claim every peg: Peg {
     peg == from or old @target(peg) == to or @target(peg) == old @target(peg)
   }
+  claim every peg: Peg { peg == from or old @target(peg) != to or @target(peg) is none }
 
   if @source(to) is some(rival) { @targets[rival] = none }
   @targets[from] = to
 }
 
-pub fn Sketch.cut(edit self, from: Peg) { @targets[from] = none }
+pub fn Sketch.cut(edit self, from: Peg) {
+  claim @target(from) is none
+  claim every peg: Peg { peg == from or @target(peg) == old @target(peg) }
+
+  @targets[from] = none
+}
