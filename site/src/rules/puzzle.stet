@@ -31,3 +31,9 @@ pub fn Puzzle.checked(rigging: Rigging, tear: Peg, routes: List<Cue>, solution: 
 }
 
 pub fn Puzzle.mask_at_tear(self, pulls: [Rope]) -> Mask { @rigging.row_after(pulls).masks[@tear] }
+
+// The limit is written out, so that a change to `max_pulls` can't stretch the promise.
+pub proof fn eight_pulls_are_enough(puzzle: Puzzle, mask: Mask) {
+  claim puzzle.routes[mask.home].size <= 8 and puzzle.mask_at_tear(puzzle.routes[mask.home]) == mask
+  claim puzzle.solution.size <= 8 and puzzle.rigging.row_after(puzzle.solution) == puzzle.request
+}

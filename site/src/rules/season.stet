@@ -47,6 +47,11 @@ pub fn Season.show_in(self, act: Act) -> read Show { @shows[Int(act)] }
 
 // Returns the mask that was seen, if the change paid for a peek.
 pub fn Season.apply(edit self, change: Change) -> Mask? {
+  claim match change {
+    :play(seen, _) | :raise_curtain(seen) => old @show() == seen or identical(self, old self)
+    else => true
+  }
+
   claim if result is some(mask) {
     @show().peeks == (old self).show().peeks + [Peek { pulls: (old self).show().cue, mask }]
   }

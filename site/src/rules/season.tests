@@ -1,0 +1,82 @@
+import json
+import ./deal { deal }
+import ./show { Phase }
+
+// With only a few nights, generated steps often come back to one.
+type FewNights = Int where 1 <= it <= 3
+
+type Step =
+  | pull
+  | win
+  | lose
+  | next_night
+  | choose(Act)
+  | open(act: Act, night: FewNights, giving_up: FewNights?)
+
+type Steps = List<Step> where it.size <= 30
+
+// Where the player is in each act, and every night that has been won.
+data Model {
+  act: Act = :rehearsal,
+  nights: [Int; 4] = [1; 4],
+  phases: [Phase; 4] = [:opening; 4],
+  wins: Set<(Act, Int)> = Set(),
+}
+
+fn Model.follow(edit self, step: Step) {
+  at = Int(@act)
+  is_over = @phases[at] == :over
+  match step {
+    :pull => if not is_over { @phases[at] = :backstage }
+    :win | :lose => {
+      if step is :win and not is_over { @wins.add((@act, @nights[at])) }
+      @phases[at] = :over
+    }
+    :next_night => if is_over {
+      @nights[at] += 1
+      @phases[at] = :opening
+    }
+    :choose(act) => @act = act
+    :open(act, night, giving_up) => {
+      slot = Int(act)
+      if @nights[slot] != night {
+        if @phases[slot] == :backstage and giving_up != @nights[slot] { return }
+        @nights[slot] = night
+        @phases[slot] = :opening
+      }
+
+      @act = act
+    }
+  }
+}
+
+fn make_move(edit season: Season, move: Move) { _ = season.apply(:play(season.show(), move)) }
+
+fn take_step(edit season: Season, step: Step) {
+  match step {
+    :pull => make_move(edit season, :chain([:sun]))
+    :win | :lose => {
+      answer = deal(season.show().act, season.show().night).solution
+      make_move(edit season, :rehang)
+      if step is :win { make_move(edit season, :chain(answer)) }
+      _ = season.apply(:raise_curtain(season.show()))
+    }
+    :next_night => _ = season.apply(:start_next_night)
+    :choose(act) => _ = season.apply(:choose(act))
+    :open(act, night, giving_up) => season.open(act, night, giving_up)
+  }
+}
+
+test "a season that's saved after each step agrees with a plain model" (steps: Steps) {
+  set_time_limit(5m)
+  var season = Season(), model = Model {}
+  for step in steps {
+    take_step(edit season, step)
+    model.follow(step)
+    expect json.try_decode<Season>(json.encode(season)) == season
+    expect season.show().act == model.act
+    expect Act.all.map(act => Int(season.show_in(act).night)) == model.nights
+    expect Act.all.map(act => season.show_in(act).phase) == model.phases
+    expect season.roses() == 3 * model.wins.size
+  }
+}
