@@ -74,6 +74,16 @@ test "two tabs share one show, and a stale yes doesn't raise the curtain" {
   expect label(first, "#pulls") == "Pulled: Moon, Star"
 }
 
+test "a glimpse ends when another tab changes the act" {
+  (first, second) = (open_page("/"), open_page("/"))
+  peek_after(first, "Sun")
+  expect label(first, "#tear") == "Through the tear: Rage"
+  second.click(role(:tab, "II Matinee"))
+  playing.pull(second, "Moon")
+  wait(1s)
+  expect label(first, "#tear") == "Through the tear: darkness"
+}
+
 const first_save: [u8] = embed "golden/first_save.json"
 
 test "a season that the first version saved carries on" {

@@ -43,6 +43,8 @@ test "an old link leads to the puzzle that it always did" {
   pull(tab, answer)
   raise_anyway(tab)
   expect text(tab, "#verdict") == "Bravo!"
+  tab.click("Challenge a friend")
+  expect (tab.copied() else "").ends_with("/?act={link}")
 }
 
 test "a link asks before it replaces an unfinished night" {

@@ -53,6 +53,10 @@ pub fn Notes.judge(self, peek: Peek, tear: Peg) -> Verdict {
   :unexplained
 }
 
+pub spec fn Notes.differ_only_on(self, rope: Rope, earlier: Notes) -> Bool {
+  every other: Rope { other == rope or @sketch(other) == earlier.sketch(other) }
+}
+
 spec fn are_true(notes: Notes, rigging: Rigging) -> Bool {
   every rope: Rope { notes.sketch(rope).fits(rigging.shuffle(rope)) }
 }
@@ -90,7 +94,10 @@ pub proof fn true_notes_judge_truly(notes: Notes, rigging: Rigging, peek: Peek, 
 // Notes that always said "unknown" would never mislead either. But once every thread is tied, each
 // peg has a forecast.
 pub proof fn full_notes_always_forecast(notes: Notes, peg: Peg, pulls: [Rope]) {
-  require every rope: Rope { every to: Peg { notes.sketch(rope).source(to) is not none } }
+  require every rope: Rope {
+    every to: Peg { notes.sketch(rope).source(to) is not none }
+  }
+
   claim notes.forecast(peg, pulls) is not none
 
   if pulls.last() is some(last) and notes.sketch(last).source(peg) is some(before) {

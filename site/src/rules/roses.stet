@@ -5,6 +5,8 @@ pub type Feat = row | thrift | flair
 
 pub fn Feat.is_earned(self, show: Show) -> Bool {
   claim if result { show.is_triumph() }
+  claim if self == :flair and show.cue.size > show.act.pulls { not result }
+  claim if self == :flair and show.act != :rehearsal and show.prompter != :unasked { not result }
 
   show.is_triumph() and match self {
     :row => true

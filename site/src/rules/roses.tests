@@ -1,5 +1,6 @@
 import ./deal { deal }
 import ./ropes { Rope }
+import ./acts { Act }
 
 fn feats_after_winning(take show: Show) -> List<Feat> {
   for rope in deal(show.act, show.night).solution { show.pull(rope) }
@@ -25,5 +26,12 @@ test "a detour or a word from the prompter loses the rose for flair" {
     if takes_detour { show.pull(:moon) } else { show.toggle_prompter() }
   }
 
+  expect feats_after_winning(show) == [:row, :thrift]
+}
+
+test "a prompter who is still speaking costs the rose for flair too" {
+  var show = Show(each(Act.matinee, Act.premiere, Act.gala), 1)
+  expect feats_after_winning(show) == [:row, :thrift, :flair]
+  show.toggle_prompter()
   expect feats_after_winning(show) == [:row, :thrift]
 }

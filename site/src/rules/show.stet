@@ -93,6 +93,20 @@ pub fn Show.play(edit self, move: Move) -> Mask? {
     mask == @puzzle.rigging.row_after(old @cue).masks[@puzzle.tear]
   }
 
+  claim if @phase != :over {
+    match move {
+      :chain(pulls) => @cue
+        == if old @cue.size + pulls.size <= 8 { old @cue + pulls } else { old @cue }
+      :rehang => @cue.is_empty()
+      :tie(thread) => @notes.sketch(thread.rope).target(thread.from) == thread.to
+        and @notes.differ_only_on(thread.rope, old @notes)
+      :cut(rope, from) =>
+        @notes.sketch(rope).target(from) is none and @notes.differ_only_on(rope, old @notes)
+      :tie_the_rest(rope) => @notes.differ_only_on(rope, old @notes)
+      else => identical(@notes, old @notes)
+    }
+  }
+
   match move {
     :chain(pulls) => @chain(pulls)
     :take_back => @take_back()

@@ -58,7 +58,10 @@ pub fn Sketch.tie(edit self, from: Peg, to: Peg) {
   claim every peg: Peg {
     peg == from or old @target(peg) == to or @target(peg) == old @target(peg)
   }
-  claim every peg: Peg { peg == from or old @target(peg) != to or @target(peg) is none }
+
+  claim every peg: Peg {
+    peg == from or old @target(peg) != to or @target(peg) is none
+  }
 
   if @source(to) is some(rival) { @targets[rival] = none }
   @targets[from] = to

@@ -32,6 +32,16 @@ test "a thread can be replaced, or cut from either end" {
   expect sun_threads(tab) == "Sun: 5 to 6"
 }
 
+test "a cut leaves the other ropes' threads alone" {
+  tab = open_page("/")
+  tie(tab, "Sun", "2 to 3")
+  tie(tab, "Star", "2 to 5")
+  tab.click("Star from peg 2")
+  tab.click("Cut Star's thread")
+  expect sun_threads(tab) == "Sun: 2 to 3"
+  expect label(tab, ".rope-star .loom svg") == "Star: no threads"
+}
+
 test "a drag ties a thread, and leaves no peg held" {
   set_time_limit(120s)
   tab = open_page("/")
