@@ -14,28 +14,58 @@ It's written in Stet, as HTML and SVG. Stet's pages are experimental, and this o
 3. **Chain pulls** to see distant pegs. If Sun brings peg 5 to the tear, then Moon, Sun shows what Moon put on peg 5.
 4. Pulls are free, so try them against your notes until all seven masks match. Then **raise the curtain**, which ends the night, right or wrong.
 
-There are four acts of 1,001 nights each. Later acts have more tangled ropes, and a request that's more pulls away. A prompter talks you through the first act, and will help in the others at the price of a rose. The browser saves your place in each act, and a finished night can be shared by a link.
+There are four acts of 1,001 nights each. Later acts have more tangled ropes, and a request that's more pulls away. A prompter talks you through the first act, and will help in the others at the price of a rose. The browser saves your place in each act, and a finished night can be shared by a link. A link asks before it replaces an unfinished night, which is one in which a rope has been pulled. In a tab that has fallen behind another, the first move only brings it up to date.
 
 ## The rules, and how they're kept
 
-These are proved, in site/src/rules:
+### Proved
 
-- **Each rope always performs the same rearrangement,** whatever was pulled before it. No move that a player can make in a night changes its ropes, its tear or its request.
+Of one night:
+
+- **Each rope always performs the same rearrangement,** whatever was pulled before it. No move changes a night's ropes, its tear or its request, or takes back a peek. Once the curtain is up, no move changes the night at all.
 - **Every mask is always on exactly one peg.**
-- **Any peg's mask can be brought to the tear,** in eight pulls or fewer. The dealer checks this of each set of ropes that it proposes, and a puzzle can't be built, or read from a save, without passing.
+- **Any peg's mask can be brought to the tear,** in eight pulls or fewer. This holds because it's checked on every deal and of every save, and a puzzle can't be built without passing.
 - **The requested row is always reachable,** in eight pulls or fewer.
-- A peek gives the mask that's really at the tear and costs one coin. A refused peek changes nothing, and the purse never goes below zero.
-- A night is won just when the curtain has been raised on the requested row.
-- If every thread in your notes is true, any mask that they forecast is really there, no peek is marked as a clash, and any thread that's read from a peek is true.
+- A peek gives the mask that's really at the tear and costs one coin. It's refused just when the night is over, the purse is empty, nothing has been pulled or those pulls have been paid for already, and then nothing changes.
+- A night is won just when the curtain has been raised on the requested row. A win gets one to three roses, and a loss gets none. A detour loses the rose for flair, and so does waking the prompter after the first act.
+- If every thread in your notes is true, any mask that they forecast is really there, no peek is marked as a clash, and any thread that's read from a peek is true. With every thread tied, every peg has a forecast. Tying or cutting a thread leaves the other ropes' notes alone.
+- Until the curtain rises, two nights that differ only in their ropes get the same advice from the prompter, the same refusals, the same count of matches and the same offer to “Tie the rest”.
 
-These are only tested:
+Of the season, which is all that's saved but the mute button:
 
-- The dealer finds a puzzle for every night, and doing as the prompter says wins it within par. slow/every_night.sh checks all 4,004 puzzles, in about four minutes, and the ordinary tests check 44.
-- A request takes just as many pulls as the page says, and the ropes' tags are true.
-- When a peek is refused, “Tie the rest”, “Work backward”, the roses, saving and links.
+- Each act has a night of its own, and nothing that's done in one act changes another's.
+- A night is replaced only by a fresh deal of another: by the next one once it's over, or by a link's. A link replaces an unfinished night only if it's told to give up that very night.
+- Roses are filed under the act and the night that won them, and only the best result counts. None is ever lost.
+- A move, or raising the curtain, does nothing if it was meant for a show that another tab has since changed.
+
+Of every handler on the page, including any that's added later:
+
+- It can change the season only by way of `game.save` and `game.open`, which call the methods that keep all of the above.
+- It gives up an unfinished night only after a yes in a dialog.
+
+### Where the proofs stop
+
+- `game.save` and `game.open` each hand the saved season to one proved method. That they do no more is only tested, and so is that the page passes the show that it's drawing.
+- The proof asks for a yes, and doesn't read the question. That it names the night that's lost, and is asked again for another, is only tested.
+- The claims about handlers rely on Stet's model of a page, which is experimental.
+- No proof says that the dealer or the prompter ever finishes, or what a view draws.
+- `show_keeps_the_secret` lists what a `Show` can be asked today, so add any new method to it.
+
+### Checked by the compiler
+
+A show's puzzle is private, and `Show.revealed` gives it out only once the curtain is up. The limits in package.stet stop a view or the prompter from going round that by dealing the night again, peeking at or ending a copy of the show, reading the browser's storage or calling `json.encode`. They guard against slips, and don't name every function that could encode a show.
+
+### Checked as the page runs
+
+A save is set aside, and a new season begun, if it breaks a rule about the ropes, the masks, the request, the peeks or the purse, or has a show in another act's place. Its ropes aren't compared with the night's deal, or with their tags. They can also be read in the browser's storage, so their secret is only as safe as the player is honest.
+
+### Only tested
+
+- Of all 4,004 nights: each is dealt, and has the same puzzle as when links were first shared. Its request takes just as many pulls as its act says, and its ropes do what the words on their tags say. A few nights are tried in the page too.
+- Doing as the prompter says wins a night within par. slow/every_night.sh checks all 4,004, in about four minutes, and the ordinary tests check 44.
+- The search behind “Tie the rest” agrees with trying all 5,040 shuffles, and the season with a plain model.
+- “Work backward”, the rest of the roses' rules and their total, reading and copying links, and saving, including that a save from the first version can still be read.
 - What the page draws and says, including that no mask shows through the curtain unless it's paid for. The sounds are played in a test, but nothing checks how they sound.
-
-The ropes are in the browser's storage, so their secret is only as safe as the player is honest.
 
 ## The code
 
@@ -47,6 +77,6 @@ The ropes are in the browser's storage, so their secret is only as safe as the p
 | words.stet, prompts.stet | The sentences that are made from the game |
 | invitations.stet, keyboard.stet, orchestra.stet | Links, keys and sounds |
 
-To check a change, run `stet prove --thorough` and `stet test --thorough --scripts`. Run slow/every_night.sh too if it touches the dealer, the acts or the prompter. A change to the dealer also changes the puzzle that an old link leads to.
+To check a change, run `stet prove --thorough` and `stet test --thorough --scripts`. Run slow/every_night.sh too if it touches the dealer, the acts or the prompter. If a fingerprint in rules/deal.tests no longer matches, old links would lead to other puzzles, so mend the dealer and not the test.
 
 The page uses Stet's look, icons, dialog, tabs, toasts, tooltips and shortcuts. It leaves out two parts that might seem to fit. extra/data_table isn't used for the peeks, since they're a short list of buttons with nothing to sort or filter. extra/sortable isn't used for the pulls, since they're a record of what was pulled, which can be taken back but not reordered.
