@@ -120,6 +120,17 @@ test "the game goes on when nothing can be saved" {
   expect text(tab, ".journey") == "2 → 3"
 }
 
+test "a tab that's ahead of its last save isn't taken to have fallen behind" {
+  tab = open_page("/")
+  peek_after(tab, "Sun")
+  tab.set_storage_full(true)
+  peek_after(tab, "Sun, Moon")
+  expect text(tab, ".journey") == "2 → 3 | 1 → 3"
+  playing.pull(tab, "Moon, Sun, Star")
+  raise_anyway(tab)
+  expect text(tab, "#verdict") == "Bravo!"
+}
+
 // A tab that's frozen in the background misses what another tab saves.
 fn save_unheard(tab: BrowserTab, other: BrowserTab) {
   tab.store(:local, "season", other.stored(:local, "season") else "", is_heard: false)
