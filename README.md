@@ -29,7 +29,7 @@ Of one night:
 - A peek gives the mask that's really at the tear and costs one coin. It's refused just when the night is over, the purse is empty, nothing has been pulled or those pulls have been paid for already, and then nothing changes.
 - A night is won just when the curtain has been raised on the requested row. A win gets one to three roses, and a loss gets none. A detour loses the rose for flair, and so does waking the prompter after the first act.
 - If every thread in your notes is true, any mask that they forecast is really there, no peek is marked as a clash, and any thread that's read from a peek is true. With every thread tied, every peg has a forecast. Tying or cutting a thread leaves the other ropes' notes alone.
-- Until the curtain rises, two nights that differ only in their ropes get the same advice from the prompter, the same refusals, the same count of matches and the same offer to “Tie the rest”.
+- Until the curtain rises, two nights that differ only in their ropes get the same advice from the prompter, the same refusals to peek, the same count of matches and the same offer to “Tie the rest”.
 
 Of the season, which is all that's saved but the mute button:
 
@@ -45,7 +45,7 @@ Of every handler on the page, including any that's added later:
 
 ### Where the proofs stop
 
-- `game.save` and `game.open` each hand the saved season to one proved method. That they do no more is only tested, and so is that the page passes the show that it's drawing.
+- `game.save` and `game.open` each hand the saved season to one proved method, and `orchestra.toggle_mute` saves its own setting. That those three do no more is only tested. So is that the page passes the show that it's drawing, and that each control's move reaches that show.
 - The proof asks for a yes, and doesn't read the question. That it names the night that's lost, and is asked again for another, is only tested.
 - The claims about handlers rely on Stet's model of a page, which is experimental.
 - No proof says that the dealer or the prompter ever finishes, or what a view draws.
@@ -57,7 +57,7 @@ A show's puzzle is private, and `Show.revealed` gives it out only once the curta
 
 ### Checked as the page runs
 
-A save is set aside, and a new season begun, if it breaks a rule about the ropes, the masks, the request, the peeks or the purse, or has a show in another act's place. Its ropes aren't compared with the night's deal, or with their tags. They can also be read in the browser's storage, so their secret is only as safe as the player is honest.
+A save is set aside, and a new season begun, if it breaks a rule about the ropes, the masks, the request or the purse, or has a false peek or a show in another act's place. Its ropes aren't compared with the night's deal, or with their tags. They can also be read in the browser's storage, so their secret is only as safe as the player is honest.
 
 ### Only tested
 
