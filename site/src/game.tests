@@ -146,6 +146,20 @@ test "a tab that has fallen behind doesn't skip a night that was begun in anothe
   expect text(tab, "#night, #purse") == "Night 2 | 15 coins"
 }
 
+test "a tab that has fallen behind doesn't clear away a night that was finished in another" {
+  (tab, other) = (open_page("/"), open_page("/?act=gala&night=5", browser: "other"))
+  for player in [tab, other] {
+    playing.pull(player, "Sun")
+    raise_anyway(player)
+  }
+
+  save_unheard(tab, other)
+  tab.click("Next night")
+  expect text(tab, "[aria-selected=true], #night") == "IV Gala | Night 5"
+  tab.click("Next night")
+  expect text(tab, "#night") == "Night 6"
+}
+
 test "a tab that has fallen behind neither ends nor pays for a night that it isn't showing" {
   (tab, other) = (open_page("/"), open_page("/?act=gala&night=5", browser: "other"))
   playing.pull(tab, "Sun")
