@@ -88,7 +88,7 @@ pub action raise_curtain() {
   }
 
   clear_stage()
-  _ = save(:raise_curtain(asked_about))
+  _ = save(asked_about, :raise_curtain)
   if @show.phase == :over { orchestra.finale(@show.is_triumph()) }
 }
 
@@ -105,12 +105,12 @@ pub action play_answer() {
 
 pub fn start_next_night() {
   clear_stage()
-  _ = save(:start_next_night)
+  _ = save(@show, :start_next_night)
 }
 
 pub fn choose(act: Act) {
   clear_stage()
-  _ = save(:choose(act))
+  _ = save(@show, :choose(act))
 }
 
 pub fn open(act: Act, night: Night, giving_up: Night? = none) {
@@ -120,10 +120,10 @@ pub fn open(act: Act, night: Night, giving_up: Night? = none) {
 
 pub fn show_in(act: Act) -> Show { @season.value.show_in(act) }
 
-fn play(move: Move) -> Mask? { save(:play(@show, move)) }
+fn play(move: Move) -> Mask? { save(@show, :play(move)) }
 
 // The claims in app.stet rule out any way to change the season but this and `open`.
-fn save(change: Change) -> Mask? { @season.change(it => it.apply(change)) }
+fn save(seen: Show, change: Change) -> Mask? { @season.change(it => it.apply(seen, change)) }
 
 fn pull_in_sight(rope: Rope) {
   puzzle = @show.revealed() else return

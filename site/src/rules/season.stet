@@ -9,13 +9,8 @@ import ./show { Move, Show }
 
 type RoseCount = Int where 0 <= it <= 3
 
-// Everything that the page's controls can ask for. `seen` is the show that the player was looking
-// at. If another tab has changed it since, the change wasn't meant for this one, and isn't made.
-pub type Change =
-  | play(seen: Show, move: Move)
-  | raise_curtain(seen: Show)
-  | start_next_night
-  | choose(Act)
+// Everything that the page's controls can ask for.
+pub type Change = play(Move) | raise_curtain | start_next_night | choose(Act)
 
 pub type Season { act: Act, shows: [Show; 4], best: Map<(Act, Night), RoseCount> = Map() }
   // Each act's slot holds a show of that act.
@@ -45,20 +40,23 @@ pub fn Season.show(self) -> read Show { @shows[Int(@act)] }
 
 pub fn Season.show_in(self, act: Act) -> read Show { @shows[Int(act)] }
 
-// Returns the mask that was seen, if the change paid for a peek.
-pub fn Season.apply(edit self, change: Change) -> Mask? {
-  claim match change {
-    :play(seen, _) | :raise_curtain(seen) => old @show() == seen or identical(self, old self)
-    else => true
+// `seen` is the show that the player was looking at, which another tab may have changed since.
+// Returns the mask at the tear, if the change paid for a peek.
+pub fn Season.apply(edit self, seen: Show, change: Change) -> Mask? {
+  // Whatever is asked, a show that the player wasn't looking at is left alone.
+  claim every act: Act {
+    (old self).show_in(act) == seen or identical(@show_in(act), (old self).show_in(act))
   }
+
+  claim old @show() == seen or change is :choose(_) or identical(self, old self)
 
   claim if result is some(mask) {
     @show().peeks == (old self).show().peeks + [Peek { pulls: (old self).show().cue, mask }]
   }
 
   match change {
-    :play(seen, move) => return @play(seen, move)
-    :raise_curtain(seen) => @raise_curtain(seen)
+    :play(move) => return @play(seen, move)
+    :raise_curtain => @raise_curtain(seen)
     :start_next_night => @start_next_night()
     :choose(act) => @choose(act)
   }

@@ -50,19 +50,19 @@ fn Model.follow(edit self, step: Step) {
   }
 }
 
-fn make_move(edit season: Season, move: Move) { _ = season.apply(:play(season.show(), move)) }
+fn ask(edit season: Season, change: Change) { _ = season.apply(copy season.show(), change) }
 
 fn take_step(edit season: Season, step: Step) {
   match step {
-    :pull => make_move(edit season, :chain([:sun]))
+    :pull => ask(edit season, :play(:chain([:sun])))
     :win | :lose => {
       answer = deal(season.show().act, season.show().night).solution
-      make_move(edit season, :rehang)
-      if step is :win { make_move(edit season, :chain(answer)) }
-      _ = season.apply(:raise_curtain(season.show()))
+      ask(edit season, :play(:rehang))
+      if step is :win { ask(edit season, :play(:chain(answer))) }
+      ask(edit season, :raise_curtain)
     }
-    :next_night => _ = season.apply(:start_next_night)
-    :choose(act) => _ = season.apply(:choose(act))
+    :next_night => ask(edit season, :start_next_night)
+    :choose(act) => ask(edit season, :choose(act))
     :open(act, night, giving_up) => season.open(act, night, giving_up)
   }
 }
