@@ -54,9 +54,10 @@ pub fn Season.apply(edit self, seen: Show, change: Change) -> Mask? {
     @show().peeks == (old self).show().peeks + [Peek { pulls: (old self).show().cue, mask }]
   }
 
+  if @show() != seen and change is not :choose(_) { return none }
   match change {
-    :play(move) => return @play(seen, move)
-    :raise_curtain => @raise_curtain(seen)
+    :play(move) => return @play(move)
+    :raise_curtain => @raise_curtain()
     :start_next_night => @start_next_night()
     :choose(act) => @choose(act)
   }
@@ -64,12 +65,10 @@ pub fn Season.apply(edit self, seen: Show, change: Change) -> Mask? {
   none
 }
 
-fn Season.play(edit self, seen: Show, move: Move) -> Mask? {
-  claim if old @show() != seen { identical(self, old self) and result is none }
+fn Season.play(edit self, move: Move) -> Mask? {
   claim @act == old @act and @show().continues(old @show())
   claim @keeps_other_acts(old self) and identical(@best, old @best)
 
-  if @show() != seen { return none }
   @shows[Int(@act)].play(move)
 }
 
@@ -123,21 +122,15 @@ fn Season.start_next_night(edit self) {
 }
 
 // A night that's played again counts only its best result.
-fn Season.raise_curtain(edit self, seen: Show) {
+fn Season.raise_curtain(edit self) {
   spec played = (old @show().act, old @show().night)
   claim @act == old @act and @show().continues(old @show()) and @keeps_other_acts(old self)
-  claim if old @show() == seen {
-    @show().phase == :over
-      and @best.get(played) == max((old @best).get(played) else 0, roses_for(@show()))
-  } else {
-    identical(self, old self)
-  }
-
+  claim @show().phase == :over
+  claim @best.get(played) == max((old @best).get(played) else 0, roses_for(@show()))
   claim every other: (Act, Night) {
     other == played or @best.get(other) == (old @best).get(other)
   }
 
-  if @show() != seen { return }
   @shows[Int(@act)].raise_curtain()
   billing = (@act, @show().night)
   @best[billing] = max(@best.get(billing) else 0, roses_for(@show()))
