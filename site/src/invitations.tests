@@ -56,6 +56,15 @@ test "a link asks before it replaces an unfinished night" {
   expect text(tab, "#night, #purse") == outcome
 }
 
+test "a link asks before it loses threads that were tied before the first pull" {
+  tab = open_page("/")
+  playing.tie(tab, "Sun", "1 to 3")
+  tab.visit("/?act=rehearsal&night=9")
+  expect tab.is_visible("You'd lose your unfinished night 1.")
+  tab.click("Keep mine")
+  expect label(tab, ".rope-sun .loom svg") == "Sun: 1 to 3"
+}
+
 test "a yes to losing one night doesn't lose another that was begun meanwhile" {
   (first, second) = (open_page("/"), open_page("/"))
   pull(first, "Sun")
