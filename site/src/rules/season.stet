@@ -92,6 +92,12 @@ pub fn Season.open(edit self, act: Act, night: Night, giving_up: Night?) {
 
   claim @keeps_other_acts(old self) and identical(@best, old @best)
 
+  // Until its curtain is up, nothing that the player has made in a night goes without their word.
+  claim if current.phase != :over and giving_up != current.night {
+    now = @show_in(act)
+    now.cue == current.cue and now.peeks == current.peeks and now.notes == current.notes
+  }
+
   if @show_in(act).night == night {
     @choose(act)
   } else if @show_in(act).phase != :backstage or giving_up == @show_in(act).night {

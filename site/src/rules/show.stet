@@ -43,6 +43,8 @@ pub type Show {
   claim @coins >= 0 and @coins == @act.purse - @peeks.size
   // The tear never lies.
   claim every peek in @peeks { peek.mask == @puzzle.mask_at_tear(peek.pulls) }
+  // The first pull drops the curtain.
+  claim if @phase == :opening { @cue.is_empty() and @peeks.is_empty() }
   claim every method { @continues(old self) }
 
 pub Show is Json
@@ -66,7 +68,7 @@ pub spec fn Show.continues(self, earlier: Show) -> Bool {
 pub fn Show.new(act: Act, night: Night) -> Show {
   claim result.act == act and result.night == night and result.phase == :opening
   claim identical(result.puzzle, deal(act, night))
-  claim result.cue.is_empty() and result.peeks.is_empty()
+  claim result.cue.is_empty() and result.peeks.is_empty() and result.notes == Notes {}
 
   prompter: Prompter = if act.is_tutorial() { :speaking } else { :unasked }
   Show { act, night, coins: act.purse, prompter, puzzle: deal(act, night) }
