@@ -14,7 +14,7 @@ It's written in Stet, as HTML and SVG. Stet's pages are experimental, and this o
 3. **Chain pulls** to see distant pegs. If Sun brings peg 5 to the tear, then Moon, Sun shows what Moon put on peg 5.
 4. Pulls are free, so try them against your notes until all seven masks match. Then **raise the curtain**, which ends the night, right or wrong.
 
-There are four acts of 1,001 nights each. Later acts have more tangled ropes, and a request that's more pulls away. A prompter talks you through the first act, and will help in the others at the price of a rose. The browser saves your place in each act, and a finished night can be shared by a link. A link asks before it replaces an unfinished night, which is one in which a rope has been pulled. In a tab that has fallen behind another, the first move only brings it up to date.
+There are four acts of 1,001 nights each. Later acts have more tangled ropes, and a request that's more pulls away. A prompter talks you through the first act, and will help in the others at the price of a rose. The browser saves your place in each act, and a finished night can be shared by a link. A link asks before it replaces an unfinished night, which is one in which a rope has been pulled or a thread is tied. In a tab that has fallen behind another, the first move only brings it up to date.
 
 ## The rules, and how they're kept
 

@@ -84,7 +84,7 @@ pub fn Season.open(edit self, act: Act, night: Night, giving_up: Night?) {
   spec current = (old self).show_in(act)
   claim if current.night == night {
     identical(self, Season { ..old self, act })
-  } else if current.phase == :backstage and giving_up != current.night {
+  } else if current.is_unfinished() and giving_up != current.night {
     identical(self, old self)
   } else {
     @act == act and identical(@show(), Show(act, night))
@@ -100,7 +100,7 @@ pub fn Season.open(edit self, act: Act, night: Night, giving_up: Night?) {
 
   if @show_in(act).night == night {
     @choose(act)
-  } else if @show_in(act).phase != :backstage or giving_up == @show_in(act).night {
+  } else if not @show_in(act).is_unfinished() or giving_up == @show_in(act).night {
     @start(act, night)
   }
 }

@@ -1,5 +1,6 @@
 import json
 import ./deal { deal }
+import ./notes { Thread }
 import ./show { Phase }
 
 // With only a few nights, generated steps often come back to one.
@@ -7,6 +8,7 @@ type FewNights = Int where 1 <= it <= 3
 
 type Step =
   | pull
+  | tie
   | win
   | lose
   | next_night
@@ -20,6 +22,7 @@ data Model {
   act: Act = :rehearsal,
   nights: [Int; 4] = [1; 4],
   phases: [Phase; 4] = [:opening; 4],
+  has_work: [Bool; 4] = [false; 4],
   wins: Set<(Act, Int)> = Set(),
 }
 
@@ -27,10 +30,14 @@ fn Model.follow(edit self, step: Step) {
   at = Int(@act)
   is_over = @phases[at] == :over
   match step {
-    :pull => if not is_over { @phases[at] = :backstage }
+    :pull | :tie => if not is_over {
+      if step is :pull { @phases[at] = :backstage }
+      @has_work[at] = true
+    }
     :win | :lose => {
       if step is :win and not is_over { @wins.add((@act, @nights[at])) }
       @phases[at] = :over
+      @has_work[at] = false
     }
     :next_night => if is_over {
       @nights[at] += 1
@@ -40,9 +47,10 @@ fn Model.follow(edit self, step: Step) {
     :open(act, night, giving_up) => {
       slot = Int(act)
       if @nights[slot] != night {
-        if @phases[slot] == :backstage and giving_up != @nights[slot] { return }
+        if @has_work[slot] and giving_up != @nights[slot] { return }
         @nights[slot] = night
         @phases[slot] = :opening
+        @has_work[slot] = false
       }
 
       @act = act
@@ -55,6 +63,7 @@ fn ask(edit season: Season, change: Change) { _ = season.apply(copy season.show(
 fn take_step(edit season: Season, step: Step) {
   match step {
     :pull => ask(edit season, :play(:chain([:sun])))
+    :tie => ask(edit season, :play(:tie(Thread { rope: :sun, from: 0, to: 0 })))
     :win | :lose => {
       answer = deal(season.show().act, season.show().night).solution
       ask(edit season, :play(:rehang))

@@ -78,6 +78,11 @@ pub fn Show.tear(self) -> Peg { @puzzle.tear }
 
 pub fn Show.request(self) -> Row { @puzzle.request }
 
+// Whether the player has begun this night, by a pull or a thread, and not yet ended it.
+pub fn Show.is_unfinished(self) -> Bool {
+  @phase == :backstage or (@phase == :opening and @notes != Notes {})
+}
+
 // This is the way to the ropes' secret. The limits in package.stet close the others.
 pub fn Show.revealed(self) -> Puzzle? {
   claim (result is none) == (@phase != :over)
