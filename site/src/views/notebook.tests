@@ -42,17 +42,31 @@ test "a cut leaves the other ropes' threads alone" {
   expect label(tab, ".rope-star .loom svg") == "Star: no threads"
 }
 
-test "a drag ties a thread, and leaves no peg held" {
-  set_time_limit(120s)
+// A drag needs layout, and measuring the page moves the test to Chromium, which has it.
+fn open_laid_out() -> BrowserTab {
   tab = open_page("/")
   tab.resize(1280, 1100)
-
   expect tab.bounding_box("Sun from peg 2").y < tab.bounding_box("Sun to peg 7").y
+  tab
+}
+
+test "a drag ties a thread, and leaves no peg held" {
+  set_time_limit(120s)
+  tab = open_laid_out()
   tab.drag("Sun from peg 2", "Sun to peg 7")
   tab.drag("Sun to peg 1", "Sun from peg 3")
   expect tab.count(css(".loom [aria-pressed=true]")) == 0
   tie(tab, "Sun", "4 to 4")
   expect sun_threads(tab) == "Sun: 2 to 7, 3 to 1, 4 to 4"
+}
+
+test "a mouse's drag that ends off the card doesn't turn the next press into a thread" {
+  set_time_limit(120s)
+  tab = open_laid_out()
+  tie(tab, "Sun", "1 to 3, 2 to 7")
+  tab.drag("Sun from peg 2", "Moon to peg 4")
+  tab.click("Sun to peg 3")
+  expect sun_threads(tab) == "Sun: 1 to 3, 2 to 7"
 }
 
 test "a finger's drag ties nothing if it's interrupted or ends off the card" {
