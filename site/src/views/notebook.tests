@@ -69,6 +69,41 @@ test "a mouse's drag that ends off the card doesn't turn the next press into a t
   expect sun_threads(tab) == "Sun: 1 to 3, 2 to 7"
 }
 
+test "wherever a drag ends, nothing is left held, and the next press of any kind counts" {
+  set_time_limit(5m)
+  tab = open_laid_out()
+  ending = each("Sun to peg 7", "Sun from peg 3", "Moon to peg 4", "Pull Star")
+  for way in ["voice", "mouse", "key", "finger"] {
+    tab.drag("Sun from peg 2", ending)
+    expect text(tab, ".loom [aria-pressed=true]") == "" and tab.count(css(".loose")) == 0
+    match way {
+      "mouse" => tab.click("Sun to peg 5")
+      "key" => tab.press_in("Sun to peg 5", "enter")
+      "finger" => tab.tap("Sun to peg 5")
+      // Voice control sends a click with no pointer or key before it.
+      else => tab.fire_event("Sun to peg 5", "click")
+    }
+
+    expect text(tab, ".loom [aria-pressed=true]") == "5"
+    tab.press_in("Sun to peg 5", "escape")
+  }
+
+  expect sun_threads(tab)
+    == if ending == "Sun to peg 7" { "Sun: 2 to 7" } else { "Sun: no threads" }
+}
+
+test "a drag draws a loose thread only until the curtain is up" {
+  set_time_limit(120s)
+  tab = open_laid_out()
+  playing.pull(tab, "Sun")
+  is_over = each(false, true)
+  if is_over { playing.raise_anyway(tab) }
+  tab.point_at(css(".rope-sun .loom"), 15, 15)
+  tab.pointer_down()
+  tab.point_at(css(".rope-sun .loom"), 100, 125)
+  expect tab.count(css(".loose")) == if is_over { 0 } else { 1 }
+}
+
 test "a finger's drag ties nothing if it's interrupted or ends off the card" {
   set_time_limit(120s)
   tab = open_blank_tab()
