@@ -25,13 +25,9 @@ pub view Loom(
   var grabbed: Knot? = none
   var dragged: Thread? = none
 
-  // A mouse's drag ends with a click on the peg where it began, which mustn't count as a press.
-  var ignores_click = false
-
   live shown = truth.map(Sketch.of_shuffle) else sketch
 
   fn press(knot: Knot) {
-    if @ignores_click { return }
     if @held is some(first) and joining(rope, first, knot) is some(thread) {
       @held = none
       on.tie(thread)
@@ -44,7 +40,6 @@ pub view Loom(
     @grabbed = none
     thread = @dragged.take() else return
     @held = none
-    @ignores_click = true
     on.tie(thread)
   }
 
@@ -59,7 +54,6 @@ pub view Loom(
       @grabbed = none
       @dragged = none
     }
-    on.keydown={@ignores_click = false}
     on.keydown.escape={@held = none}
   >
     for side in Side.all {
@@ -73,14 +67,9 @@ pub view Loom(
           aria-label="{rope.label} {side.name} peg {peg + 1}"
           disabled={truth is not none}
           aria-pressed={@held == knot}
-          on.pointerdown={
-            if event.button == 0 {
-              @grabbed = knot
-              @ignores_click = false
-            }
-          }
+          on.pointerdown={if event.button == 0 and truth is none { @grabbed = knot }}
           on.pointermove={}
-          on.click={press(knot)}
+          on.click={if not ends_a_drag(event) { press(knot) }}
         >
           <span>"{peg + 1}"</span>
         </button>
@@ -126,6 +115,13 @@ fn joining(rope: Rope, a: Knot, b: Knot) -> Thread? {
     (:to, :from) => Thread { rope, from: b.peg, to: a.peg }
     else => none
   }
+}
+
+// Wherever a mouse's drag ends, the peg where it began gets a click. A key's click has no position,
+// and a finger's may be a little off the peg.
+fn ends_a_drag(click: PointerEvent) -> Bool {
+  is_on_peg = -1.0 <= click.x <= click.width and -1.0 <= click.y <= click.height
+  click.click_count > 0 and not click.touch and not is_on_peg
 }
 
 fn knot_under(event: PointerEvent) -> Knot? {
