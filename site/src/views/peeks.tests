@@ -1,4 +1,4 @@
-import test_tabs { css }
+import test_tabs { css, wait }
 import ../playing { label, open_page, peek_after, pull, text, tie }
 
 with test_tabs
@@ -23,4 +23,16 @@ test "pressing a peek chains all of its pulls on, or none if they wouldn't fit" 
   expect label(tab, "#pulls") == "Pulled: Moon, Moon, Star, Sun, Moon, Star, Sun, Moon"
   tab.double_click("Take back a pull")
   expect tab.is_disabled(css(".peeks button"))
+}
+
+test "the keyboard can read why a peek clashes, even when its pulls can't be chained on" {
+  tab = open_page("/")
+  peek_after(tab, "Sun")
+  tie(tab, "Sun", "2 to 3")
+  pull(tab, "Sun, Sun, Sun, Sun, Moon, Moon, Moon, Moon")
+  tab.press_in("Work backward", "tab")
+  wait(1s)
+  expect text(tab, "[role=tooltip]") == "One of your threads must be wrong."
+  tab.press("enter")
+  expect label(tab, "#pulls") == "Pulled: Sun, Sun, Sun, Sun, Moon, Moon, Moon, Moon"
 }
