@@ -1,4 +1,4 @@
-import test_tabs
+import test_tabs { css }
 import ./playing { label, open_page, peek_after, text }
 
 with test_tabs
@@ -25,4 +25,25 @@ test "the keys still work when the focused button has just been disabled" {
   peek_after(tab, "Sun")
   tab.press("3")
   expect label(tab, "#pulls") == "Pulled: Star"
+}
+
+// More presses of Tab than the page has controls.
+const most_stops = 80
+
+test "Tab reaches everything that has a tooltip, at each point in a night" {
+  set_time_limit(120s)
+  tab = open_page("/")
+  progress = each(0..=3)
+  if progress >= 1 { peek_after(tab, "Sun, Moon") }
+  if progress >= 2 { playing.pull(tab, "Sun, Sun, Sun, Sun, Moon, Moon, Moon") }
+  if progress >= 3 { playing.raise_anyway(tab) }
+
+  var reached = Set<Text>()
+  tab.focus(css("[aria-selected=true]"))
+  for _ in 0..most_stops {
+    tab.press("tab")
+    if tab.count(css("[data-tip]:focus")) == 1 { reached.add(label(tab, ":focus")) }
+  }
+
+  expect reached.size == tab.count(css("[data-tip]"))
 }
