@@ -15,7 +15,7 @@ pub view Desk() {
         class.prompted={game.prompted_step == :take_back}
         aria-label="Take back a pull"
         data-tip="Take back a pull"
-        disabled={game.show.cue.is_empty()}
+        aria-disabled={game.show.cue.is_empty()}
         on.click={game.take_back()}
       >
         <Icon name={icons.undo_2}/>
@@ -24,7 +24,7 @@ pub view Desk() {
         class="ghost icon"
         aria-label="Take back all pulls"
         data-tip="Take back all pulls"
-        disabled={game.show.cue.is_empty()}
+        aria-disabled={game.show.cue.is_empty()}
         on.click={game.rehang()}
       >
         <Icon name={icons.x}/>

@@ -16,7 +16,7 @@ button {
   opacity: 1;
 }
 
-button:enabled:hover { background: var(--edge) }
+button:not([aria-disabled="true"]):hover { background: var(--edge) }
 small { width: 1.1rem; color: var(--dim) }
 .ropes { display: flex; flex: 1; flex-wrap: wrap; gap: 1px }
 .seen { width: 1.7rem; height: 1.9rem }

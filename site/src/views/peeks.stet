@@ -33,7 +33,7 @@ view Entry(number: Int, peek: Peek) {
     class="plain"
     aria-label="Peek {number}: {words.pulls(peek.pulls)} showed {peek.mask.label}. {explain(@verdict)}"
     data-tip={explain(@verdict)}
-    disabled={not game.show.can_chain(peek.pulls)}
+    aria-disabled={not game.show.can_chain(peek.pulls)}
     on.click={game.chain(peek.pulls)}
   >
     <small>"{number}"</small>
