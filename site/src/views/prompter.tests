@@ -59,3 +59,18 @@ test "in a later act, the prompter names its price and then helps" {
   for _ in 0..4 { expect follow_prompt(tab) }
   expect text(tab, ".verdict") == "noted | noted"
 }
+
+fn hides_the_focus(tab: BrowserTab) -> Bool {
+  if tab.count(css("button:focus:not(aside *), summary:focus")) == 0 { return false }
+  (focused, box) = (tab.bounding_box(css(":focus")), tab.bounding_box(css("aside.speaking")))
+  box.overlaps(focused) and box.y < focused.y + focused.height / 2.0 < box.y + box.height
+}
+
+test "on a laptop that's zoomed in, the prompter doesn't hide the rope that has the focus" {
+  set_time_limit(120s)
+  tab = open_page("/")
+  tab.resize(640, 400)
+  tab.press_in("How to play", "tab")
+  while not tab.is_focused("Pull Sun") { tab.press("tab") }
+  expect not hides_the_focus(tab)
+}
