@@ -74,3 +74,17 @@ test "on a laptop that's zoomed in, the prompter doesn't hide the rope that has 
   while not tab.is_focused("Pull Sun") { tab.press("tab") }
   expect not hides_the_focus(tab)
 }
+
+test "in any small window, the prompter hides no control that Tab stops at, going either way" {
+  set_time_limit(5m)
+  (width, height) = each((390, 800), (640, 400), (320, 256), (850, 400))
+  tab = open_page("/")
+  tab.resize(width, height)
+  tab.focus("Mute")
+  for (key, last) in [("tab", "Work backward"), ("shift+tab", "Mute")] {
+    while not tab.is_focused(last) {
+      tab.press(key)
+      expect not hides_the_focus(tab)
+    }
+  }
+}
