@@ -86,12 +86,16 @@ h2, h3 { font-family: var(--font-heading) }
 .mask-love { --paint: #f9a3cb }
 
 @media (max-width: 62rem) {
+  /* The prompter floats over the page here, so a control that gets the focus scrolls clear of it. */
+  html:has(aside.speaking) { scroll-padding-block: 6rem }
+
   .house { grid-template-columns: repeat(2, minmax(0, 1fr)) }
   .house > div { display: contents }
   .theater, .notebook, .house aside { grid-column: 1 / -1 }
 }
 
 @media (max-width: 40rem) {
+  html:has(aside.speaking) { scroll-padding-block: min(10rem, 40vh) }
   .house, .theater { grid-template-columns: minmax(0, 1fr) }
 }
 

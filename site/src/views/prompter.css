@@ -29,3 +29,8 @@ svg { flex: none; width: 3rem }
   p { font-size: 0.95rem }
   svg { width: 2rem }
 }
+
+/* In a window this small, it would leave no room for anything else. */
+@media (max-width: 40rem) and (max-height: 22rem) {
+  aside.speaking { position: static }
+}

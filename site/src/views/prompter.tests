@@ -1,4 +1,4 @@
-import test_tabs { BrowserTab, css }
+import test_tabs { BrowserTab, css, role }
 import ../playing { label, open_page, peek_after, pull, text, tie }
 
 with test_tabs
@@ -81,7 +81,7 @@ test "in any small window, the prompter hides no control that Tab stops at, goin
   tab = open_page("/")
   tab.resize(width, height)
   tab.focus("Mute")
-  for (key, last) in [("tab", "Work backward"), ("shift+tab", "Mute")] {
+  for (key, last) in [("tab", "Work backward"), ("shift+tab", role(:button, "Mute"))] {
     while not tab.is_focused(last) {
       tab.press(key)
       expect not hides_the_focus(tab)
