@@ -113,6 +113,19 @@ test "a save that breaks a rule is set aside" {
   expect text(tab, "#purse") == "16 coins"
 }
 
+test "a save that asks for the opening row is set aside" {
+  tab = open_page("/")
+  peek_after(tab, "Sun")
+  playing.tie(tab, "Sun", "1 to 3")
+  saved = tab.stored(:local, "season") else panic("nothing was saved")
+  request =
+    `["love","fright","rage","joy","mischief","grief","slumber"]},"solution":["moon","sun","star"]`
+  opening = `["rage","mischief","joy","fright","grief","slumber","love"]},"solution":[]`
+  tab.store(:local, "season", saved.replace(request, opening))
+  tab.reload()
+  expect text(tab, "#purse") == "16 coins"
+}
+
 test "the game goes on when nothing can be saved" {
   tab = open_page("/")
   tab.set_storage_full(true)
