@@ -14,8 +14,9 @@ pub type Puzzle {
   // Any peg's mask can be brought to the tear.
   claim @routes.size == peg_count
   claim every peg in 0..peg_count { @rigging.row_after(@routes[peg]).masks[@tear].home == peg }
-  // The requested row can be reached.
+  // The requested row can be reached, but not by doing nothing.
   claim @rigging.row_after(@solution) == @request
+  claim @request != Row.opening()
 
 pub Puzzle is Json
 
