@@ -20,15 +20,17 @@ pub type Puzzle {
 
 pub Puzzle is Json
 
-// Makes the puzzle that asks for the row which `solution` sets. It returns none unless
-// `routes[peg]` brings each peg's mask to the tear.
+// Makes the puzzle that asks for the row which `solution` sets. It returns none unless that moves
+// a mask, and `routes[peg]` brings each peg's mask to the tear.
 pub fn Puzzle.checked(rigging: Rigging, tear: Peg, routes: List<Cue>, solution: Cue) -> Puzzle? {
   if routes.size != peg_count { return none }
   for peg in 0..peg_count {
     if rigging.carry(peg, routes[peg]) != tear { return none }
   }
 
-  Puzzle { rigging, tear, request: rigging.row_after(solution), solution, routes }
+  request = rigging.row_after(solution)
+  if request == Row.opening() { return none }
+  Puzzle { rigging, tear, request, solution, routes }
 }
 
 pub fn Puzzle.mask_at_tear(self, pulls: [Rope]) -> Mask { @rigging.row_after(pulls).masks[@tear] }
