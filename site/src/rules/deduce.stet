@@ -12,6 +12,8 @@ pub fn candidates(sketch: Sketch, tag: Tag) -> List<Shuffle> {
 
 // The whole shuffle, if the threads and the tag leave just one.
 pub fn only_candidate(sketch: Sketch, tag: Tag) -> Shuffle? {
+  claim if result is some(shuffle) { sketch.fits(shuffle) }
+
   var found = List<Shuffle>()
   complete(sketch, tag, 2, edit found)
   if found.size == 1 { found[0] } else { none }
@@ -19,6 +21,8 @@ pub fn only_candidate(sketch: Sketch, tag: Tag) -> Shuffle? {
 
 // Tries every way to tie the loose pegs, until it has found `enough`.
 fn complete(sketch: Sketch, tag: Tag, enough: Int, edit found: List<Shuffle>) {
+  claim every shuffle in found { (old found).has(shuffle) or sketch.fits(shuffle) }
+
   from = pegs.first_where(peg => sketch.target(peg) is none) else {
     if sketch.to_shuffle() is some(shuffle) and tag.describes(shuffle) { found.push(shuffle) }
     return

@@ -53,6 +53,10 @@ pub fn Notes.judge(self, peek: Peek, tear: Peg) -> Verdict {
   :unexplained
 }
 
+pub spec fn Notes.has(self, thread: Thread) -> Bool {
+  @sketch(thread.rope).target(thread.from) == thread.to
+}
+
 pub spec fn Notes.differ_only_on(self, rope: Rope, earlier: Notes) -> Bool {
   every other: Rope { other == rope or @sketch(other) == earlier.sketch(other) }
 }

@@ -28,6 +28,15 @@ pub type Move =
   | tie_the_rest(Rope)
   | toggle_prompter
 
+// A player gives up a thread by cutting it, or by tying another to one of its ends.
+spec fn Move.gives_up(self, thread: Thread) -> Bool {
+  match self {
+    :cut(rope, from) => rope == thread.rope and from == thread.from
+    :tie(new) => new.rope == thread.rope and (new.from == thread.from or new.to == thread.to)
+    else => false
+  }
+}
+
 pub type Show {
   pub readonly act: Act,
   pub readonly night: Night,
@@ -69,6 +78,7 @@ pub fn Show.new(act: Act, night: Night) -> Show {
   claim result.act == act and result.night == night and result.phase == :opening
   claim identical(result.puzzle, deal(act, night))
   claim result.cue.is_empty() and result.peeks.is_empty() and result.notes == Notes {}
+  claim act == :rehearsal or result.prompter == :unasked
 
   prompter: Prompter = if act.is_tutorial() { :speaking } else { :unasked }
   Show { act, night, coins: act.purse, prompter, puzzle: deal(act, night) }
@@ -104,14 +114,24 @@ pub fn Show.play(edit self, move: Move) -> Mask? {
     match move {
       :chain(pulls) => @cue
         == if old @cue.size + pulls.size <= 8 { old @cue + pulls } else { old @cue }
+      :take_back => @cue == (old @cue)[..max(old @cue.size - 1, 0)]
       :rehang => @cue.is_empty()
       :tie(thread) => @notes.sketch(thread.rope).target(thread.from) == thread.to
         and @notes.differ_only_on(thread.rope, old @notes)
       :cut(rope, from) =>
         @notes.sketch(rope).target(from) is none and @notes.differ_only_on(rope, old @notes)
       :tie_the_rest(rope) => @notes.differ_only_on(rope, old @notes)
-      else => identical(@notes, old @notes)
+      :peek => result is not none or identical(self, old self)
+      :toggle_prompter => (@prompter == :speaking) != (old @prompter == :speaking)
     }
+  }
+
+  // No move costs the player a rose, a pull or a thread that they didn't ask it to.
+  claim move is :toggle_prompter or @prompter == old @prompter
+  claim move is :chain(_) | :take_back | :rehang | :peek or @cue == old @cue
+  claim move is :tie(_) | :cut(_, _) | :tie_the_rest(_) or identical(@notes, old @notes)
+  claim every thread: Thread {
+    not (old @notes).has(thread) or @notes.has(thread) or move.gives_up(thread)
   }
 
   match move {
