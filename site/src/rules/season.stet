@@ -49,6 +49,21 @@ pub fn Season.apply(edit self, seen: Show, change: Change) -> Mask? {
   }
 
   claim old @show() == seen or change is :choose(_) or identical(self, old self)
+  claim change is :raise_curtain or identical(@best, old @best)
+
+  // Refusing everything would satisfy those, so this says that what's asked for is done.
+  spec was = old @show()
+  claim match change {
+    :choose(act) => identical(self, Season { ..old self, act })
+    _ if was != seen => result is none
+    :play(move) => identical(@show(), after(was, move))
+    :raise_curtain => @show().phase == :over
+      and @show().continues(was)
+      and @show().cue == was.cue
+      and (@best.get((was.act, was.night)) else 0) >= roses_for(@show())
+    :start_next_night =>
+      was.phase != :over or identical(@show(), Show(was.act, was.night % 1001 + 1))
+  }
 
   claim if result is some(mask) {
     @show().peeks == (old self).show().peeks + [Peek { pulls: (old self).show().cue, mask }]
@@ -155,4 +170,10 @@ spec fn Season.keeps_other_acts(self, earlier: Season) -> Bool {
 spec fn is_sequel(now: Show, was: Show) -> Bool {
   now.continues(was)
     or (was.phase == :over and now.night != was.night and identical(now, Show(was.act, now.night)))
+}
+
+spec fn after(show: Show, move: Move) -> Show {
+  var played = copy show
+  _ = played.play(move)
+  played
 }
