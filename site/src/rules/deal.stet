@@ -44,7 +44,8 @@ fn route(rigging: Rigging, from: Peg, to: Peg) -> Cue? {
   shortest_cues<Peg>(from, max_pulls, (peg, rope) => rigging.shuffle(rope).target(peg)).get(to)
 }
 
-// A request is worth making if it has no shorter answer, needs every rope and moves most masks.
+// A request is worth making if it has no shorter answer and moves most masks, and the first answer
+// that's found uses every rope. Another that's as short may not.
 fn worthy_solutions(rigging: Rigging, pulls: Int) -> List<Cue> {
   cues = shortest_cues(Row.opening(), pulls, (row, rope) => row.after(rigging.shuffle(rope)))
   var worthy = List<Cue>()

@@ -195,7 +195,7 @@ pub fn Show.take_back(edit self) {
   @rewind(max(@cue.size - 1, 0))
 }
 
-// A peek that could tell the player nothing new is refused, so that a slip doesn't cost a coin.
+// A peek after no pulls, or after the same ones again, is refused, so that a slip costs no coin.
 pub fn Show.peek_refusal(self) -> PeekRefusal? {
   spec is_new = not @cue.is_empty() and every peek in @peeks { peek.pulls != @cue }
   claim (result is none) == (@phase != :over and @coins > 0 and is_new)

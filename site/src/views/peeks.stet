@@ -57,5 +57,5 @@ table explain(verdict: Verdict) -> Str {
   :agrees      => "Your threads explain it."
   :conflicts   => "One of your threads must be wrong."
   :reveals(_)  => "It gives away a thread that you haven't tied."
-  :unexplained => "Two or more threads on its path are still missing."
+  :unexplained => "Two or more steps of its path have no thread yet."
 }
