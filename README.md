@@ -7,6 +7,15 @@ Seven masks hang behind a curtain, and three ropes each shuffle them in a fixed,
 
 It's written in Stet, as HTML and SVG. Stet's pages are experimental, and this one has been tried only in Chromium.
 
+## Questions for the owner
+
+The spec doesn't settle these.
+
+1. **Should a link move your place in an act?** It does. If you're on night 40 and follow a link to night 3, “Next night” leads to 4, and only another link takes you straight back. There's no question first if night 40 is over or not yet begun. A link's night could be played on the side instead.
+2. **Should a night that's played again win roses?** It does. You can lose, read the answer, come back by the night's link and take all three. The first result could be the one that counts instead.
+3. **Should the player be told when a save can't be read?** They aren't. One bad field starts a new season with no roses, and the old text is kept in the browser's storage, under `season.unread`. The page could say so, or keep the parts that are sound.
+4. **Should a save's ropes be compared with the night's deal?** They aren't, so someone who edits their save can play other ropes than their friends do. Comparing would stop that, but not reading the ropes or editing the roses.
+
 ## How to play
 
 1. **Pull** up to eight ropes (keys 1, 2 and 3), and **peek** (P). The masks then go back to the opening row.
@@ -14,7 +23,7 @@ It's written in Stet, as HTML and SVG. Stet's pages are experimental, and this o
 3. **Chain pulls** to see distant pegs. If Sun brings peg 5 to the tear, then Moon, Sun shows what Moon put on peg 5.
 4. Pulls are free, so try them against your notes until all seven masks match. Then **raise the curtain**, which ends the night, right or wrong.
 
-There are four acts of 1,001 nights each. Later acts have more tangled ropes, and a request that's more pulls away. A prompter talks you through the first act, and will help in the others at the price of a rose. The browser saves your place in each act, and a finished night can be shared by a link. A link asks before it replaces an unfinished night, which is one in which a rope has been pulled or a thread is tied. In a tab that has fallen behind another, the first move only brings it up to date.
+There are four acts of 1,001 nights each. Later acts have more tangled ropes, and a request that's more pulls away. A prompter talks you through the first act, and will help in the others at the price of a rose. The browser saves your place in each act, and a finished night can be shared by a link. A link asks before it replaces an unfinished night, which is one in which a rope has been pulled or a thread is tied. In a tab that has fallen behind another, the first move, or “Next night”, only brings it up to date.
 
 ## The rules, and how they're kept
 
@@ -25,18 +34,19 @@ Of one night:
 - **Each rope always performs the same rearrangement,** whatever was pulled before it. No move changes a night's ropes, its tear or its request, or takes back a peek. Once the curtain is up, no move changes the night at all.
 - **Every mask is always on exactly one peg.**
 - **Any peg's mask can be brought to the tear,** in eight pulls or fewer. This holds because it's checked on every deal and of every save, and a puzzle can't be built without passing.
-- **The requested row is always reachable,** in eight pulls or fewer.
+- **The requested row is always reachable,** in eight pulls or fewer. It's never the opening row, which is checked on every deal and of every save.
 - A peek gives the mask that's really at the tear and costs one coin. It's refused just when the night is over, the purse is empty, nothing has been pulled or those pulls have been paid for already, and then nothing changes.
 - A night is won just when the curtain has been raised on the requested row. A win gets one to three roses, and a loss gets none. A detour loses the rose for flair, and so does waking the prompter after the first act.
-- If every thread in your notes is true, any mask that they forecast is really there, no peek is marked as a clash, and any thread that's read from a peek is true. With every thread tied, every peg has a forecast. Tying or cutting a thread leaves the other ropes' notes alone.
+- If every thread in your notes is true, any mask that they forecast is really there, no peek is marked as a clash, and any thread that's read from a peek is true. With every thread tied, every peg has a forecast.
+- No move removes a thread, except cutting it or tying another to one of its ends. Working on the notes leaves the pulls alone, and the prompter wakes only when it's asked to.
 - Until the curtain rises, two nights that differ only in their ropes get the same advice from the prompter, the same refusals to peek, the same count of matches and the same offer to “Tie the rest”.
 
 Of the season, which is all that's saved but the mute button:
 
 - Each act has a night of its own, and nothing that's done in one act changes another's.
-- A night is replaced only by a fresh deal of another: by the next one once it's over, or by a link's. A link replaces an unfinished night only if it's told to give up that very night.
-- Roses are filed under the act and the night that won them, and only the best result counts. None is ever lost.
-- A move, or raising the curtain, does nothing if it was meant for a show that another tab has since changed.
+- A night is replaced only by a fresh deal of another: by the next one once it's over, or by a link's. Until a night's curtain is up, a link loses none of its pulls, peeks or threads unless it's told to give up that very night.
+- Roses are filed under the act and the night that won them, and only the best result counts. They change only when a curtain is raised, and no move or link loses one.
+- A move, raising the curtain or going on to the next night does nothing if it was meant for a show that another tab has since changed. Otherwise it reaches that show. Choosing an act changes no night.
 
 Of every handler on the page, including any that's added later:
 
@@ -45,15 +55,16 @@ Of every handler on the page, including any that's added later:
 
 ### Where the proofs stop
 
-- `game.save` and `game.open` each hand the saved season to one proved method, and `orchestra.toggle_mute` saves its own setting. That those three do no more is only tested. So is that the page passes the show that it's drawing, and that each control's move reaches that show.
+- `game.save` and `game.open` each hand the saved season to one proved method, and `orchestra.toggle_mute` saves its own setting. That those three do no more is only tested. So is that the page passes the show that it's drawing, and the right move for each control.
 - The proof asks for a yes, and doesn't read the question. That it names the night that's lost, and is asked again for another, is only tested.
 - The claims about handlers rely on Stet's model of a page, which is experimental.
+- Browsers have no lock on their storage, so if two tabs save within a few milliseconds, one change can be lost.
 - No proof says that the dealer or the prompter ever finishes, or what a view draws.
 - `show_keeps_the_secret` lists what a `Show` can be asked today, so add any new method to it.
 
 ### Checked by the compiler
 
-A show's puzzle is private, and `Show.revealed` gives it out only once the curtain is up. The limits in package.stet stop a view or the prompter from going round that by dealing the night again, peeking at or ending a copy of the show, reading the browser's storage or calling `json.encode`. They guard against slips, and don't name every function that could encode a show.
+A show's puzzle is private, and `Show.revealed` gives it out only once the curtain is up. The limits in package.stet stop a view or the prompter from going round that by dealing the night again, peeking at or ending a copy of the show, reading the browser's storage or calling one of `json`'s encoders. They guard against slips, and don't name every other library that could encode a show.
 
 ### Checked as the page runs
 
@@ -65,7 +76,7 @@ A save is set aside, and a new season begun, if it breaks a rule about the ropes
 - Doing as the prompter says wins a night within par. slow/every_night.sh checks all 4,004, in about four minutes, and the ordinary tests check 44.
 - The search behind “Tie the rest” agrees with trying all 5,040 shuffles, and the season with a plain model.
 - “Work backward”, the rest of the roses' rules and their total, reading and copying links, and saving, including that a save from the first version can still be read.
-- What the page draws and says, including that no mask shows through the curtain unless it's paid for. The sounds are played in a test, but nothing checks how they sound.
+- What the page draws and says, including that no mask shows through the curtain unless it's paid for, that Tab reaches every tooltip, and that the prompter's box doesn't hide the focus. The sounds are played in a test, but nothing checks how they sound.
 
 ## The code
 
