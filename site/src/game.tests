@@ -115,15 +115,15 @@ test "a save that breaks a rule is set aside" {
 
 test "a save that asks for the opening row is set aside" {
   tab = open_page("/")
-  peek_after(tab, "Sun")
-  playing.tie(tab, "Sun", "1 to 3")
+  playing.pull(tab, "Sun")
   saved = tab.stored(:local, "season") else panic("nothing was saved")
   request =
     `["love","fright","rage","joy","mischief","grief","slumber"]},"solution":["moon","sun","star"]`
   opening = `["rage","mischief","joy","fright","grief","slumber","love"]},"solution":[]`
   tab.store(:local, "season", saved.replace(request, opening))
   tab.reload()
-  expect text(tab, "#purse") == "16 coins"
+  expect label(tab, "#pulls") == "Pulled: nothing"
+  expect text(tab, "#prompt").starts_with("Pull Sun and then peek.")
 }
 
 test "the game goes on when nothing can be saved" {
