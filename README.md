@@ -38,7 +38,7 @@ Of one night:
 - A peek gives the mask that's really at the tear and costs one coin. It's refused just when the night is over, the purse is empty, nothing has been pulled or those pulls have been paid for already, and then nothing changes.
 - A night is won just when the curtain has been raised on the requested row. A win gets one to three roses, and a loss gets none. A detour loses the rose for flair, and so does waking the prompter after the first act.
 - If every thread in your notes is true, any mask that they forecast is really there, no peek is marked as a clash, and any thread that's read from a peek is true. With every thread tied, every peg has a forecast.
-- No move removes a thread, except cutting it or tying another to one of its ends. Working on the notes leaves the pulls alone, and the prompter wakes only when it's asked to.
+- No move removes a thread, except cutting it or tying another to one of its ends. Working on the notes leaves the pulls alone, and no pull, peek or thread wakes the prompter.
 - Until the curtain rises, two nights that differ only in their ropes get the same advice from the prompter, the same refusals to peek, the same count of matches and the same offer to “Tie the rest”.
 
 Of the season, which is all that's saved but the mute button:

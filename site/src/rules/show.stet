@@ -311,7 +311,7 @@ pub proof fn show_keeps_the_secret(a: Show, b: Show, rope: Rope, pulls: [Rope]) 
   claim a.revealed() is none and a.final_row() is none and not a.is_triumph()
   claim a.tear() == b.tear() and a.request() == b.request() and a.coins == b.coins
   claim a.can_pull() == b.can_pull() and a.can_chain(pulls) == b.can_chain(pulls)
-  claim a.peek_refusal() == b.peek_refusal()
+  claim a.peek_refusal() == b.peek_refusal() and a.is_unfinished() == b.is_unfinished()
   claim a.expected_matches() == b.expected_matches()
   claim a.forced_finish(rope) == b.forced_finish(rope)
 }
