@@ -20,9 +20,16 @@ pub type Season { act: Act, shows: [Show; 4], best: Map<(Act, Night), RoseCount>
     every act: Act { is_sequel(@show_in(act), (old self).show_in(act)) }
   }
   claim every pub method { @keeps_other_acts(old self) }
-  // A rose that has been won is never lost.
+  // Once a night is spent, nothing raises or lowers its roses.
   claim every pub method {
-    every billing, roses in old @best { (@best.get(billing) else 0) >= roses }
+    every billing, roses in old @best { @best.get(billing) == roses }
+  }
+  // Nobody sees a night's answer, or leaves with what its peeks showed, without spending it.
+  claim every pub method {
+    every act: Act {
+      was = (old self).show_in(act)
+      not gives_away(@show_in(act), was) or @best.has((act, was.night))
+    }
   }
 
 pub Season is Json
@@ -170,6 +177,12 @@ spec fn Season.keeps_other_acts(self, earlier: Season) -> Bool {
 spec fn is_sequel(now: Show, was: Show) -> Bool {
   now.continues(was)
     or (was.phase == :over and now.night != was.night and identical(now, Show(was.act, now.night)))
+}
+
+// The curtain has just gone up, or else the night has been left after a peek.
+spec fn gives_away(now: Show, was: Show) -> Bool {
+  was.phase != :over
+    and if now.night == was.night { now.phase == :over } else { was.peeks.size > 0 }
 }
 
 spec fn after(show: Show, move: Move) -> Show {

@@ -8,6 +8,7 @@ type FewNights = Int where 1 <= it <= 3
 
 type Step =
   | pull
+  | peek
   | tie
   | win
   | lose
@@ -17,12 +18,14 @@ type Step =
 
 type Steps = List<Step> where it.size <= 30
 
-// Where the player is in each act, and every night that has been won.
+// Where the player is in each act, and every night that has been spent or won.
 data Model {
   act: Act = :rehearsal,
   nights: [Int; 4] = [1; 4],
   phases: [Phase; 4] = [:opening; 4],
   has_work: [Bool; 4] = [false; 4],
+  has_peeked: [Bool; 4] = [false; 4],
+  spent: Set<(Act, Int)> = Set(),
   wins: Set<(Act, Int)> = Set(),
 }
 
@@ -30,12 +33,15 @@ fn Model.follow(edit self, step: Step) {
   at = Int(@act)
   is_over = @phases[at] == :over
   match step {
-    :pull | :tie => if not is_over {
-      if step is :pull { @phases[at] = :backstage }
+    :pull | :peek | :tie => if not is_over {
+      if step is not :tie { @phases[at] = :backstage }
+      if step is :peek { @has_peeked[at] = true }
       @has_work[at] = true
     }
     :win | :lose => {
-      if step is :win and not is_over { @wins.add((@act, @nights[at])) }
+      if step is :win and not @spent.has((@act, @nights[at])) { @wins.add((@act, @nights[at])) }
+      @spent.add((@act, @nights[at]))
+      @has_peeked[at] = false
       @phases[at] = :over
       @has_work[at] = false
     }
@@ -48,6 +54,8 @@ fn Model.follow(edit self, step: Step) {
       slot = Int(act)
       if @nights[slot] != night {
         if @has_work[slot] and giving_up != @nights[slot] { return }
+        if @has_peeked[slot] { @spent.add((act, @nights[slot])) }
+        @has_peeked[slot] = false
         @nights[slot] = night
         @phases[slot] = :opening
         @has_work[slot] = false
@@ -63,6 +71,7 @@ fn ask(edit season: Season, change: Change) { _ = season.apply(copy season.show(
 fn take_step(edit season: Season, step: Step) {
   match step {
     :pull => ask(edit season, :play(:chain([:sun])))
+    :peek => for move in [Move.chain([:sun]), :peek] { ask(edit season, :play(move)) }
     :tie => ask(edit season, :play(:tie(Thread { rope: :sun, from: 0, to: 0 })))
     :win | :lose => {
       answer = deal(season.show().act, season.show().night).solution
@@ -76,8 +85,7 @@ fn take_step(edit season: Season, step: Step) {
   }
 }
 
-test "a season that's saved after each step agrees with a plain model" (steps: Steps) {
-  set_time_limit(5m)
+fn compare_with_model(steps: [Step]) {
   var season = Season(), model = Model {}
   for step in steps {
     take_step(edit season, step)
@@ -88,4 +96,20 @@ test "a season that's saved after each step agrees with a plain model" (steps: S
     expect Act.all.map(act => season.show_in(act).phase) == model.phases
     expect season.roses() == 3 * model.wins.size
   }
+}
+
+test "a season that's saved after each step agrees with a plain model" (steps: Steps) {
+  set_time_limit(5m)
+  compare_with_model(steps)
+}
+
+test "a night that's left and dealt again agrees with the model, however it was played" {
+  set_time_limit(5m)
+  var steps = List<Step>()
+  for _ in 0..2 {
+    steps.push(each(Step.pull, Step.peek, Step.tie, Step.win, Step.lose))
+    steps.extend([:open(:rehearsal, 2, 1), :open(:rehearsal, 1, none)])
+  }
+
+  compare_with_model(steps + [:win])
 }
