@@ -80,7 +80,7 @@ test "a yes to losing one night doesn't lose another that was begun meanwhile" {
   expect text(first, "#night, #purse") == outcome
 }
 
-test "a night that's played again keeps only its best roses" {
+test "a night that's played again keeps the roses that it first won" {
   tab = open_page("/")
   for pulls in ["Moon, Sun, Star", "Sun, Sun, Moon, Sun, Star"] {
     tab.visit("/?act=rehearsal&night=1")

@@ -12,7 +12,12 @@ type RoseCount = Int where 0 <= it <= 3
 // Everything that the page's controls can ask for.
 pub type Change = play(Move) | raise_curtain | start_next_night | choose(Act)
 
-pub type Season { act: Act, shows: [Show; 4], best: Map<(Act, Night), RoseCount> = Map() }
+pub type Season {
+  act: Act,
+  shows: [Show; 4],
+  // Each night whose first playing has ended, and the roses that it won.
+  spent: Map<(Act, Night), RoseCount> = Map(),
+}
   // Each act's slot holds a show of that act.
   claim every act in Act.all { @shows[Int(act)].act == act }
   // Apart from a link, nothing replaces a night until it's over.
@@ -22,17 +27,17 @@ pub type Season { act: Act, shows: [Show; 4], best: Map<(Act, Night), RoseCount>
   claim every pub method { @keeps_other_acts(old self) }
   // Once a night is spent, nothing raises or lowers its roses.
   claim every pub method {
-    every billing, roses in old @best { @best.get(billing) == roses }
+    every billing, roses in old @spent { @spent.get(billing) == roses }
   }
   // Nobody sees a night's answer, or leaves with what its peeks showed, without spending it.
   claim every pub method {
     every act: Act {
       was = (old self).show_in(act)
-      not gives_away(@show_in(act), was) or @best.has((act, was.night))
+      not gives_away(@show_in(act), was) or @spent.has((act, was.night))
     }
   }
 
-pub Season is Json
+pub Season is Json { spent as "best" }
 
 pub fn Season.new() -> Season {
   claim result.act == :rehearsal and result.roses() == 0
@@ -56,7 +61,7 @@ pub fn Season.apply(edit self, seen: Show, change: Change) -> Mask? {
   }
 
   claim old @show() == seen or change is :choose(_) or identical(self, old self)
-  claim change is :raise_curtain or identical(@best, old @best)
+  claim change is :raise_curtain or identical(@spent, old @spent)
 
   // Refusing everything would satisfy those, so this says that what's asked for is done.
   spec was = old @show()
@@ -67,7 +72,7 @@ pub fn Season.apply(edit self, seen: Show, change: Change) -> Mask? {
     :raise_curtain => @show().phase == :over
       and @show().continues(was)
       and @show().cue == was.cue
-      and (@best.get((was.act, was.night)) else 0) >= roses_for(@show())
+      and @spends_only(was, roses_for(@show()), old self)
     :start_next_night =>
       was.phase != :over or identical(@show(), Show(was.act, was.night % 1001 + 1))
   }
@@ -89,7 +94,7 @@ pub fn Season.apply(edit self, seen: Show, change: Change) -> Mask? {
 
 fn Season.play(edit self, move: Move) -> Mask? {
   claim @act == old @act and @show().continues(old @show())
-  claim @keeps_other_acts(old self) and identical(@best, old @best)
+  claim @keeps_other_acts(old self) and identical(@spent, old @spent)
 
   @shows[Int(@act)].play(move)
 }
@@ -112,7 +117,14 @@ pub fn Season.open(edit self, act: Act, night: Night, giving_up: Night?) {
     @act == act and identical(@show(), Show(act, night))
   }
 
-  claim @keeps_other_acts(old self) and identical(@best, old @best)
+  claim @keeps_other_acts(old self)
+  claim if @show_in(act).night != current.night
+      and current.phase != :over
+      and current.peeks.size > 0 {
+    @spends_only(current, 0, old self)
+  } else {
+    identical(@spent, old @spent)
+  }
 
   // Until its curtain is up, nothing that the player has made in a night goes without their word.
   claim if current.phase != :over and giving_up != current.night {
@@ -123,13 +135,20 @@ pub fn Season.open(edit self, act: Act, night: Night, giving_up: Night?) {
   if @show_in(act).night == night {
     @choose(act)
   } else if not @show_in(act).is_unfinished() or giving_up == @show_in(act).night {
+    if @giving_up_spends(act) { @spent[(act, @show_in(act).night)] = 0 }
     @start(act, night)
   }
 }
 
+// Whether giving up the act's night would end its chance of roses.
+pub fn Season.giving_up_spends(self, act: Act) -> Bool {
+  show = @show_in(act)
+  show.is_unfinished() and not show.peeks.is_empty() and not @spent.has((act, show.night))
+}
+
 fn Season.start(edit self, act: Act, night: Night) {
   claim @show().act == act and identical(@show(), Show(act, night))
-  claim @keeps_other_acts(old self) and identical(@best, old @best)
+  claim @keeps_other_acts(old self) and identical(@spent, old @spent)
 
   @act = act
   @shows[Int(act)] = Show(act, night)
@@ -144,32 +163,35 @@ fn Season.start_next_night(edit self) {
     identical(self, old self)
   }
 
-  claim @keeps_other_acts(old self) and identical(@best, old @best)
+  claim @keeps_other_acts(old self) and identical(@spent, old @spent)
 
   if @show().phase == :over { @start(@act, @show().night % last_night + 1) }
 }
 
-// A night that's played again counts only its best result.
 fn Season.raise_curtain(edit self) {
-  spec played = (old @show().act, old @show().night)
   claim @act == old @act and @show().continues(old @show()) and @keeps_other_acts(old self)
   claim @show().phase == :over
-  claim @best.get(played) == max((old @best).get(played) else 0, roses_for(@show()))
-  claim every other: (Act, Night) {
-    other == played or @best.get(other) == (old @best).get(other)
-  }
+  claim @spends_only(old @show(), roses_for(@show()), old self)
 
   @shows[Int(@act)].raise_curtain()
   billing = (@act, @show().night)
-  @best[billing] = max(@best.get(billing) else 0, roses_for(@show()))
+  if not @spent.has(billing) { @spent[billing] = roses_for(@show()) }
 }
 
-pub fn Season.roses(self) -> Int { @best.values().sum() }
+pub fn Season.roses(self) -> Int { @spent.values().sum() }
 
 // Only the show that's now on stage may have changed.
 spec fn Season.keeps_other_acts(self, earlier: Season) -> Bool {
   every act: Act {
     act == @act or identical(@show_in(act), earlier.show_in(act))
+  }
+}
+
+// The show's night is spent for these roses, unless it already was. Every other is as it was.
+spec fn Season.spends_only(self, show: Show, roses: Int, earlier: Season) -> Bool {
+  played = (show.act, show.night)
+  @spent.get(played) == (earlier.spent.get(played) else roses) and every other: (Act, Night) {
+    other == played or @spent.get(other) == earlier.spent.get(other)
   }
 }
 
