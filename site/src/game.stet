@@ -15,7 +15,9 @@ import ./rules/shuffle { Peg, peg_count }
 live season = storage.slot("season", Season(), on.outside_change: clear_stage())
 
 pub live show = @season.value.show()
+pub live is_practice = @season.value.is_practice_in(@show.act)
 pub live roses = @season.value.roses()
+pub live tonights_roses = @season.value.tonights_roses()
 
 pub live advice: Advice? = if @show.prompter == :speaking and @show.phase != :over {
   advise(@show)

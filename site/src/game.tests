@@ -1,5 +1,5 @@
 import test_tabs { BrowserTab, css, role, wait }
-import ./playing { label, open_page, peek_after, raise_anyway, text }
+import ./playing { first_save, label, open_page, peek_after, raise_anyway, text }
 
 with test_tabs
 
@@ -83,8 +83,6 @@ test "a glimpse ends when another tab changes the act" {
   wait(1s)
   expect label(first, "#tear") == "Through the tear: darkness"
 }
-
-const first_save: [u8] = embed "golden/first_save.json"
 
 test "a season that the first version saved carries on" {
   tab = open_page("/")

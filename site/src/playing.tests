@@ -8,6 +8,9 @@
 // The tear is at peg 3, and Moon, Sun, Star sets the requested row.
 import test_tabs { BrowserTab, css, open_tab, wait }
 
+// It has won Rehearsal 1 for three roses, and is partway through Matinee 77.
+pub const first_save: [u8] = embed "golden/first_save.json"
+
 // A test that makes a sound has to move to Chromium, which is much slower.
 pub fn open_page(address: Str, browser: Str = "tab") -> BrowserTab {
   tab = open_tab(address, browser: browser)

@@ -1,9 +1,10 @@
 // Only a night's first playing wins roses.
-import test_tabs { BrowserTab }
-import ./playing { open_page, peek_after, pull, raise_anyway, text }
+import test_tabs { BrowserTab, css, role }
+import ./playing { first_save, open_page, peek_after, pull, raise_anyway, text }
 
 with test_tabs
 
+const rehearsal_1 = "/?act=rehearsal&night=1"
 const gala_77 = "/?act=gala&night=77"
 const gala_78 = "/?act=gala&night=78"
 const gala_77_answer = "Star, Sun, Sun, Moon, Moon, Sun"
@@ -18,8 +19,14 @@ test "a night whose answer has been read wins no roses" {
   finish_with(tab, "Sun")
   tab.click("Next night")
   tab.visit(gala_77)
+  expect text(tab, "#night, #purse") == "Night 77 · practice | 20 coins"
+  tab.reload()
+  expect text(tab, "#night, #purse") == "Night 77 · practice | 20 coins"
   finish_with(tab, gala_77_answer)
   expect text(tab, "#roses, #verdict") == "0 roses | Bravo!"
+  expect text(tab, "#practice") == "Practice wins no roses. This night earned you 0 roses."
+  tab.visit("/?act=matinee&night=77")
+  expect text(tab, "[aria-selected=true], #night") == "II Matinee | Night 77"
 }
 
 test "a night that was given up with an empty purse wins no roses" {
@@ -36,4 +43,68 @@ test "a night that was given up with an empty purse wins no roses" {
   tab.visit(gala_77)
   finish_with(tab, gala_77_answer)
   expect text(tab, "#roses, #purse, #verdict") == "0 roses | 20 coins | Bravo!"
+}
+
+test "a first playing never turns into practice, and practice can't better it" {
+  tab = open_page("/")
+  finish_with(tab, "Star, Star, Moon, Sun, Star")
+  if each(true, false) { tab.reload() } else { tab.visit(rehearsal_1) }
+  expect text(tab, "#night, .earned, #practice") == "Night 1 | Set the row | Use 11 peeks or fewer"
+  expect tab.count(css("#ovation")) == 1
+  tab.click("Next night")
+  tab.visit(rehearsal_1)
+  finish_with(tab, "Moon, Sun, Star")
+  for _ in 0..2 {
+    expect text(tab, "#night, #roses, #verdict") == "Night 1 · practice | 2 roses | Bravo!"
+    expect text(tab, "#practice") == "Practice wins no roses. This night earned you 2 roses."
+    expect tab.count(css("#ovation, .review li")) == 0
+    expect text(tab, ".review button")
+      == "Watch the answer | Challenge a friend | Next night | On to the Matinee"
+    tab.reload()
+  }
+
+  tab.click("Next night")
+  expect text(tab, "#night") == "Night 2"
+  finish_with(tab, "Sun, Star, Moon")
+  expect text(tab, "#night, #roses, #practice") == "Night 2 | 5 roses"
+}
+
+test "“Next night” can lead to practice, which keeps the night's own roses when it's lost" {
+  tab = open_page("/?act=rehearsal&night=2")
+  finish_with(tab, "Star, Star, Sun, Star, Moon")
+  tab.visit(rehearsal_1)
+  finish_with(tab, "Moon, Sun, Star")
+  tab.click("Next night")
+  expect text(tab, "#night") == "Night 2 · practice"
+  finish_with(tab, "Sun")
+  expect text(tab, "#roses, #verdict") == "5 roses | A polite cough."
+  expect text(tab, "#review").ends_with("The row needed Sun, Star, Moon.")
+  expect text(tab, "#practice") == "Practice wins no roses. This night earned you 2 roses."
+}
+
+test "an old save's finished night is spent, and its unfinished one isn't" {
+  tab = open_page("/")
+  tab.store(:local, "season", first_save.utf8_lossy())
+  tab.reload()
+  expect text(tab, "#night, #roses, #purse") == "Night 77 | 3 roses | 15 coins"
+  tab.click(role(:tab, "I Rehearsal"))
+  expect text(tab, "#night, #verdict") == "Night 1 | Bravo!" and tab.count(css(".earned")) == 3
+  tab.click("Next night")
+  tab.visit(rehearsal_1)
+  expect text(tab, "#night, #roses") == "Night 1 · practice | 3 roses"
+}
+
+test "a replay that's under way in an old save is practice" {
+  tab = open_page("/")
+  tab.store(
+    :local,
+    "season",
+    first_save.utf8_lossy().replace(`"best":[`, `"best":[[["matinee",77],1],`),
+  )
+  tab.reload()
+  expect text(tab, "#night, #roses, #purse") == "Night 77 · practice | 4 roses | 15 coins"
+  tab.click("Take back all pulls")
+  finish_with(tab, "Sun, Sun, Star, Moon")
+  expect text(tab, "#night, #roses, #verdict") == "Night 77 · practice | 4 roses | Bravo!"
+  expect text(tab, "#practice") == "Practice wins no roses. This night earned you 1 rose."
 }

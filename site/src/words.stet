@@ -48,6 +48,10 @@ pub fn review(show: Show, puzzle: Puzzle) -> Text {
   "You had {placed} of {pegs.size} masks in place. The row needed {pulls(puzzle.solution)}."
 }
 
+pub fn practice(roses_earned: Int) -> Text {
+  "Practice wins no roses. This night earned you {roses_earned.with_noun("rose", "roses")}."
+}
+
 pub fn feat(kind: Feat, act: Act) -> Text {
   match kind {
     :row => "Set the row"

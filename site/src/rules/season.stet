@@ -17,6 +17,8 @@ pub type Season {
   shows: [Show; 4],
   // Each night whose first playing has ended, and the roses that it won.
   spent: Map<(Act, Night), RoseCount> = Map(),
+  // For each act, whether the last curtain went up on practice. `spent` can't tell by then.
+  ended_as_practice: [Bool; 4] = [false; 4],
 }
   // Each act's slot holds a show of that act.
   claim every act in Act.all { @shows[Int(act)].act == act }
@@ -36,6 +38,18 @@ pub type Season {
       not gives_away(@show_in(act), was) or @spent.has((act, was.night))
     }
   }
+  // A night is practice just if it was spent when it was dealt, and stays so until it's replaced.
+  claim every pub method {
+    every act: Act {
+      night = @show_in(act).night
+      @is_practice_in(act)
+        == if night == (old self).show_in(act).night {
+          (old self).is_practice_in(act)
+        } else {
+          (old @spent).has((act, night))
+        }
+    }
+  }
 
 pub Season is Json { spent as "best" }
 
@@ -51,6 +65,11 @@ pub fn Season.new() -> Season {
 pub fn Season.show(self) -> read Show { @shows[Int(@act)] }
 
 pub fn Season.show_in(self, act: Act) -> read Show { @shows[Int(act)] }
+
+pub fn Season.is_practice_in(self, act: Act) -> Bool {
+  show = @show_in(act)
+  if show.phase == :over { @ended_as_practice[Int(act)] } else { @spent.has((act, show.night)) }
+}
 
 // `seen` is the show that the player was looking at, which another tab may have changed since.
 // Returns the mask at the tear, if the change paid for a peek.
@@ -143,7 +162,7 @@ pub fn Season.open(edit self, act: Act, night: Night, giving_up: Night?) {
 // Whether giving up the act's night would end its chance of roses.
 pub fn Season.giving_up_spends(self, act: Act) -> Bool {
   show = @show_in(act)
-  show.is_unfinished() and not show.peeks.is_empty() and not @spent.has((act, show.night))
+  show.is_unfinished() and not show.peeks.is_empty() and not @is_practice_in(act)
 }
 
 fn Season.start(edit self, act: Act, night: Night) {
@@ -173,12 +192,16 @@ fn Season.raise_curtain(edit self) {
   claim @show().phase == :over
   claim @spends_only(old @show(), roses_for(@show()), old self)
 
+  @ended_as_practice[Int(@act)] = @is_practice_in(@act)
   @shows[Int(@act)].raise_curtain()
   billing = (@act, @show().night)
   if not @spent.has(billing) { @spent[billing] = roses_for(@show()) }
 }
 
 pub fn Season.roses(self) -> Int { @spent.values().sum() }
+
+// What the night that's on stage adds to the total.
+pub fn Season.tonights_roses(self) -> Int { @spent.get((@act, @show().night)) else 0 }
 
 // Only the show that's now on stage may have changed.
 spec fn Season.keeps_other_acts(self, earlier: Season) -> Bool {

@@ -25,6 +25,7 @@ data Model {
   phases: [Phase; 4] = [:opening; 4],
   has_work: [Bool; 4] = [false; 4],
   has_peeked: [Bool; 4] = [false; 4],
+  is_practice: [Bool; 4] = [false; 4],
   spent: Set<(Act, Int)> = Set(),
   wins: Set<(Act, Int)> = Set(),
 }
@@ -47,6 +48,7 @@ fn Model.follow(edit self, step: Step) {
     }
     :next_night => if is_over {
       @nights[at] += 1
+      @is_practice[at] = @spent.has((@act, @nights[at]))
       @phases[at] = :opening
     }
     :choose(act) => @act = act
@@ -57,6 +59,7 @@ fn Model.follow(edit self, step: Step) {
         if @has_peeked[slot] { @spent.add((act, @nights[slot])) }
         @has_peeked[slot] = false
         @nights[slot] = night
+        @is_practice[slot] = @spent.has((act, night))
         @phases[slot] = :opening
         @has_work[slot] = false
       }
@@ -94,6 +97,7 @@ fn compare_with_model(steps: [Step]) {
     expect season.show().act == model.act
     expect Act.all.map(act => Int(season.show_in(act).night)) == model.nights
     expect Act.all.map(act => season.show_in(act).phase) == model.phases
+    expect Act.all.map(act => season.is_practice_in(act)) == model.is_practice
     expect season.roses() == 3 * model.wins.size
   }
 }

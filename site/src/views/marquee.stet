@@ -23,7 +23,10 @@ pub view Marquee() {
       view label(act) { <b>{act.numeral}</b>" {act.title}" }
     </tabs.Tabs>
     <div class="row">
-      <p id="night">"Night {game.show.night}"</p>
+      <p id="night">
+        "Night {game.show.night}"
+        if game.is_practice { " · practice" }
+      </p>
       <p id="roses">
         <svg viewBox="-10 -18 20 36" aria-hidden="true"><Rose/></svg>
         {game.roses.with_noun("rose", "roses")}

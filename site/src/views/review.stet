@@ -17,7 +17,11 @@ pub view Review(puzzle: Puzzle) {
       <p id="review">{words.review(game.show, puzzle)}</p>
       <p>"The curtain is up, so pull any rope and watch what it does."</p>
     </div>
-    <Roses/>
+    if game.is_practice {
+      <p id="practice">{words.practice(game.tonights_roses)}</p>
+    } else {
+      <Roses/>
+    }
     <div class="row">
       <button on.click={game.play_answer()}><Icon name={icons.play}/>"Watch the answer"</button>
       <button on.click={invitations.copy_link()}>

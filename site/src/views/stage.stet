@@ -21,7 +21,7 @@ pub view Stage() {
     if game.show.phase == :over {
       <Marks row={game.row_on_stage} request={game.show.request()}/>
     }
-    if game.show.is_triumph() { <Ovation/> }
+    if game.show.is_triumph() and not game.is_practice { <Ovation/> }
   </svg>
 }
 
