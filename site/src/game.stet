@@ -115,12 +115,14 @@ pub fn choose(act: Act) {
   _ = save(@show, :choose(act))
 }
 
-pub fn open(act: Act, night: Night, giving_up: Night? = none) {
+pub fn open(act: Act, night: Night, giving_up: Night? = none, may_spend: Bool = false) {
   clear_stage()
-  @season.change(it => it.open(act, night, giving_up))
+  @season.change(it => it.open(act, night, giving_up, may_spend))
 }
 
 pub fn show_in(act: Act) -> Show { @season.value.show_in(act) }
+
+pub fn giving_up_spends(act: Act) -> Bool { @season.value.giving_up_spends(act) }
 
 fn play(move: Move) -> Mask? { save(@show, :play(move)) }
 

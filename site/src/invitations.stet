@@ -29,10 +29,13 @@ task accept_invitation {
 
   game.open(act, night)
 
-  // This asks again if another tab begins some other night while the question is open.
+  // This asks again if, while the question is open, another tab begins some other night, or pays
+  // for this one's first peek.
   while game.show_in(act).night != night {
     unfinished = game.show_in(act).night
-    detail = "You'd lose your unfinished night {unfinished}."
+    would_spend = game.giving_up_spends(act)
+    var detail = "You'd lose your unfinished night {unfinished}."
+    if would_spend { detail += " It won't win roses if you come back to it." }
     is_sure = await dialog.confirm(
       "Play night {night} of the {act.title}?",
       detail: detail,
@@ -40,7 +43,7 @@ task accept_invitation {
       decline: "Keep mine",
     )
     if not is_sure { return }
-    game.open(act, night, giving_up: unfinished)
+    game.open(act, night, giving_up: unfinished, may_spend: would_spend)
   }
 }
 

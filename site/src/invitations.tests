@@ -74,7 +74,9 @@ test "a yes to losing one night doesn't lose another that was begun meanwhile" {
   peek_after(second, "Moon")
   wait(1s)
   first.click("Play it")
-  expect first.is_visible("You'd lose your unfinished night 2.")
+  expect first.is_visible(
+    "You'd lose your unfinished night 2. It won't win roses if you come back to it."
+  )
   (answer, outcome) = each(("Keep mine", "Night 2 | 15 coins"), ("Play it", "Night 9 | 16 coins"))
   first.click(answer)
   expect text(first, "#night, #purse") == outcome

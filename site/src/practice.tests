@@ -1,6 +1,6 @@
 // Only a night's first playing wins roses.
-import test_tabs { BrowserTab, css, role }
-import ./playing { first_save, open_page, peek_after, pull, raise_anyway, text }
+import test_tabs { BrowserTab, css, role, wait }
+import ./playing { first_save, open_page, peek_after, pull, raise_anyway, text, tie }
 
 with test_tabs
 
@@ -8,6 +8,8 @@ const rehearsal_1 = "/?act=rehearsal&night=1"
 const gala_77 = "/?act=gala&night=77"
 const gala_78 = "/?act=gala&night=78"
 const gala_77_answer = "Star, Sun, Sun, Moon, Moon, Sun"
+const plain_question = "You'd lose your unfinished night 77."
+const warning = "You'd lose your unfinished night 77. It won't win roses if you come back to it."
 
 fn finish_with(tab: BrowserTab, ropes: Str) {
   pull(tab, ropes)
@@ -107,4 +109,52 @@ test "a replay that's under way in an old save is practice" {
   finish_with(tab, "Sun, Sun, Star, Moon")
   expect text(tab, "#night, #roses, #verdict") == "Night 77 · practice | 4 roses | Bravo!"
   expect text(tab, "#practice") == "Practice wins no roses. This night earned you 1 rose."
+}
+
+test "a link warns before it spends a night, and a no spends nothing" {
+  tab = open_page(gala_77)
+  peek_after(tab, "Sun")
+  tab.click(role(:tab, each("IV Gala", "II Matinee")))
+  tab.visit(gala_78)
+  expect tab.is_visible(warning)
+  (answer, outcome) =
+    each(("Play it", "Night 77 · practice | 0 roses"), ("Keep mine", "Night 77 | 3 roses"))
+  tab.click(answer)
+  tab.visit(gala_77)
+  finish_with(tab, gala_77_answer)
+  expect text(tab, "#night, #roses") == outcome
+}
+
+test "giving up a night before any peek, or giving up practice, costs nothing" {
+  tab = open_page(gala_77)
+  pull(tab, "Sun")
+  tie(tab, "Sun", "1 to 3")
+  tab.visit(gala_78)
+  expect tab.is_visible(plain_question)
+  tab.click("Play it")
+  tab.visit(gala_77)
+  finish_with(tab, gala_77_answer)
+  expect text(tab, "#night, #roses") == "Night 77 | 3 roses"
+
+  tab.click("Next night")
+  tab.visit(gala_77)
+  peek_after(tab, "Sun")
+  tab.visit(gala_78)
+  expect tab.is_visible(plain_question)
+  tab.click("Play it")
+  expect text(tab, "#night, #roses") == "Night 78 | 3 roses"
+}
+
+test "a yes that was given with no warning doesn't spend a night that another tab has peeked at" {
+  (first, second) = (open_page(gala_77), open_page("/"))
+  pull(first, "Sun")
+  first.visit(gala_78)
+  expect first.is_visible(plain_question)
+  second.click("Peek")
+  wait(1s)
+  first.click("Play it")
+  expect first.is_visible(warning)
+  (answer, outcome) = each(("Keep mine", "Night 77 | 19 coins"), ("Play it", "Night 78 | 20 coins"))
+  first.click(answer)
+  expect text(first, "#night, #purse") == outcome
 }

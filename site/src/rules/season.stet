@@ -125,21 +125,23 @@ fn Season.choose(edit self, act: Act) {
   @act = act
 }
 
-// Puts a link's night on stage, unless that would lose an unfinished one other than `giving_up`.
-pub fn Season.open(edit self, act: Act, night: Night, giving_up: Night?) {
+// Puts a link's night on stage, unless that would lose an unfinished one other than `giving_up`, or
+// spend one when it may not.
+pub fn Season.open(edit self, act: Act, night: Night, giving_up: Night?, may_spend: Bool) {
   spec current = (old self).show_in(act)
+  spec would_spend =
+    current.phase != :over and current.peeks.size > 0 and not (old @spent).has((act, current.night))
   claim if current.night == night {
     identical(self, Season { ..old self, act })
-  } else if current.is_unfinished() and giving_up != current.night {
+  } else if (current.is_unfinished() and giving_up != current.night)
+      or (would_spend and not may_spend) {
     identical(self, old self)
   } else {
     @act == act and identical(@show(), Show(act, night))
   }
 
   claim @keeps_other_acts(old self)
-  claim if @show_in(act).night != current.night
-      and current.phase != :over
-      and current.peeks.size > 0 {
+  claim if would_spend and @show_in(act).night != current.night {
     @spends_only(current, 0, old self)
   } else {
     identical(@spent, old @spent)
@@ -151,12 +153,15 @@ pub fn Season.open(edit self, act: Act, night: Night, giving_up: Night?) {
     now.cue == current.cue and now.peeks == current.peeks and now.notes == current.notes
   }
 
-  if @show_in(act).night == night {
-    @choose(act)
-  } else if not @show_in(act).is_unfinished() or giving_up == @show_in(act).night {
-    if @giving_up_spends(act) { @spent[(act, @show_in(act).night)] = 0 }
-    @start(act, night)
+  leaving = @show_in(act).night
+  if leaving == night { return @choose(act) }
+  if @show_in(act).is_unfinished() and giving_up != leaving { return }
+  if @giving_up_spends(act) {
+    if not may_spend { return }
+    @spent[(act, leaving)] = 0
   }
+
+  @start(act, night)
 }
 
 // Whether giving up the act's night would end its chance of roses.

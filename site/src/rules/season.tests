@@ -14,7 +14,7 @@ type Step =
   | lose
   | next_night
   | choose(Act)
-  | open(act: Act, night: FewNights, giving_up: FewNights?)
+  | open(act: Act, night: FewNights, giving_up: FewNights?, may_spend: Bool)
 
 type Steps = List<Step> where it.size <= 30
 
@@ -52,10 +52,11 @@ fn Model.follow(edit self, step: Step) {
       @phases[at] = :opening
     }
     :choose(act) => @act = act
-    :open(act, night, giving_up) => {
+    :open(act, night, giving_up, may_spend) => {
       slot = Int(act)
       if @nights[slot] != night {
         if @has_work[slot] and giving_up != @nights[slot] { return }
+        if @has_peeked[slot] and not @is_practice[slot] and not may_spend { return }
         if @has_peeked[slot] { @spent.add((act, @nights[slot])) }
         @has_peeked[slot] = false
         @nights[slot] = night
@@ -84,7 +85,7 @@ fn take_step(edit season: Season, step: Step) {
     }
     :next_night => ask(edit season, :start_next_night)
     :choose(act) => ask(edit season, :choose(act))
-    :open(act, night, giving_up) => season.open(act, night, giving_up)
+    :open(act, night, giving_up, may_spend) => season.open(act, night, giving_up, may_spend)
   }
 }
 
@@ -112,7 +113,7 @@ test "a night that's left and dealt again agrees with the model, however it was 
   var steps = List<Step>()
   for _ in 0..2 {
     steps.push(each(Step.pull, Step.peek, Step.tie, Step.win, Step.lose))
-    steps.extend([:open(:rehearsal, 2, 1), :open(:rehearsal, 1, none)])
+    steps.extend([:open(:rehearsal, 2, 1, each(true, false)), :open(:rehearsal, 1, none, false)])
   }
 
   compare_with_model(steps + [:win])
