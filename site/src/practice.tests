@@ -158,3 +158,21 @@ test "a yes that was given with no warning doesn't spend a night that another ta
   first.click(answer)
   expect text(first, "#night, #purse") == outcome
 }
+
+test "in practice, “How to play” promises no rose, and the prompter asks for none" {
+  rule = "Only a night's first playing counts: once you've raised its curtain, or given it up after a peek, it comes back as practice."
+  tab = open_page(gala_77)
+  finish_with(tab, "Sun")
+  tab.click("How to play")
+  expect tab.is_visible(rule) and tab.is_visible("Tonight's roses")
+  expect text(tab, ".help ul li")
+    == "Set the row | Use 18 peeks or fewer | Finish in 6 pulls, unprompted"
+
+  tab.visit(gala_78)
+  tab.visit(gala_77)
+  expect text(tab, "#prompt") == "Stuck? The prompter can talk you through it."
+  tab.click("How to play")
+  expect tab.is_visible(rule) and not tab.is_visible("Tonight's roses")
+  expect text(tab, ".help ul li") == ""
+  expect tab.is_visible("Practice wins no roses. This night earned you 0 roses.")
+}

@@ -37,10 +37,18 @@ pub view Help(on.close) {
     </ol>
     <div class="columns">
       <div>
-        <h3>"Tonight's roses"</h3>
-        <ul>
-          for feat in Feat.all { <li>{words.feat(feat, game.show.act)}</li> }
-        </ul>
+        if game.is_practice {
+          <h3>"Tonight is practice"</h3>
+          <p>{words.practice(game.tonights_roses)}</p>
+        } else {
+          <h3>"Tonight's roses"</h3>
+          <ul>
+            for feat in Feat.all { <li>{words.feat(feat, game.show.act)}</li> }
+          </ul>
+        }
+        <p>
+          "Only a night's first playing counts: once you've raised its curtain, or given it up after a peek, it comes back as practice."
+        </p>
       </div>
       <div class="wide-only"><h3>"Keys"</h3><shortcuts.Sheet commands={keyboard.commands}/></div>
     </div>

@@ -14,6 +14,8 @@ pub view PrompterBox() {
     <p id="prompt" aria-live="polite">
       if game.advice is some(advice) {
         {whisper(advice, game.show)}
+      } else if game.show.prompter == :unasked and game.is_practice {
+        "Stuck? The prompter can talk you through it."
       } else if game.show.prompter == :unasked {
         "Stuck? The prompter can talk you through it, but it will cost you a rose."
       } else {
