@@ -8,14 +8,15 @@ import ./rules/deal { Night }
 import ./rules/masks { Mask, Row }
 import ./rules/notes { Thread }
 import ./rules/ropes { Rope }
-import ./rules/season { Change, Season }
+import ./rules/season { Change, Playing, Season }
 import ./rules/show { Move, Show }
 import ./rules/shuffle { Peg, peg_count }
 
 live season = storage.slot("season", Season(), on.outside_change: clear_stage())
+live on_stage = @season.value.playing()
 
-pub live show = @season.value.show()
-pub live is_practice = @season.value.is_practice_in(@show.act)
+pub live show = @on_stage.show
+pub live is_practice = @on_stage.is_practice
 pub live roses = @season.value.roses()
 pub live tonights_roses = @season.value.tonights_roses()
 
@@ -76,7 +77,7 @@ pub fn toggle_prompter() { _ = play(:toggle_prompter) }
 pub action raise_curtain() {
   skip if running
 
-  asked_about = copy @show
+  asked_about = copy @on_stage
   expected = @show.expected_matches()
   if expected < peg_count {
     detail = "By your notes, {expected} of {peg_count} masks are in place. Right or wrong, this ends the night."
@@ -107,12 +108,12 @@ pub action play_answer() {
 
 pub fn start_next_night() {
   clear_stage()
-  _ = save(@show, :start_next_night)
+  _ = save(@on_stage, :start_next_night)
 }
 
 pub fn choose(act: Act) {
   clear_stage()
-  _ = save(@show, :choose(act))
+  _ = save(@on_stage, :choose(act))
 }
 
 pub fn open(act: Act, night: Night, giving_up: Night? = none, may_spend: Bool = false) {
@@ -124,10 +125,10 @@ pub fn show_in(act: Act) -> Show { @season.value.show_in(act) }
 
 pub fn giving_up_spends(act: Act) -> Bool { @season.value.giving_up_spends(act) }
 
-fn play(move: Move) -> Mask? { save(@show, :play(move)) }
+fn play(move: Move) -> Mask? { save(@on_stage, :play(move)) }
 
 // The claims in app.stet rule out any way to change the season but this and `open`.
-fn save(seen: Show, change: Change) -> Mask? { @season.change(it => it.apply(seen, change)) }
+fn save(seen: Playing, change: Change) -> Mask? { @season.change(it => it.apply(seen, change)) }
 
 fn pull_in_sight(rope: Rope) {
   puzzle = @show.revealed() else return

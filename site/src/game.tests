@@ -183,3 +183,16 @@ test "a tab that has fallen behind neither ends nor pays for a night that it isn
   tab.click("Peek")
   expect text(tab, "#purse") == "19 coins"
 }
+
+test "a tab that has fallen behind doesn't play as a first playing a night that's now practice" {
+  (tab, other) = (open_page("/"), open_page("/", browser: "other"))
+  playing.pull(other, "Sun")
+  raise_anyway(other)
+  other.click("Next night")
+  other.visit("/?act=rehearsal&night=1")
+  save_unheard(tab, other)
+  playing.pull(tab, "Moon")
+  expect text(tab, "#night") == "Night 1 · practice" and label(tab, "#pulls") == "Pulled: nothing"
+  playing.pull(tab, "Moon")
+  expect label(tab, "#pulls") == "Pulled: Moon"
+}

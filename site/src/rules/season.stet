@@ -12,6 +12,10 @@ type RoseCount = Int where 0 <= it <= 3
 // Everything that the page's controls can ask for.
 pub type Change = play(Move) | raise_curtain | start_next_night | choose(Act)
 
+// What the player sees of an act. A night's practice can have the very show that its first playing
+// had.
+pub data Playing { show: Show, is_practice: Bool }
+
 pub type Season {
   act: Act,
   shows: [Show; 4],
@@ -71,22 +75,28 @@ pub fn Season.is_practice_in(self, act: Act) -> Bool {
   if show.phase == :over { @ended_as_practice[Int(act)] } else { @spent.has((act, show.night)) }
 }
 
-// `seen` is the show that the player was looking at, which another tab may have changed since.
+pub fn Season.playing(self) -> Playing {
+  Playing { show: @show(), is_practice: @is_practice_in(@act) }
+}
+
+// `seen` is what the player was looking at, which another tab may have changed since.
 // Returns the mask at the tear, if the change paid for a peek.
-pub fn Season.apply(edit self, seen: Show, change: Change) -> Mask? {
+pub fn Season.apply(edit self, seen: Playing, change: Change) -> Mask? {
   // Whatever is asked, a show that the player wasn't looking at is left alone.
   claim every act: Act {
-    (old self).show_in(act) == seen or identical(@show_in(act), (old self).show_in(act))
+    (old self).show_in(act) == seen.show or identical(@show_in(act), (old self).show_in(act))
   }
 
-  claim old @show() == seen or change is :choose(_) or identical(self, old self)
+  spec is_up_to_date =
+    old @show() == seen.show and (old self).is_practice_in(old @act) == seen.is_practice
+  claim is_up_to_date or change is :choose(_) or identical(self, old self)
   claim change is :raise_curtain or identical(@spent, old @spent)
 
   // Refusing everything would satisfy those, so this says that what's asked for is done.
   spec was = old @show()
   claim match change {
     :choose(act) => identical(self, Season { ..old self, act })
-    _ if was != seen => result is none
+    _ if not is_up_to_date => result is none
     :play(move) => identical(@show(), after(was, move))
     :raise_curtain => @show().phase == :over
       and @show().continues(was)
@@ -100,7 +110,7 @@ pub fn Season.apply(edit self, seen: Show, change: Change) -> Mask? {
     @show().peeks == (old self).show().peeks + [Peek { pulls: (old self).show().cue, mask }]
   }
 
-  if @show() != seen and change is not :choose(_) { return none }
+  if @playing() != seen and change is not :choose(_) { return none }
   match change {
     :play(move) => return @play(move)
     :raise_curtain => @raise_curtain()

@@ -70,7 +70,7 @@ fn Model.follow(edit self, step: Step) {
   }
 }
 
-fn ask(edit season: Season, change: Change) { _ = season.apply(copy season.show(), change) }
+fn ask(edit season: Season, change: Change) { _ = season.apply(season.playing(), change) }
 
 fn take_step(edit season: Season, step: Step) {
   match step {
