@@ -1,6 +1,6 @@
 // No rose is lost unless the page says that the save couldn't be read.
-import test_tabs { BrowserTab, wait }
-import ./playing { open_page, pull, raise_anyway, text }
+import test_tabs { BrowserTab, role, wait }
+import ./playing { first_save, label, open_page, pull, raise_anyway, text }
 
 with test_tabs
 
@@ -13,9 +13,15 @@ fn win_three_roses(tab: BrowserTab) -> Text {
   tab.stored(:local, "season") else panic("nothing was saved")
 }
 
+fn damage(saved: Str) -> Text { saved.replace(`"coins":20`, `"coins":99`) }
+
+fn times_shown(tab: BrowserTab, words: Str) -> Int {
+  tab.screen().split_text(words).list().size - 1
+}
+
 test "the page says when a save couldn't be read, and keeps its text" {
   tab = open_page("/")
-  damaged = win_three_roses(tab).replace(`"coins":20`, `"coins":99`)
+  damaged = damage(win_three_roses(tab))
   tab.store(:local, "season", damaged)
   if each(true, false) { tab.reload() } else { tab.visit("/?act=gala&night=5") }
   expect tab.is_visible(message) and text(tab, "#roses") == "0 roses"
@@ -26,4 +32,71 @@ test "the page says when a save couldn't be read, and keeps its text" {
   tab.reload()
   expect not tab.is_visible(message)
   expect tab.stored(:local, "season.unread") == damaged
+}
+
+test "whichever field is damaged, the roses are all there or the page says why not" {
+  set_time_limit(5m)
+  tab = open_page("/")
+  saved = win_three_roses(tab)
+  var texts: List<Text> = ["", "null", `{}`, saved[..saved.size - 1]]
+  texts.push(saved.replace(`[[["rehearsal",1],3]]`, "null"))
+  names = Set.of(saved.split_text(`":`).list().filter_map(part => part.cut_last('"').1))
+  expect names.has("best") and names.has("coins")
+  for name in names { texts.push(saved.replace("\"{name}\":", "\"{name}x\":")) }
+  for damaged in texts {
+    tab.store(:local, "season", damaged)
+    tab.reload()
+    expect text(tab, "#roses") == if tab.is_visible(message) { "0 roses" } else { "3 roses" }
+  }
+}
+
+test "however the page is opened, it says so once, until that's dismissed" {
+  set_time_limit(120s)
+  tab = open_page("/")
+  damaged = damage(win_three_roses(tab))
+  tab.store(:local, "season", damaged)
+  is_full = each(false, true)
+  tab.set_storage_full(is_full)
+  tab.visit(each("/", "/?act=rehearsal&night=1", "/?act=gala&night=5", "/?act=opera&night=5"))
+  wait(1m)
+  expect text(tab, "#roses") == "0 roses" and times_shown(tab, message) == 1
+  tab.click("Dismiss")
+  pull(tab, "Sun, Moon")
+  wait(1s)
+  expect times_shown(tab, "couldn't be read") == 0 and label(tab, "#pulls") == "Pulled: Sun, Moon"
+  expect tab.stored(:local, if is_full { "season" } else { "season.unread" }) == damaged
+}
+
+test "a tab that's already open says so too, as it saves over roses that it never heard of" {
+  (tab, other) = (open_page("/"), open_page("/", browser: "other"))
+  has_played = each(false, true)
+  if has_played { pull(tab, "Sun") }
+  control = each("Pull Moon", role(:tab, "IV Gala"), "Play it")
+  if control == "Play it" {
+    if not has_played { return }
+    tab.visit("/?act=rehearsal&night=5")
+  }
+
+  damaged = damage(win_three_roses(other))
+  tab.store(:local, "season", damaged, is_heard: each(false, true))
+  tab.click(control)
+  expect tab.is_visible(
+    if has_played {
+      "Your save couldn't be read, so this tab has kept the season that it had."
+    } else {
+      message
+    }
+  )
+  expect times_shown(tab, "couldn't be read") == 1
+  expect tab.stored(:local, "season.unread") == damaged
+}
+
+test "there's no message on a first visit, or for a sound save" {
+  tab = open_page(each("/", "/?act=rehearsal&night=1"))
+  expect not tab.is_visible(message)
+  for saved in [win_three_roses(tab), first_save.utf8_lossy()] {
+    tab.store(:local, "season", saved)
+    tab.reload()
+    expect not tab.is_visible(message) and text(tab, "#roses") == "3 roses"
+  }
 }
