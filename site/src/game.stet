@@ -1,6 +1,7 @@
 // The page's state, and everything that changes it.
 import storage
 import widgets/dialog
+import widgets/toasts
 import ./orchestra
 import ./rules/acts { Act }
 import ./rules/advice { Advice, advise }
@@ -12,7 +13,9 @@ import ./rules/season { Change, Playing, Season }
 import ./rules/show { Move, Show }
 import ./rules/shuffle { Peg, peg_count }
 
-live season = storage.slot("season", Season(), on.outside_change: clear_stage())
+const save_key = "season"
+
+live season = storage.slot(save_key, Season(), on.outside_change: clear_stage())
 live on_stage = @season.value.playing()
 
 pub live show = @on_stage.show
@@ -41,6 +44,11 @@ pub live row_on_stage = if @show.final_row() is some(row) {
 } else {
   Row.opening()
 }
+
+// The unreadable save that the player has been told of.
+var reported: Text? = none
+
+task check_save_on_opening { report_unreadable_save() }
 
 pub fn pull(rope: Rope) {
   if @show.phase == :over {
@@ -118,6 +126,7 @@ pub fn choose(act: Act) {
 
 pub fn open(act: Act, night: Night, giving_up: Night? = none, may_spend: Bool = false) {
   clear_stage()
+  report_unreadable_save()
   @season.change(it => it.open(act, night, giving_up, may_spend))
 }
 
@@ -128,7 +137,26 @@ pub fn giving_up_spends(act: Act) -> Bool { @season.value.giving_up_spends(act) 
 fn play(move: Move) -> Mask? { save(@on_stage, :play(move)) }
 
 // The claims in app.stet rule out any way to change the season but this and `open`.
-fn save(seen: Playing, change: Change) -> Mask? { @season.change(it => it.apply(seen, change)) }
+fn save(seen: Playing, change: Change) -> Mask? {
+  report_unreadable_save()
+  @season.change(it => it.apply(seen, change))
+}
+
+// This has to come before any change, which would save over the unreadable text.
+fn report_unreadable_save() {
+  @season.read_again()
+  if not @season.is_unreadable { return }
+  text = Storage.get(:local, save_key)
+  if text == @reported { return }
+  @reported = text
+  message = if @season.found is none {
+    "Your saved season couldn't be read, so a new one has begun."
+  } else {
+    "Your save couldn't be read, so this tab has kept the season that it had."
+  }
+
+  toasts.show(message, kind: :warning, duration: 0s)
+}
 
 fn pull_in_sight(rope: Rope) {
   puzzle = @show.revealed() else return

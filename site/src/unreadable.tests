@@ -1,5 +1,5 @@
 // No rose is lost unless the page says that the save couldn't be read.
-import test_tabs { BrowserTab, role, wait }
+import test_tabs { BrowserTab, css, role, wait }
 import ./playing { first_save, label, open_page, pull, raise_anyway, text }
 
 with test_tabs
@@ -60,7 +60,7 @@ test "however the page is opened, it says so once, until that's dismissed" {
   tab.visit(each("/", "/?act=rehearsal&night=1", "/?act=gala&night=5", "/?act=opera&night=5"))
   wait(1m)
   expect text(tab, "#roses") == "0 roses" and times_shown(tab, message) == 1
-  tab.click("Dismiss")
+  tab.click(css("[data-kind=warning] button"))
   pull(tab, "Sun, Moon")
   wait(1s)
   expect times_shown(tab, "couldn't be read") == 0 and label(tab, "#pulls") == "Pulled: Sun, Moon"
@@ -68,25 +68,22 @@ test "however the page is opened, it says so once, until that's dismissed" {
 }
 
 test "a tab that's already open says so too, as it saves over roses that it never heard of" {
+  set_time_limit(120s)
   (tab, other) = (open_page("/"), open_page("/", browser: "other"))
-  has_played = each(false, true)
+  (has_played, control) = each(
+    (false, "Pull Moon"),
+    (true, "Pull Moon"),
+    (true, role(:tab, "IV Gala")),
+    (false, role(:tab, "IV Gala")),
+    (true, "Play it"),
+  )
   if has_played { pull(tab, "Sun") }
-  control = each("Pull Moon", role(:tab, "IV Gala"), "Play it")
-  if control == "Play it" {
-    if not has_played { return }
-    tab.visit("/?act=rehearsal&night=5")
-  }
-
+  if control == "Play it" { tab.visit("/?act=rehearsal&night=5") }
   damaged = damage(win_three_roses(other))
   tab.store(:local, "season", damaged, is_heard: each(false, true))
   tab.click(control)
-  expect tab.is_visible(
-    if has_played {
-      "Your save couldn't be read, so this tab has kept the season that it had."
-    } else {
-      message
-    }
-  )
+  kept = "Your save couldn't be read, so this tab has kept the season that it had."
+  expect tab.is_visible(if has_played { kept } else { message })
   expect times_shown(tab, "couldn't be read") == 1
   expect tab.stored(:local, "season.unread") == damaged
 }
