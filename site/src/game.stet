@@ -9,13 +9,15 @@ import ./rules/deal { Night }
 import ./rules/masks { Mask, Row }
 import ./rules/notes { Thread }
 import ./rules/ropes { Rope }
-import ./rules/season { Change, Playing, Season }
+import ./rules/season { Change, Playing, Season, read_save }
 import ./rules/show { Move, Show }
 import ./rules/shuffle { Peg, peg_count }
 
 const save_key = "season"
 
-live season = storage.slot(save_key, Season(), on.outside_change: clear_stage())
+live season =
+  storage.slot(save_key, Season(), from_text: read_save, on.outside_change: clear_stage())
+
 live on_stage = @season.value.playing()
 
 pub live show = @on_stage.show

@@ -94,7 +94,7 @@ fn compare_with_model(steps: [Step]) {
   for step in steps {
     take_step(edit season, step)
     model.follow(step)
-    expect json.try_decode<Season>(json.encode(season)) == season
+    expect read_save(json.encode(season)) == season
     expect season.show().act == model.act
     expect Act.all.map(act => Int(season.show_in(act).night)) == model.nights
     expect Act.all.map(act => season.show_in(act).phase) == model.phases
