@@ -196,3 +196,35 @@ test "a tab that has fallen behind doesn't play as a first playing a night that'
   playing.pull(tab, "Moon")
   expect label(tab, "#pulls") == "Pulled: Moon"
 }
+
+// Wins three roses in the Rehearsal, and pays for a peek in the Matinee.
+fn open_with_something_to_lose() -> BrowserTab {
+  tab = open_page("/")
+  playing.pull(tab, "Moon, Sun, Star")
+  raise_anyway(tab)
+  tab.click("On to the Matinee")
+  peek_after(tab, "Sun")
+  tab
+}
+
+test "giving up a night for a link keeps the roses and the other acts" {
+  tab = open_with_something_to_lose()
+  tab.click(role(:tab, "IV Gala"))
+  peek_after(tab, "Sun")
+  tab.visit("/?act=gala&night=9")
+  tab.click("Play it")
+  expect text(tab, "[aria-selected=true], #night, #roses") == "IV Gala | Night 9 | 3 roses"
+  tab.click(role(:tab, "II Matinee"))
+  expect text(tab, "#night, #purse") == "Night 1 | 15 coins"
+}
+
+test "going on from the last night keeps the roses and the other acts" {
+  tab = open_with_something_to_lose()
+  tab.visit("/?act=gala&night=1001")
+  playing.pull(tab, "Sun")
+  raise_anyway(tab)
+  tab.click("Next night")
+  expect text(tab, "[aria-selected=true], #night, #roses") == "IV Gala | Night 1 | 3 roses"
+  tab.click(role(:tab, "II Matinee"))
+  expect text(tab, "#night, #purse") == "Night 1 | 15 coins"
+}
