@@ -20,8 +20,6 @@ h2 { margin: 0; font-size: 1.9rem; font-style: italic }
 p { margin: 0 }
 p + p { color: var(--dim) }
 
-#practice { flex: 0 1 19.6rem }
-
 ul { display: flex; gap: 0.5rem; margin: 0; padding: 0; list-style: none }
 li { width: 6.2rem; margin: 0; color: var(--dim); font-size: 0.8rem; line-height: 1.2; text-align: center }
 li svg { display: block; height: 2.9rem; margin: 0 auto 0.2rem; filter: grayscale(1) opacity(0.3) }
