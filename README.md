@@ -7,15 +7,6 @@ Seven masks hang behind a curtain, and three ropes each shuffle them in a fixed,
 
 It's written in Stet, as HTML and SVG. Stet's pages are experimental, and this one has been tried only in Chromium.
 
-## Questions for the owner
-
-The spec doesn't settle these.
-
-1. **Should a link move your place in an act?** It does. If you're on night 40 and follow a link to night 3, “Next night” leads to 4, and only another link takes you straight back. There's no question first if night 40 is over or not yet begun. A link's night could be played on the side instead.
-2. **Should a night that's played again win roses?** It does. You can lose, read the answer, come back by the night's link and take all three. The first result could be the one that counts instead.
-3. **Should the player be told when a save can't be read?** They aren't. One bad field starts a new season with no roses, and the old text is kept in the browser's storage, under `season.unread`. The page could say so, or keep the parts that are sound.
-4. **Should a save's ropes be compared with the night's deal?** They aren't, so someone who edits their save can play other ropes than their friends do. Comparing would stop that, but not reading the ropes or editing the roses.
-
 ## How to play
 
 1. **Pull** up to eight ropes (keys 1, 2 and 3), and **peek** (P). The masks then go back to the opening row.
@@ -27,6 +18,13 @@ There are four acts of 1,001 nights each. Later acts have more tangled ropes, an
 
 ## The rules, and how they're kept
 
+1. **Only a night's first playing wins roses.** A night is *spent* once its curtain has gone up, won or lost, or with no roses once it's given up after a paid peek. Each act's nights are its own. A link's question warns when a yes would spend a night, and is asked again if another tab has made that so meanwhile.
+   - A spent night that's dealt again is *practice*, and the top of the page says so until it's replaced. It plays as usual, but the prompter names no price, no roses are thrown, and it ends by saying what the night first earned.
+   - An old save keeps its roses, and each night that it finished is spent. If one is on stage, it's practice unless its curtain is already up.
+2. **No rose is lost unless the page says that the save couldn't be read.** It then begins a new season, and the message stays until it's dismissed. Nothing is salvaged, and the next save moves the text to `season.unread` in the browser's storage. A tab that already has a season open keeps that one, and says so when it next saves.
+3. **A link moves your place in an act.** From night 40, a link to night 3 leads on to 4.
+4. **A save's ropes aren't compared with the night's deal,** so someone who edits their save can play other ropes than their friends do.
+
 ### Proved
 
 Of one night:
@@ -36,7 +34,7 @@ Of one night:
 - **Any peg's mask can be brought to the tear,** in eight pulls or fewer. This holds because it's checked on every deal and of every save, and a puzzle can't be built without passing.
 - **The requested row is always reachable,** in eight pulls or fewer. It's never the opening row, which is checked on every deal and of every save.
 - A peek gives the mask that's really at the tear and costs one coin. It's refused just when the night is over, the purse is empty, nothing has been pulled or those pulls have been paid for already, and then nothing changes.
-- A night is won just when the curtain has been raised on the requested row. A win gets one to three roses, and a loss gets none. A detour loses the rose for flair, and so does waking the prompter after the first act.
+- A night is won just when the curtain has been raised on the requested row. A win is worth one to three roses, and a loss none. A detour loses the rose for flair, and so does waking the prompter after the first act.
 - If every thread in your notes is true, any mask that they forecast is really there, no peek is marked as a clash, and any thread that's read from a peek is true. With every thread tied, every peg has a forecast.
 - No move removes a thread, except cutting it or tying another to one of its ends. Working on the notes leaves the pulls alone, and no pull, peek or thread wakes the prompter.
 - Until the curtain rises, two nights that differ only in their ropes get the same advice from the prompter, the same refusals to peek, the same count of matches and the same offer to “Tie the rest”.
@@ -45,8 +43,10 @@ Of the season, which is all that's saved but the mute button:
 
 - Each act has a night of its own, and nothing that's done in one act changes another's.
 - A night is replaced only by a fresh deal of another: by the next one once it's over, or by a link's. Until a night's curtain is up, a link loses none of its pulls, peeks or threads unless it's told to give up that very night.
-- Roses are filed under the act and the night that won them, and only the best result counts. They change only when a curtain is raised, and no move or link loses one.
-- A move, raising the curtain or going on to the next night does nothing if it was meant for a show that another tab has since changed. Otherwise it reaches that show. Choosing an act changes no night.
+- A night is spent when its curtain is first raised, for the roses that it's worth, or for none when a link gives it up after a peek. Nothing else spends one, and a link does so only if it's told that it may.
+- **Once a night is spent, no move or link raises or lowers its roses.**
+- A night is practice just if it was spent when it was dealt, and that doesn't change until it's replaced.
+- A move, raising the curtain or going on to the next night does nothing if it was meant for a show that another tab has since changed, or dealt again as practice. Otherwise it reaches that show. Choosing an act changes no night.
 
 Of every handler on the page, including any that's added later:
 
@@ -55,8 +55,8 @@ Of every handler on the page, including any that's added later:
 
 ### Where the proofs stop
 
-- `game.save` and `game.open` each hand the saved season to one proved method, and `orchestra.toggle_mute` saves its own setting. That those three do no more is only tested. So is that the page passes the show that it's drawing, and the right move for each control.
-- The proof asks for a yes, and doesn't read the question. That it names the night that's lost, and is asked again for another, is only tested.
+- `game.save` and `game.open` each hand the saved season to one proved method, and `orchestra.toggle_mute` saves its own setting. That those three change nothing else is only tested. So is that the page passes the show that it's drawing, and the right move for each control. controls.tests compares the page's season with the rules' after each control, link and answer, starting with roses and nights under way in every act, so add any new control to it.
+- The proof asks for a yes, and doesn't read the question. That it names the night that's lost, warns if that will be spent, and is asked again for another, is only tested.
 - The claims about handlers rely on Stet's model of a page, which is experimental.
 - Browsers have no lock on their storage, so if two tabs save within a few milliseconds, one change can be lost.
 - No proof says that the dealer or the prompter ever finishes, or what a view draws.
@@ -68,15 +68,15 @@ A show's puzzle is private, and `Show.revealed` gives it out only once the curta
 
 ### Checked as the page runs
 
-A save is set aside, and a new season begun, if it breaks a rule about the ropes, the masks, the request or the purse, or has a false peek or a show in another act's place. Its ropes aren't compared with the night's deal, or with their tags. They can also be read in the browser's storage, so their secret is only as safe as the player is honest.
+A save is set aside, and a new season begun, if it breaks a rule about the ropes, the masks, the request or the purse, or has a false peek, a show in another act's place or no list of roses. Damage that leaves a possible save, such as a 3 that becomes a 2, can't be noticed, and a save that's been removed looks like a first visit. A save's ropes aren't compared with the night's deal, or with their tags. They can also be read in the browser's storage, so their secret is only as safe as the player is honest.
 
 ### Only tested
 
 - Of all 4,004 nights: each is dealt, and has the same puzzle as when links were first shared. Its request takes just as many pulls as its act says, and its ropes do what the words on their tags say. A few nights are tried in the page too.
 - Doing as the prompter says wins a night within par. slow/every_night.sh checks all 4,004, in about four minutes, and the ordinary tests check 44.
 - The search behind “Tie the rest” agrees with trying all 5,040 shuffles, and the season with a plain model.
-- “Work backward”, the rest of the roses' rules and their total, reading and copying links, and saving, including that a save from the first version can still be read.
-- What the page draws and says, including that no mask shows through the curtain unless it's paid for, that Tab reaches every tooltip, and that the prompter's box doesn't hide the focus. The sounds are played in a test, but nothing checks how they sound.
+- “Work backward”, the rest of the roses' rules and their total, reading and copying links, and saving, including that a save from the first version can still be read, and that the page says when one can't.
+- What the page draws and says, including that practice is labeled, that no mask shows through the curtain unless it's paid for, that Tab reaches every tooltip, and that the prompter's box doesn't hide the focus. The sounds are played in a test, but nothing checks how they sound.
 
 ## The code
 
