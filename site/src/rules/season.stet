@@ -67,7 +67,7 @@ pub fn read_save(text: Str) -> Season? {
 }
 
 pub fn Season.new() -> Season {
-  claim result.act == :rehearsal and result.roses() == 0
+  claim result.act == :rehearsal and result.roses() == 0 and result.spent.size == 0
   claim every act: Act { result.show_in(act).night == 1 }
 
   shows = [Show(:rehearsal, 1), Show(:matinee, 1), Show(:premiere, 1), Show(:gala, 1)]
