@@ -24,6 +24,19 @@ There are four acts of 1,001 nights each. Later acts have more tangled ropes, an
 2. **No rose is lost unless the page says that the save couldn't be read.** It then begins a new season, and the message stays until it's dismissed. Nothing is salvaged, and the next save moves the text to `season.unread` in the browser's storage. A tab that already has a season open keeps that one, and says so when it next saves.
 3. **A link moves your place in an act.** From night 40, a link to night 3 leads on to 4.
 4. **A save's ropes aren't compared with the night's deal,** so someone who edits their save can play other ropes than their friends do.
+5. **A first playing that's won sets the night's *record*,** which is its number of peeks. Nothing else sets one. Three roses with at most 8 peeks in the Matinee or the Premiere, or 15 in the Gala, also win a *laurel*. The Rehearsal has none.
+   - Once a night is spent, nothing changes its roses, its record or its laurel.
+   - “How to play” gives tonight's target, and the ending shows the laurel, won or missed. A lost night misses it. Neither is shown in practice. The top of the page counts the laurels of all the acts, once there's one.
+   - A night that an old save has already spent has no record or laurel. If it's still on stage, neither its ending nor “How to play” mentions one.
+6. **“Next night” skips spent nights,** going round from 1001 to 1. If the whole act is spent, it leads to the very next night, as practice.
+7. **The playbill never loses or spends a night without a yes, and gives away nothing about any night's ropes.** It lists the act on stage, 50 nights to a page, with each spent night's roses, record and laurel, and the act's totals. There a night counts as played once it's spent.
+   - Choosing a night closes it, and does just what that night's link does. Browsing changes nothing, and the game's keys rest while it's open.
+   - “Go to night” takes the digits of a number from 1 to 1001, with any spaces round them.
+8. **A friend's score never changes your purse, roses, records or laurels.** “Challenge a friend” adds the night's record to its link, as in `/?act=gala&night=77&beat=16`. That score to beat stays with the night until it's replaced, and the ending compares it with your record, in practice too.
+   - A link to the act's current night changes its score if it carries one, and nothing else in the night.
+   - “Keep mine” drops the link's score. The night that's kept keeps its own.
+   - A score is ignored unless it's the digits of a number from 0 to the act's purse.
+9. **There's room to work.** At 1366 by 768, the ropes, “Peek” and all the notes' pegs fit on one screen. In a narrow window, the latest peek stays in sight for as long as the notes do, until the curtain is up.
 
 ### Proved
 
