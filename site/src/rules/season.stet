@@ -1,7 +1,8 @@
-// Everything that's saved: a show for each act, and the roses won so far.
+// Everything that's saved: a show for each act, and what each spent night won.
 import json { Json }
 import ./acts { Act }
 import ./deal { Night, last_night }
+import ./laurels { Honors, laurel_target, wins_laurel }
 import ./masks { Mask }
 import ./notes { Peek }
 import ./roses { roses_for }
@@ -23,9 +24,18 @@ pub type Season {
   spent: Map<(Act, Night), RoseCount> = Map(),
   // For each act, whether the last curtain went up on practice. `spent` can't tell by then.
   ended_as_practice: [Bool; 4] = [false; 4],
+  // The number of peeks that each first playing was won with.
+  records: Map<(Act, Night), Int> = Map(),
+  // For each act, whether a laurel was at stake when the last curtain went up. None was in an old
+  // save, and `records` can't tell that from a loss.
+  ended_for_laurel: [Bool; 4] = [false; 4],
 }
   // Each act's slot holds a show of that act.
   claim every act in Act.all { @shows[Int(act)].act == act }
+  // Only a night that was won has a record, and its peeks came out of the purse.
+  claim every billing, peeks in @records {
+    (@spent.get(billing) else 0) > 0 and 0 <= peeks <= billing.0.purse
+  }
   // Apart from a link, nothing replaces a night until it's over.
   claim every pub method except [open] {
     every act: Act { is_sequel(@show_in(act), (old self).show_in(act)) }
@@ -34,6 +44,12 @@ pub type Season {
   // Once a night is spent, nothing raises or lowers its roses.
   claim every pub method {
     every billing, roses in old @spent { @spent.get(billing) == roses }
+  }
+  // Nor does anything change its record or its laurel.
+  claim every pub method {
+    every act: Act, night: Night {
+      not (old @spent).has((act, night)) or @honors(act, night) == (old self).honors(act, night)
+    }
   }
   // Nobody sees a night's answer, or leaves with what its peeks showed, without spending it.
   claim every pub method {
@@ -68,6 +84,7 @@ pub fn read_save(text: Str) -> Season? {
 
 pub fn Season.new() -> Season {
   claim result.act == :rehearsal and result.roses() == 0 and result.spent.size == 0
+  claim result.records.size == 0
   claim every act: Act { result.show_in(act).night == 1 }
 
   shows = [Show(:rehearsal, 1), Show(:matinee, 1), Show(:premiere, 1), Show(:gala, 1)]
@@ -82,6 +99,12 @@ pub fn Season.show_in(self, act: Act) -> read Show { @shows[Int(act)] }
 pub fn Season.is_practice_in(self, act: Act) -> Bool {
   show = @show_in(act)
   if show.phase == :over { @ended_as_practice[Int(act)] } else { @spent.has((act, show.night)) }
+}
+
+// Whether the night that's on stage can win a laurel, or could when its curtain went up.
+pub fn Season.is_for_laurel(self) -> Bool {
+  if @show().phase == :over { return @ended_for_laurel[Int(@act)] }
+  laurel_target(@act) is not none and not @is_practice_in(@act)
 }
 
 pub fn Season.playing(self) -> Playing {
@@ -99,7 +122,7 @@ pub fn Season.apply(edit self, seen: Playing, change: Change) -> Mask? {
   spec is_up_to_date =
     old @show() == seen.show and (old self).is_practice_in(old @act) == seen.is_practice
   claim is_up_to_date or change is :choose(_) or identical(self, old self)
-  claim change is :raise_curtain or identical(@spent, old @spent)
+  claim change is :raise_curtain or @keeps_honors(old self)
 
   // Refusing everything would satisfy those, so this says that what's asked for is done.
   spec was = old @show()
@@ -110,7 +133,8 @@ pub fn Season.apply(edit self, seen: Playing, change: Change) -> Mask? {
     :raise_curtain => @show().phase == :over
       and @show().continues(was)
       and @show().cue == was.cue
-      and @spends_only(was, roses_for(@show()), old self)
+      and @spends_only(was, roses_for(@show()), record_for(@show()), old self)
+      and @is_for_laurel() == (old self).is_for_laurel()
     :start_next_night =>
       was.phase != :over or identical(@show(), Show(was.act, was.night % 1001 + 1))
   }
@@ -132,7 +156,7 @@ pub fn Season.apply(edit self, seen: Playing, change: Change) -> Mask? {
 
 fn Season.play(edit self, move: Move) -> Mask? {
   claim @act == old @act and @show().continues(old @show())
-  claim @keeps_other_acts(old self) and identical(@spent, old @spent)
+  claim @keeps_other_acts(old self) and @keeps_honors(old self)
 
   @shows[Int(@act)].play(move)
 }
@@ -161,9 +185,9 @@ pub fn Season.open(edit self, act: Act, night: Night, giving_up: Night?, may_spe
 
   claim @keeps_other_acts(old self)
   claim if would_spend and @show_in(act).night != current.night {
-    @spends_only(current, 0, old self)
+    @spends_only(current, 0, none, old self)
   } else {
-    identical(@spent, old @spent)
+    @keeps_honors(old self)
   }
 
   // Until its curtain is up, nothing that the player has made in a night goes without their word.
@@ -191,7 +215,7 @@ pub fn Season.giving_up_spends(self, act: Act) -> Bool {
 
 fn Season.start(edit self, act: Act, night: Night) {
   claim @show().act == act and identical(@show(), Show(act, night))
-  claim @keeps_other_acts(old self) and identical(@spent, old @spent)
+  claim @keeps_other_acts(old self) and @keeps_honors(old self)
 
   @act = act
   @shows[Int(act)] = Show(act, night)
@@ -206,7 +230,7 @@ fn Season.start_next_night(edit self) {
     identical(self, old self)
   }
 
-  claim @keeps_other_acts(old self) and identical(@spent, old @spent)
+  claim @keeps_other_acts(old self) and @keeps_honors(old self)
 
   if @show().phase == :over { @start(@act, @show().night % last_night + 1) }
 }
@@ -214,15 +238,36 @@ fn Season.start_next_night(edit self) {
 fn Season.raise_curtain(edit self) {
   claim @act == old @act and @show().continues(old @show()) and @keeps_other_acts(old self)
   claim @show().phase == :over
-  claim @spends_only(old @show(), roses_for(@show()), old self)
+  claim @spends_only(old @show(), roses_for(@show()), record_for(@show()), old self)
 
   @ended_as_practice[Int(@act)] = @is_practice_in(@act)
+  @ended_for_laurel[Int(@act)] = @is_for_laurel()
   @shows[Int(@act)].raise_curtain()
   billing = (@act, @show().night)
-  if not @spent.has(billing) { @spent[billing] = roses_for(@show()) }
+  if @spent.has(billing) { return }
+  @spent[billing] = roses_for(@show())
+  if @show().is_triumph() { @records[billing] = @show().peeks.size }
 }
 
 pub fn Season.roses(self) -> Int { @spent.values().sum() }
+
+pub fn Season.laurels(self) -> Int {
+  @records.count((billing, _) => @honors(billing.0, billing.1)?.has_laurel == true)
+}
+
+// What a night's first playing won, once the night is spent.
+pub fn Season.honors(self, act: Act, night: Night) -> Honors? {
+  claim (result is none) == not @spent.has((act, night))
+  claim if result is some(honors) {
+    honors.roses == @spent.get((act, night))
+      and honors.record == @records.get((act, night))
+      and honors.has_laurel == wins_laurel(act, honors.roses, honors.record)
+  }
+
+  roses = try @spent.get((act, night))
+  record = @records.get((act, night))
+  Honors { roses, record, has_laurel: wins_laurel(act, roses, record) }
+}
 
 // What the night that's on stage adds to the total.
 pub fn Season.tonights_roses(self) -> Int { @spent.get((@act, @show().night)) else 0 }
@@ -234,12 +279,25 @@ spec fn Season.keeps_other_acts(self, earlier: Season) -> Bool {
   }
 }
 
-// The show's night is spent for these roses, unless it already was. Every other is as it was.
-spec fn Season.spends_only(self, show: Show, roses: Int, earlier: Season) -> Bool {
+// No night's roses, record or laurel have changed.
+spec fn Season.keeps_honors(self, earlier: Season) -> Bool {
+  identical(@spent, earlier.spent) and identical(@records, earlier.records)
+}
+
+// The show's night is spent for these roses and this record, unless it already was. Every other is
+// as it was.
+spec fn Season.spends_only(self, show: Show, roses: Int, record: Int?, earlier: Season) -> Bool {
   played = (show.act, show.night)
-  @spent.get(played) == (earlier.spent.get(played) else roses) and every other: (Act, Night) {
-    other == played or @spent.get(other) == earlier.spent.get(other)
+  if earlier.spent.has(played) { return @keeps_honors(earlier) }
+  @spent.get(played) == roses and @records.get(played) == record and every other: (Act, Night) {
+    other == played
+      or (@spent.get(other) == earlier.spent.get(other)
+        and @records.get(other) == earlier.records.get(other))
   }
+}
+
+spec fn record_for(show: Show) -> Int? {
+  if show.is_triumph() { show.peeks.size } else { none }
 }
 
 // The night carries on with the same ropes, or else it was over, and another has been dealt.

@@ -1,6 +1,7 @@
 import json
 import ./deal { deal }
 import ./notes { Thread }
+import ./ropes { Rope }
 import ./show { Phase }
 
 // With only a few nights, generated steps often come back to one.
@@ -25,9 +26,11 @@ data Model {
   phases: [Phase; 4] = [:opening; 4],
   has_work: [Bool; 4] = [false; 4],
   has_peeked: [Bool; 4] = [false; 4],
+  peeks: [Int; 4] = [0; 4],
   is_practice: [Bool; 4] = [false; 4],
   spent: Set<(Act, Int)> = Set(),
-  wins: Set<(Act, Int)> = Set(),
+  // The number of peeks that each win took.
+  wins: Map<(Act, Int), Int> = Map(),
 }
 
 fn Model.follow(edit self, step: Step) {
@@ -37,10 +40,14 @@ fn Model.follow(edit self, step: Step) {
     :pull | :peek | :tie => if not is_over {
       if step is not :tie { @phases[at] = :backstage }
       if step is :peek { @has_peeked[at] = true }
+      if step is :peek { @peeks[at] = min(@peeks[at] + 1, @act.purse) }
       @has_work[at] = true
     }
     :win | :lose => {
-      if step is :win and not @spent.has((@act, @nights[at])) { @wins.add((@act, @nights[at])) }
+      if step is :win and not @spent.has((@act, @nights[at])) {
+        @wins[(@act, @nights[at])] = @peeks[at]
+      }
+
       @spent.add((@act, @nights[at]))
       @has_peeked[at] = false
       @phases[at] = :over
@@ -48,6 +55,7 @@ fn Model.follow(edit self, step: Step) {
     }
     :next_night => if is_over {
       @nights[at] += 1
+      @peeks[at] = 0
       @is_practice[at] = @spent.has((@act, @nights[at]))
       @phases[at] = :opening
     }
@@ -59,6 +67,7 @@ fn Model.follow(edit self, step: Step) {
         if @has_peeked[slot] and not @is_practice[slot] and not may_spend { return }
         if @has_peeked[slot] { @spent.add((act, @nights[slot])) }
         @has_peeked[slot] = false
+        @peeks[slot] = 0
         @nights[slot] = night
         @is_practice[slot] = @spent.has((act, night))
         @phases[slot] = :opening
@@ -70,12 +79,24 @@ fn Model.follow(edit self, step: Step) {
   }
 }
 
+// Each of the model's wins is worth three roses.
+fn Model.honors(self, act: Act, night: Int) -> Honors? {
+  if not @spent.has((act, night)) { return none }
+  peeks = @wins.get((act, night)) else return Honors { roses: 0, record: none, has_laurel: false }
+  Honors { roses: 3, record: peeks, has_laurel: peeks <= [-1, 8, 8, 15][Int(act)] }
+}
+
 fn ask(edit season: Season, change: Change) { _ = season.apply(season.playing(), change) }
 
 fn take_step(edit season: Season, step: Step) {
   match step {
     :pull => ask(edit season, :play(:chain([:sun])))
-    :peek => for move in [Move.chain([:sun]), :peek] { ask(edit season, :play(move)) }
+    :peek => {
+      // These pulls differ from those of every earlier peek.
+      code = season.show().peeks.size
+      pulls = [code / 9, code / 3 % 3, code % 3].map(digit => Rope.all[digit])
+      for move in [Move.rehang, :chain(pulls), :peek] { ask(edit season, :play(move)) }
+    }
     :tie => ask(edit season, :play(:tie(Thread { rope: :sun, from: 0, to: 0 })))
     :win | :lose => {
       answer = deal(season.show().act, season.show().night).solution
@@ -100,6 +121,15 @@ fn compare_with_model(steps: [Step]) {
     expect Act.all.map(act => season.show_in(act).phase) == model.phases
     expect Act.all.map(act => season.is_practice_in(act)) == model.is_practice
     expect season.roses() == 3 * model.wins.size
+    var laurels = 0
+    for act in Act.all {
+      for night in 1..=40 {
+        expect season.honors(act, night) == model.honors(act, night)
+        if model.honors(act, night)?.has_laurel == true { laurels += 1 }
+      }
+    }
+
+    expect season.laurels() == laurels
   }
 }
 
@@ -117,4 +147,21 @@ test "a night that's left and dealt again agrees with the model, however it was 
   }
 
   compare_with_model(steps + [:win])
+}
+
+test "a win's record and laurel agree with the model, and practice can't better them" {
+  (act, peeks) = (Act.all[each(0..4)], each(0, 8, 9, 11))
+  first_playing = [Step.choose(act)] + List.filled(peeks, Step.peek) + [Step.win]
+  compare_with_model(first_playing + [:next_night, :open(act, 1, none, false), :win])
+}
+
+test "a save can't have a record that no first playing could have set" {
+  var season = Season()
+  for step in [Step.lose, :next_night, :peek, :win] { take_step(edit season, step) }
+  saved = json.encode(season)
+  honest = `"records":[[["rehearsal",2],1]]`
+  expect saved.contains(honest)
+  for forged in ["1],1", "3],1", "2],17", "2],-1"] {
+    expect read_save(saved.replace(honest, `"records":[[["rehearsal",` + forged + "]]")) is none
+  }
 }
