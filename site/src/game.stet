@@ -6,6 +6,7 @@ import ./orchestra
 import ./rules/acts { Act }
 import ./rules/advice { Advice, advise }
 import ./rules/deal { Night }
+import ./rules/laurels { Honors, laurel_target }
 import ./rules/masks { Mask, Row }
 import ./rules/notes { Thread }
 import ./rules/ropes { Rope }
@@ -24,6 +25,11 @@ pub live show = @on_stage.show
 pub live is_practice = @on_stage.is_practice
 pub live roses = @season.value.roses()
 pub live tonights_roses = @season.value.tonights_roses()
+pub live laurels = @season.value.laurels()
+pub live tonights_honors: Honors? = @season.value.honors(@show.act, @show.night)
+
+// The most peeks that win tonight's laurel, if there's one at stake.
+pub live tonights_target = if @season.value.is_for_laurel() { laurel_target(@show.act) } else { none }
 
 pub live advice: Advice? = if @show.prompter == :speaking and @show.phase != :over {
   advise(@show)

@@ -11,6 +11,9 @@ import test_tabs { BrowserTab, css, open_tab, wait }
 // It has won Rehearsal 1 for three roses, and is partway through Matinee 77.
 pub const first_save: [u8] = embed "golden/first_save.json"
 
+pub const gala_77 = "/?act=gala&night=77"
+pub const gala_77_answer = "Star, Sun, Sun, Moon, Moon, Sun"
+
 // A test that makes a sound has to move to Chromium, which is much slower.
 pub fn open_page(address: Str, browser: Str = "tab") -> BrowserTab {
   tab = open_tab(address, browser: browser)
@@ -25,6 +28,14 @@ pub fn pull(tab: BrowserTab, ropes: Str) {
 pub fn peek_after(tab: BrowserTab, ropes: Str) {
   pull(tab, ropes)
   tab.click("Peek")
+}
+
+// Pays for this many different peeks.
+pub fn peek_times(tab: BrowserTab, count: Int) {
+  ropes = ["Sun", "Moon", "Star"]
+  for code in 0..count {
+    peek_after(tab, "{ropes[code / 9]}, {ropes[code / 3 % 3]}, {ropes[code % 3]}")
+  }
 }
 
 pub fn label(tab: BrowserTab, selector: Str) -> Text { tab.name_of(css(selector)) }
@@ -50,4 +61,9 @@ pub fn raise_anyway(tab: BrowserTab) {
   tab.click("Raise the curtain")
   tab.click("Raise it anyway")
   wait(2s)
+}
+
+pub fn finish_with(tab: BrowserTab, ropes: Str) {
+  pull(tab, ropes)
+  raise_anyway(tab)
 }

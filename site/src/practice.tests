@@ -1,20 +1,16 @@
 // Only a night's first playing wins roses.
 import test_tabs { BrowserTab, css, role, wait }
-import ./playing { first_save, open_page, peek_after, pull, raise_anyway, text, tie }
+import ./playing {
+  finish_with, first_save, gala_77, gala_77_answer, open_page, peek_after, peek_times, pull, text,
+  tie,
+}
 
 with test_tabs
 
 const rehearsal_1 = "/?act=rehearsal&night=1"
-const gala_77 = "/?act=gala&night=77"
 const gala_78 = "/?act=gala&night=78"
-const gala_77_answer = "Star, Sun, Sun, Moon, Moon, Sun"
 const plain_question = "You'd lose your unfinished night 77."
 const warning = "You'd lose your unfinished night 77. It won't win roses if you come back to it."
-
-fn finish_with(tab: BrowserTab, ropes: Str) {
-  pull(tab, ropes)
-  raise_anyway(tab)
-}
 
 test "a night whose answer has been read wins no roses" {
   tab = open_page(gala_77)
@@ -34,11 +30,7 @@ test "a night whose answer has been read wins no roses" {
 test "a night that was given up with an empty purse wins no roses" {
   set_time_limit(120s)
   tab = open_page(gala_77)
-  ropes = ["Sun", "Moon", "Star"]
-  for code in 0..20 {
-    peek_after(tab, "{ropes[code / 9]}, {ropes[code / 3 % 3]}, {ropes[code % 3]}")
-  }
-
+  peek_times(tab, 20)
   expect text(tab, "#purse") == "0 coins"
   tab.visit(gala_78)
   tab.click("Play it")

@@ -60,3 +60,5 @@ pub fn feat(kind: Feat, act: Act) -> Text {
     :flair => "Finish in {act.pulls} pulls, unprompted"
   }
 }
+
+pub fn laurel(target: Int) -> Text { "Win three roses in {target} peeks or fewer" }

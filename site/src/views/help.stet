@@ -45,6 +45,10 @@ pub view Help(on.close) {
           <ul>
             for feat in Feat.all { <li>{words.feat(feat, game.show.act)}</li> }
           </ul>
+          if game.tonights_target is some(target) {
+            <h3>"Tonight's laurel"</h3>
+            <p id="target">"{words.laurel(target)}."</p>
+          }
         }
         <p>
           "Only a night's first playing counts: once you've raised its curtain, or given it up after a peek, it comes back as practice."

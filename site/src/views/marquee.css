@@ -9,6 +9,7 @@ p { display: flex; align-items: center; gap: 0.45rem; margin: 0; font-weight: 60
 b { color: var(--brass); font-family: var(--font-heading) }
 #night { color: var(--dim); font-weight: 400 }
 #roses svg { height: 1.5rem; rotate: 20deg }
+#laurels svg { height: 1.4rem }
 
 #purse::before {
   content: "";

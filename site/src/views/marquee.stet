@@ -5,7 +5,7 @@ import ../game
 import ../orchestra
 import ../rules/acts { Act }
 import ./help { Help }
-import ./ovation { Rose }
+import ./ovation { Laurel, Rose }
 
 pub view Marquee() {
   var shows_help = false
@@ -31,6 +31,12 @@ pub view Marquee() {
         <svg viewBox="-10 -18 20 36" aria-hidden="true"><Rose/></svg>
         {game.roses.with_noun("rose", "roses")}
       </p>
+      if game.laurels > 0 {
+        <p id="laurels">
+          <svg viewBox="-18 -18 36 36" aria-hidden="true"><Laurel/></svg>
+          {game.laurels.with_noun("laurel", "laurels")}
+        </p>
+      }
       <p id="purse">{game.show.coins.with_noun("coin", "coins")}</p>
     </div>
     <div class="tools">

@@ -6,7 +6,7 @@ import ../rules/acts { Act }
 import ../rules/puzzle { Puzzle }
 import ../rules/roses { Feat }
 import ../words
-import ./ovation { Rose }
+import ./ovation { Laurel, Rose }
 
 pub view Review(puzzle: Puzzle) {
   <section class="review" class.triumph={game.show.is_triumph()} tabindex="-1" autofocus>
@@ -20,7 +20,7 @@ pub view Review(puzzle: Puzzle) {
     if game.is_practice {
       <p id="practice">{words.practice(game.tonights_roses)}</p>
     } else {
-      <Roses/>
+      <Feats/>
     }
     <div class="row">
       <button on.click={game.play_answer()}><Icon name={icons.play}/>"Watch the answer"</button>
@@ -37,7 +37,7 @@ pub view Review(puzzle: Puzzle) {
   </section>
 }
 
-view Roses() {
+view Feats() {
   <ul>
     for feat in Feat.all {
       is_earned = feat.is_earned(game.show)
@@ -50,6 +50,19 @@ view Roses() {
           <Rose/>
         </svg>
         {words.feat(feat, game.show.act)}
+      </li>
+    }
+    if game.tonights_target is some(target) {
+      is_won = game.tonights_honors?.has_laurel == true
+      <li id="laurel" class.earned={is_won}>
+        <svg
+          viewBox="-18 -18 36 36"
+          role="img"
+          aria-label={if is_won { "Laurel won:" } else { "Laurel missed:" }}
+        >
+          <Laurel/>
+        </svg>
+        {words.laurel(target)}
       </li>
     }
   </ul>
