@@ -13,7 +13,7 @@ import ./rules/show { Move }
 
 with test_tabs
 
-// Night 2 is spent in every act, so it's practice, and “Next night” leads to it from night 1.
+// Night 2 is spent in every act, so it's practice, and “Next night” skips it from night 1.
 table Date | night: Night {
   first    | 1
   spent    | 2

@@ -29,7 +29,11 @@ pub live laurels = @season.value.laurels()
 pub live tonights_honors: Honors? = @season.value.honors(@show.act, @show.night)
 
 // The most peeks that win tonight's laurel, if there's one at stake.
-pub live tonights_target = if @season.value.is_for_laurel() { laurel_target(@show.act) } else { none }
+pub live tonights_target = if @season.value.is_for_laurel() {
+  laurel_target(@show.act)
+} else {
+  none
+}
 
 pub live advice: Advice? = if @show.prompter == :speaking and @show.phase != :over {
   advise(@show)

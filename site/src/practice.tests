@@ -63,17 +63,52 @@ test "a first playing never turns into practice, and practice can't better it" {
   expect text(tab, "#night, #roses, #practice") == "Night 2 | 5 roses"
 }
 
-test "“Next night” can lead to practice, which keeps the night's own roses when it's lost" {
+test "“Next night” skips a spent night, whose practice keeps its own roses when it's lost" {
   tab = open_page("/?act=rehearsal&night=2")
   finish_with(tab, "Star, Star, Sun, Star, Moon")
   tab.visit(rehearsal_1)
   finish_with(tab, "Moon, Sun, Star")
   tab.click("Next night")
+  expect text(tab, "#night") == "Night 3"
+  tab.visit("/?act=rehearsal&night=2")
   expect text(tab, "#night") == "Night 2 · practice"
   finish_with(tab, "Sun")
   expect text(tab, "#roses, #verdict") == "5 roses | A polite cough."
   expect text(tab, "#review").ends_with("The row needed Sun, Star, Moon.")
   expect text(tab, "#practice") == "Practice wins no roses. This night earned you 2 roses."
+}
+
+test "“Next night” goes round from the last night, and past the spent ones of its own act" {
+  tab = open_page("/")
+  for link in ["matinee&night=3", "gala&night=1", "gala&night=2", "gala&night=1001"] {
+    tab.visit("/?act={link}")
+    finish_with(tab, "Sun")
+  }
+
+  tab.click("Next night")
+  expect text(tab, "[aria-selected=true], #night") == "IV Gala | Night 3"
+}
+
+test "“Next night” leads to practice only when the whole act is spent" {
+  (from, unspent, next) = each(
+    (77, 0, "Night 78 · practice"),
+    (1001, 0, "Night 1 · practice"),
+    (77, 76, "Night 76"),
+    (77, 1001, "Night 1001"),
+  )
+  tab = open_page("/?act=gala&night={from}")
+  pull(tab, "Sun")
+  var spent = List<Text>()
+  for night in 1..=1001 {
+    if night != unspent { spent.push("[[\"gala\",{night}],0]") }
+  }
+
+  saved = tab.stored(:local, "season") else panic("nothing was saved")
+  tab.store(:local, "season", saved.replace(`"best":[`, `"best":[` + spent.join(",")))
+  tab.reload()
+  finish_with(tab, "Sun")
+  tab.click("Next night")
+  expect text(tab, "#night") == next
 }
 
 test "an old save's finished night is spent, and its unfinished one isn't" {

@@ -135,8 +135,8 @@ pub fn Season.apply(edit self, seen: Playing, change: Change) -> Mask? {
       and @show().cue == was.cue
       and @spends_only(was, roses_for(@show()), record_for(@show()), old self)
       and @is_for_laurel() == (old self).is_for_laurel()
-    :start_next_night =>
-      was.phase != :over or identical(@show(), Show(was.act, was.night % 1001 + 1))
+    :start_next_night => was.phase != :over
+      or (identical(@show(), Show(was.act, @show().night)) and (old self).leads_to(@show().night))
   }
 
   claim if result is some(mask) {
@@ -222,17 +222,30 @@ fn Season.start(edit self, act: Act, night: Night) {
 }
 
 fn Season.start_next_night(edit self) {
-  spec finished = old @show().night
   claim if old @show().phase == :over {
-    @act == old @act
-      and identical(@show(), Show(@act, if finished == 1001 { 1 } else { finished + 1 }))
+    @act == old @act and identical(@show(), Show(@act, (old self).next_night()))
   } else {
     identical(self, old self)
   }
 
   claim @keeps_other_acts(old self) and @keeps_honors(old self)
 
-  if @show().phase == :over { @start(@act, @show().night % last_night + 1) }
+  if @show().phase == :over { @start(@act, @next_night()) }
+}
+
+fn Season.next_night(self) -> Night {
+  claim @leads_to(result) and result != @show().night
+
+  tonight = @show().night
+  for night in tonight + 1..=last_night {
+    if not @spent.has((@act, night)) { return night }
+  }
+
+  for night in 1..tonight {
+    if not @spent.has((@act, night)) { return night }
+  }
+
+  tonight % last_night + 1
 }
 
 fn Season.raise_curtain(edit self) {
@@ -277,6 +290,24 @@ spec fn Season.keeps_other_acts(self, earlier: Season) -> Bool {
   every act: Act {
     act == @act or identical(@show_in(act), earlier.show_in(act))
   }
+}
+
+// `next` is the first night after tonight that isn't spent, going round from 1001 to 1. If there's
+// none, it's the very next night.
+spec fn Season.leads_to(self, next: Night) -> Bool {
+  tonight = @show().night
+  if every night: Night { night == tonight or @spent.has((@act, night)) } {
+    return nights_ahead(tonight, next) == 1
+  }
+
+  not @spent.has((@act, next)) and every night: Night {
+    nights_ahead(tonight, night) >= nights_ahead(tonight, next) or @spent.has((@act, night))
+  }
+}
+
+// A night is a full round ahead of itself.
+spec fn nights_ahead(from: Night, to: Night) -> Int {
+  if to > from { to - from } else { to - from + 1001 }
 }
 
 // No night's roses, record or laurel have changed.

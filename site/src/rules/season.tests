@@ -54,9 +54,9 @@ fn Model.follow(edit self, step: Step) {
       @has_work[at] = false
     }
     :next_night => if is_over {
-      @nights[at] += 1
+      while @spent.has((@act, @nights[at])) { @nights[at] += 1 }
       @peeks[at] = 0
-      @is_practice[at] = @spent.has((@act, @nights[at]))
+      @is_practice[at] = false
       @phases[at] = :opening
     }
     :choose(act) => @act = act
