@@ -21,7 +21,7 @@ import ./views/wings { Wings }
 claim never uses Storage.set except [game.save, game.open, orchestra.toggle_mute]
 claim never uses Season.apply except [game.save]
 claim never uses Season.open except [game.open]
-claim before game.open(_, _, giving_up, _) { giving_up is none or dialog.confirm returned true }
+claim before game.open(_, _, giving_up, _, _) { giving_up is none or dialog.confirm returned true }
 
 view Page() {
   <main class="dark" on.keydown={keyboard.press(event)}>

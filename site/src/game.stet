@@ -27,6 +27,7 @@ pub live roses = @season.value.roses()
 pub live tonights_roses = @season.value.tonights_roses()
 pub live laurels = @season.value.laurels()
 pub live tonights_honors: Honors? = @season.value.honors(@show.act, @show.night)
+pub live to_beat = @season.value.to_beat_in(@show.act)
 
 // The most peeks that win tonight's laurel, if there's one at stake.
 pub live tonights_target = if @season.value.is_for_laurel() {
@@ -136,10 +137,10 @@ pub fn choose(act: Act) {
   _ = save(@on_stage, :choose(act))
 }
 
-pub fn open(act: Act, night: Night, giving_up: Night? = none, may_spend: Bool = false) {
+pub fn open(act: Act, night: Night, giving_up: Night? = none, may_spend: Bool = false, score: Int? = none) {
   clear_stage()
   report_unreadable_save()
-  @season.change(it => it.open(act, night, giving_up, may_spend))
+  @season.change(it => it.open(act, night, giving_up, may_spend, score))
 }
 
 pub fn show_in(act: Act) -> Show { @season.value.show_in(act) }

@@ -1,4 +1,4 @@
-// Links that let a friend play the same night.
+// Links that let a friend play the same night, and try to beat its record.
 import browser
 import router
 import widgets/dialog
@@ -10,7 +10,8 @@ import ./rules/deal { Night }
 pub action copy_link() {
   skip if running
 
-  link = "{window.origin}/?act={game.show.act.name}&night={game.show.night}"
+  var link = "{window.origin}/?act={game.show.act.name}&night={game.show.night}"
+  if game.tonights_honors?.record is some(record) { link += "&beat={record}" }
   if await Clipboard.write(link) {
     toasts.show("Link copied. Your friend will get the same ropes.", kind: :success)
   } else {
@@ -21,13 +22,14 @@ pub action copy_link() {
 task accept_invitation {
   act_name = router.query("act") else return
   invited = read_invitation(act_name, router.query("night") else "")
+  score = router.query("beat")?.parse_digits(10)
 
   // The link is used up, so that a reload on some later night doesn't come back to this one.
   router.replace("/")
   (act, night) =
     invited else return toasts.show("That link isn't for any night that we play.", kind: :warning)
 
-  game.open(act, night)
+  game.open(act, night, score: score)
 
   // This asks again if, while the question is open, another tab begins some other night, or pays
   // for this one's first peek.
@@ -43,7 +45,7 @@ task accept_invitation {
       decline: "Keep mine",
     )
     if not is_sure { return }
-    game.open(act, night, giving_up: unfinished, may_spend: would_spend)
+    game.open(act, night, giving_up: unfinished, may_spend: would_spend, score: score)
   }
 }
 

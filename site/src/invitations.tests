@@ -44,7 +44,7 @@ test "an old link leads to the puzzle that it always did" {
   raise_anyway(tab)
   expect text(tab, "#verdict") == "Bravo!"
   tab.click("Challenge a friend")
-  expect (tab.copied() else "").ends_with("/?act={link}")
+  expect (tab.copied() else "").ends_with("/?act={link}&beat=0")
 }
 
 test "a link asks before it replaces an unfinished night" {

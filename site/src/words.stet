@@ -40,7 +40,7 @@ pub fn news(show: Show) -> Text {
 
 pub fn review(show: Show, puzzle: Puzzle) -> Text {
   if show.is_triumph() {
-    return "You set the row with {pulls(show.cue)}, after {show.peeks.size.with_noun("peek", "peeks")}."
+    return "You set the row with {pulls(show.cue)}, after {peeks(show.peeks.size)}."
   }
 
   row = puzzle.rigging.row_after(show.cue)
@@ -62,3 +62,17 @@ pub fn feat(kind: Feat, act: Act) -> Text {
 }
 
 pub fn laurel(target: Int) -> Text { "Win three roses in {target} peeks or fewer" }
+
+pub fn peeks(count: Int) -> Text { count.with_noun("peek", "peeks") }
+
+// Compares the player's record with a friend's score.
+pub fn rivalry(record: Int?, to_beat: Int) -> Text {
+  mine = record else return "Your friend set the row in {peeks(to_beat)}."
+  if mine < to_beat {
+    "You beat your friend by {peeks(to_beat - mine)}."
+  } else if mine > to_beat {
+    "Your friend beat you by {peeks(mine - to_beat)}."
+  } else {
+    "You tied with your friend."
+  }
+}

@@ -29,12 +29,24 @@ pub type Season {
   // For each act, whether a laurel was at stake when the last curtain went up. None was in an old
   // save, and `records` can't tell that from a loss.
   ended_for_laurel: [Bool; 4] = [false; 4],
+  // For each act, the number of peeks in which a friend won its current night.
+  to_beat: [Int?; 4] = [none; 4],
 }
   // Each act's slot holds a show of that act.
   claim every act in Act.all { @shows[Int(act)].act == act }
   // Only a night that was won has a record, and its peeks came out of the purse.
   claim every billing, peeks in @records {
     (@spent.get(billing) else 0) > 0 and 0 <= peeks <= billing.0.purse
+  }
+  claim every act in Act.all {
+    if @to_beat[Int(act)] is some(peeks) { 0 <= peeks <= act.purse }
+  }
+  // Apart from a link, nothing changes a score to beat, and it goes when its night does.
+  claim every pub method except [open] {
+    every act: Act {
+      is_same_night = @show_in(act).night == (old self).show_in(act).night
+      @to_beat_in(act) == if is_same_night { (old self).to_beat_in(act) } else { none }
+    }
   }
   // Apart from a link, nothing replaces a night until it's over.
   claim every pub method except [open] {
@@ -95,6 +107,8 @@ pub fn Season.new() -> Season {
 pub fn Season.show(self) -> read Show { @shows[Int(@act)] }
 
 pub fn Season.show_in(self, act: Act) -> read Show { @shows[Int(act)] }
+
+pub fn Season.to_beat_in(self, act: Act) -> Int? { @to_beat[Int(act)] }
 
 pub fn Season.is_practice_in(self, act: Act) -> Bool {
   show = @show_in(act)
@@ -169,18 +183,29 @@ fn Season.choose(edit self, act: Act) {
 }
 
 // Puts a link's night on stage, unless that would lose an unfinished one other than `giving_up`, or
-// spend one when it may not.
-pub fn Season.open(edit self, act: Act, night: Night, giving_up: Night?, may_spend: Bool) {
+// spend one when it may not. `score` is the link's score to beat.
+pub fn Season.open(
+  edit self,
+  act: Act,
+  night: Night,
+  giving_up: Night?,
+  may_spend: Bool,
+  score: Int? = none,
+) {
   spec current = (old self).show_in(act)
+  spec has_score = score is some(peeks) and 0 <= peeks <= act.purse
   spec would_spend =
     current.phase != :over and current.peeks.size > 0 and not (old @spent).has((act, current.night))
   claim if current.night == night {
-    identical(self, Season { ..old self, act })
+    identical(self, Season { ..old self, act, to_beat: @to_beat })
+      and @to_beat_in(act) == if has_score { score } else { (old self).to_beat_in(act) }
   } else if (current.is_unfinished() and giving_up != current.night)
       or (would_spend and not may_spend) {
     identical(self, old self)
   } else {
-    @act == act and identical(@show(), Show(act, night))
+    @act == act
+      and identical(@show(), Show(act, night))
+      and @to_beat_in(act) == if has_score { score } else { none }
   }
 
   claim @keeps_other_acts(old self)
@@ -197,14 +222,18 @@ pub fn Season.open(edit self, act: Act, night: Night, giving_up: Night?, may_spe
   }
 
   leaving = @show_in(act).night
-  if leaving == night { return @choose(act) }
-  if @show_in(act).is_unfinished() and giving_up != leaving { return }
-  if @giving_up_spends(act) {
-    if not may_spend { return }
-    @spent[(act, leaving)] = 0
+  if leaving != night {
+    if @show_in(act).is_unfinished() and giving_up != leaving { return }
+    if @giving_up_spends(act) {
+      if not may_spend { return }
+      @spent[(act, leaving)] = 0
+    }
+
+    @start(act, night)
   }
 
-  @start(act, night)
+  @choose(act)
+  if score is some(peeks) and 0 <= peeks <= act.purse { @to_beat[Int(act)] = peeks }
 }
 
 // Whether giving up the act's night would end its chance of roses.
@@ -219,6 +248,7 @@ fn Season.start(edit self, act: Act, night: Night) {
 
   @act = act
   @shows[Int(act)] = Show(act, night)
+  @to_beat[Int(act)] = none
 }
 
 fn Season.start_next_night(edit self) {
@@ -285,10 +315,12 @@ pub fn Season.honors(self, act: Act, night: Night) -> Honors? {
 // What the night that's on stage adds to the total.
 pub fn Season.tonights_roses(self) -> Int { @spent.get((@act, @show().night)) else 0 }
 
-// Only the show that's now on stage may have changed.
+// Only the show that's now on stage may have changed, or its score to beat.
 spec fn Season.keeps_other_acts(self, earlier: Season) -> Bool {
   every act: Act {
-    act == @act or identical(@show_in(act), earlier.show_in(act))
+    act == @act
+      or (identical(@show_in(act), earlier.show_in(act))
+        and @to_beat_in(act) == earlier.to_beat_in(act))
   }
 }
 

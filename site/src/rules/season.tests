@@ -7,6 +7,9 @@ import ./show { Phase }
 // With only a few nights, generated steps often come back to one.
 type FewNights = Int where 1 <= it <= 3
 
+// These reach a little past each end of every purse.
+type Score = Int where -2 <= it <= 22
+
 type Step =
   | pull
   | peek
@@ -15,7 +18,7 @@ type Step =
   | lose
   | next_night
   | choose(Act)
-  | open(act: Act, night: FewNights, giving_up: FewNights?, may_spend: Bool)
+  | open(act: Act, night: FewNights, giving_up: FewNights?, may_spend: Bool, score: Score?)
 
 type Steps = List<Step> where it.size <= 30
 
@@ -28,6 +31,7 @@ data Model {
   has_peeked: [Bool; 4] = [false; 4],
   peeks: [Int; 4] = [0; 4],
   is_practice: [Bool; 4] = [false; 4],
+  to_beat: [Int?; 4] = [none; 4],
   spent: Set<(Act, Int)> = Set(),
   // The number of peeks that each win took.
   wins: Map<(Act, Int), Int> = Map(),
@@ -57,10 +61,11 @@ fn Model.follow(edit self, step: Step) {
       while @spent.has((@act, @nights[at])) { @nights[at] += 1 }
       @peeks[at] = 0
       @is_practice[at] = false
+      @to_beat[at] = none
       @phases[at] = :opening
     }
     :choose(act) => @act = act
-    :open(act, night, giving_up, may_spend) => {
+    :open(act, night, giving_up, may_spend, score) => {
       slot = Int(act)
       if @nights[slot] != night {
         if @has_work[slot] and giving_up != @nights[slot] { return }
@@ -72,6 +77,11 @@ fn Model.follow(edit self, step: Step) {
         @is_practice[slot] = @spent.has((act, night))
         @phases[slot] = :opening
         @has_work[slot] = false
+        @to_beat[slot] = none
+      }
+
+      if score is some(peeks) and peeks >= 0 and peeks <= [16, 16, 16, 20][slot] {
+        @to_beat[slot] = peeks
       }
 
       @act = act
@@ -106,7 +116,8 @@ fn take_step(edit season: Season, step: Step) {
     }
     :next_night => ask(edit season, :start_next_night)
     :choose(act) => ask(edit season, :choose(act))
-    :open(act, night, giving_up, may_spend) => season.open(act, night, giving_up, may_spend)
+    :open(act, night, giving_up, may_spend, score) =>
+      season.open(act, night, giving_up, may_spend, score)
   }
 }
 
@@ -120,6 +131,7 @@ fn compare_with_model(steps: [Step]) {
     expect Act.all.map(act => Int(season.show_in(act).night)) == model.nights
     expect Act.all.map(act => season.show_in(act).phase) == model.phases
     expect Act.all.map(act => season.is_practice_in(act)) == model.is_practice
+    expect Act.all.map(act => season.to_beat_in(act)) == model.to_beat
     expect season.roses() == 3 * model.wins.size
     var laurels = 0
     for act in Act.all {
@@ -143,7 +155,10 @@ test "a night that's left and dealt again agrees with the model, however it was 
   var steps = List<Step>()
   for _ in 0..2 {
     steps.push(each(Step.pull, Step.peek, Step.tie, Step.win, Step.lose))
-    steps.extend([:open(:rehearsal, 2, 1, each(true, false)), :open(:rehearsal, 1, none, false)])
+    steps.extend([
+      :open(:rehearsal, 2, 1, each(true, false), 5),
+      :open(:rehearsal, 1, none, false, none),
+    ])
   }
 
   compare_with_model(steps + [:win])
@@ -152,7 +167,7 @@ test "a night that's left and dealt again agrees with the model, however it was 
 test "a win's record and laurel agree with the model, and practice can't better them" {
   (act, peeks) = (Act.all[each(0..4)], each(0, 8, 9, 11))
   first_playing = [Step.choose(act)] + List.filled(peeks, Step.peek) + [Step.win]
-  compare_with_model(first_playing + [:next_night, :open(act, 1, none, false), :win])
+  compare_with_model(first_playing + [:next_night, :open(act, 1, none, false, 3), :win])
 }
 
 test "a save can't have a record that no first playing could have set" {

@@ -7,6 +7,8 @@ p { display: flex; align-items: center; gap: 0.45rem; margin: 0; font-weight: 60
 .row { --gap: 0.2rem 1rem; margin-left: auto }
 .acts { border: 0 }
 b { color: var(--brass); font-family: var(--font-heading) }
+.tonight { line-height: 1.2 }
+#to-beat { color: var(--brass) }
 #night { color: var(--dim); font-weight: 400 }
 #roses svg { height: 1.5rem; rotate: 20deg }
 #laurels svg { height: 1.4rem }

@@ -4,6 +4,7 @@ import widgets/tabs
 import ../game
 import ../orchestra
 import ../rules/acts { Act }
+import ../words
 import ./help { Help }
 import ./ovation { Laurel, Rose }
 
@@ -23,10 +24,13 @@ pub view Marquee() {
       view label(act) { <b>{act.numeral}</b>" {act.title}" }
     </tabs.Tabs>
     <div class="row">
-      <p id="night">
-        "Night {game.show.night}"
-        if game.is_practice { " · practice" }
-      </p>
+      <div class="tonight">
+        <p id="night">
+          "Night {game.show.night}"
+          if game.is_practice { " · practice" }
+        </p>
+        if game.to_beat is some(to_beat) { <p id="to-beat">"To beat: {words.peeks(to_beat)}"</p> }
+      </div>
       <p id="roses">
         <svg viewBox="-10 -18 20 36" aria-hidden="true"><Rose/></svg>
         {game.roses.with_noun("rose", "roses")}

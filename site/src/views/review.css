@@ -19,6 +19,7 @@ h2 { margin: 0; font-size: 1.9rem; font-style: italic }
 .triumph h2 { color: var(--brass) }
 p { margin: 0 }
 p + p { color: var(--dim) }
+#rivalry { color: var(--brass); font-weight: 600 }
 
 ul { display: flex; gap: 0.5rem; margin: 0; padding: 0; list-style: none }
 li { width: 6.2rem; margin: 0; color: var(--dim); font-size: 0.8rem; line-height: 1.2; text-align: center }

@@ -15,6 +15,9 @@ pub view Review(puzzle: Puzzle) {
         if game.show.is_triumph() { "Bravo!" } else { "A polite cough." }
       </h2>
       <p id="review">{words.review(game.show, puzzle)}</p>
+      if game.to_beat is some(to_beat) {
+        <p id="rivalry">{words.rivalry(game.tonights_honors?.record, to_beat)}</p>
+      }
       <p>"The curtain is up, so pull any rope and watch what it does."</p>
     </div>
     if game.is_practice {
