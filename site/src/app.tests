@@ -103,6 +103,15 @@ test "the page fits a small phone, a tablet and a laptop" {
   }
 }
 
+test "the ending's laurel isn't cut off on a small phone" {
+  set_time_limit(120s)
+  tab = open_page("{playing.gala_77}&beat=20")
+  tab.resize(320, 800)
+  playing.finish_with(tab, playing.gala_77_answer)
+  expect not tab.overflows_horizontally(css("html"))
+  expect not tab.overflows_horizontally(css(".theater"))
+}
+
 test "pressing things at random breaks nothing" {
   set_time_limit(5m)
   open_page("/").run_random_steps(150)

@@ -21,7 +21,7 @@ p { margin: 0 }
 p + p { color: var(--dim) }
 #rivalry { color: var(--brass); font-weight: 600 }
 
-ul { display: flex; gap: 0.5rem; margin: 0; padding: 0; list-style: none }
+ul { display: flex; gap: 0.5rem; min-width: 0; margin: 0; padding: 0; list-style: none }
 li { width: 6.2rem; margin: 0; color: var(--dim); font-size: 0.8rem; line-height: 1.2; text-align: center }
 li svg { display: block; height: 2.9rem; margin: 0 auto 0.2rem; filter: grayscale(1) opacity(0.3) }
 .earned { color: var(--cream) }
