@@ -9,6 +9,7 @@ import ./rules/deal { Night }
 import ./rules/laurels { Honors, laurel_target }
 import ./rules/masks { Mask, Row }
 import ./rules/notes { Thread }
+import ./rules/playbill { Listing }
 import ./rules/ropes { Rope }
 import ./rules/season { Change, Playing, Season, read_save }
 import ./rules/show { Move, Show }
@@ -137,13 +138,21 @@ pub fn choose(act: Act) {
   _ = save(@on_stage, :choose(act))
 }
 
-pub fn open(act: Act, night: Night, giving_up: Night? = none, may_spend: Bool = false, score: Int? = none) {
+pub fn open(
+  act: Act,
+  night: Night,
+  giving_up: Night? = none,
+  may_spend: Bool = false,
+  score: Int? = none,
+) {
   clear_stage()
   report_unreadable_save()
   @season.change(it => it.open(act, night, giving_up, may_spend, score))
 }
 
 pub fn show_in(act: Act) -> Show { @season.value.show_in(act) }
+
+pub fn listings() -> List<Listing> { @season.value.listings() }
 
 pub fn giving_up_spends(act: Act) -> Bool { @season.value.giving_up_spends(act) }
 

@@ -29,6 +29,17 @@ task accept_invitation {
   (act, night) =
     invited else return toasts.show("That link isn't for any night that we play.", kind: :warning)
 
+  await follow(act, night, score)
+}
+
+// Choosing a night in the playbill does just what its link does.
+pub action choose_night(act: Act, night: Night) {
+  skip if running
+
+  await follow(act, night, none)
+}
+
+fn follow(act: Act, night: Night, score: Int?) {
   game.open(act, night, score: score)
 
   // This asks again if, while the question is open, another tab begins some other night, or pays

@@ -1,6 +1,7 @@
 // The sentences that the page makes out of the game.
 import ./rules/acts { Act }
 import ./rules/masks { Mask }
+import ./rules/playbill { Listing, Totals }
 import ./rules/puzzle { Puzzle }
 import ./rules/ropes { Rope, max_pulls }
 import ./rules/roses { Feat }
@@ -75,4 +76,18 @@ pub fn rivalry(record: Int?, to_beat: Int) -> Text {
   } else {
     "You tied with your friend."
   }
+}
+
+pub fn listing(listed: Listing) -> Text {
+  honors = listed.honors else return "Night {listed.night}, not played"
+  var line = "Night {listed.night}, {honors.roses.with_noun("rose", "roses")}"
+  if honors.record is some(record) { line += ", {peeks(record)}" }
+  if honors.has_laurel { line += ", laurel" }
+  line
+}
+
+pub fn totals(sums: Totals) -> Text {
+  nights = sums.nights.with_noun("night", "nights")
+  roses = sums.roses.with_noun("rose", "roses")
+  "{nights} played, {roses}, {sums.laurels.with_noun("laurel", "laurels")}"
 }

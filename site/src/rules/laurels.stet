@@ -14,7 +14,9 @@ pub table laurel_target(act: Act) -> Int? {
 
 pub fn wins_laurel(act: Act, roses: Int, record: Int?) -> Bool {
   claim result
-    == (roses == 3 and act != :rehearsal and record is some(peeks)
+    == (roses == 3
+      and act != :rehearsal
+      and record is some(peeks)
       and peeks <= if act == :gala { 15 } else { 8 })
 
   target = laurel_target(act) else return false

@@ -5,6 +5,7 @@ import ./deal { Night, last_night }
 import ./laurels { Honors, laurel_target, wins_laurel }
 import ./masks { Mask }
 import ./notes { Peek }
+import ./playbill { Listing }
 import ./roses { roses_for }
 import ./show { Move, Show }
 
@@ -310,6 +311,16 @@ pub fn Season.honors(self, act: Act, night: Night) -> Honors? {
   roses = try @spent.get((act, night))
   record = @records.get((act, night))
   Honors { roses, record, has_laurel: wins_laurel(act, roses, record) }
+}
+
+// Every night of the act on stage, in order.
+pub fn Season.listings(self) -> List<Listing> {
+  claim result.size == 1001
+  claim every at in 0..1001 {
+    result[at] == Listing { night: at + 1, honors: @honors(@act, at + 1) }
+  }
+
+  List.filled_by(last_night, at => Listing { night: at + 1, honors: @honors(@act, at + 1) })
 }
 
 // What the night that's on stage adds to the total.

@@ -5,6 +5,8 @@ i { color: var(--cream); font-size: 0.8em; font-weight: 400 }
 p { display: flex; align-items: center; gap: 0.45rem; margin: 0; font-weight: 600 }
 
 .row { --gap: 0.2rem 1rem; margin-left: auto }
+.tools { display: flex; align-items: center }
+.tools .small { margin-right: 0.3rem }
 .acts { border: 0 }
 b { color: var(--brass); font-family: var(--font-heading) }
 .tonight { line-height: 1.2 }
@@ -21,13 +23,15 @@ b { color: var(--brass); font-family: var(--font-heading) }
   background: radial-gradient(#f8dc8e 42%, #a97a26 46% 52%, var(--brass) 56%);
 }
 
-@media (max-width: 70rem) {
+@media (max-width: 78rem) {
   header { column-gap: 0.5rem }
-  h1 { flex: 1 0 calc(100% - 7rem) }
+  h1 { flex: 1 0 calc(100% - 11rem) }
   .acts, .row { order: 1 }
 }
 
 @media (max-width: 40rem) {
   .acts, .row { flex: 1 0 100%; justify-content: space-between }
+  .row { --gap: 0.2rem 0.4rem; font-size: 0.93em }
+  p { gap: 0.25rem }
   b { display: none }
 }

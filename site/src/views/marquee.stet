@@ -7,9 +7,11 @@ import ../rules/acts { Act }
 import ../words
 import ./help { Help }
 import ./ovation { Laurel, Rose }
+import ./playbill { Playbill }
 
 pub view Marquee() {
   var shows_help = false
+  var shows_playbill = false
 
   <header>
     <h1>"Masks " <i>"Behind the"</i> " Curtain"</h1>
@@ -44,6 +46,7 @@ pub view Marquee() {
       <p id="purse">{game.show.coins.with_noun("coin", "coins")}</p>
     </div>
     <div class="tools">
+      <button class="small" on.click={@shows_playbill = true}>"Playbill"</button>
       <button
         class="ghost icon"
         aria-label="Mute"
@@ -64,4 +67,7 @@ pub view Marquee() {
     </div>
   </header>
   if @shows_help { <Help on.close={@shows_help = false}/> }
+  if @shows_playbill {
+    <Playbill key={game.show.act} on.close={@shows_playbill = false}/>
+  }
 }

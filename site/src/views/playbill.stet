@@ -1,0 +1,69 @@
+// The playbill, which lists the nights of the act on stage.
+import icons { Icon }
+import extra/data_table/pagination { Pagination }
+import widgets/dialog
+import ../game
+import ../invitations
+import ../rules/deal { Night }
+import ../rules/playbill { Listing, on_page, page_count, page_of, totals }
+import ../words
+import ./ovation { Laurel, Rose }
+
+pub view Playbill(on.close) {
+  var turned_to: Size? = none
+
+  live listings = game.listings()
+  live page = @turned_to else page_of(game.show.night)
+
+  fn choose(night: Night) {
+    on.close()
+    invitations.choose_night(game.show.act, night)
+  }
+
+  <dialog.Dialog class="playbill light" aria-label="Playbill" on.close={on.close()}>
+    <header>
+      <h2>"Playbill"</h2>
+      <button class="ghost icon" aria-label="Close the playbill" on.click={on.close()}>
+        <Icon name={icons.x}/>
+      </button>
+    </header>
+    <hgroup>
+      <h3>"Act {game.show.act.numeral} · The {game.show.act.title}"</h3>
+      <p id="totals">{words.totals(totals(@listings))}</p>
+    </hgroup>
+    // The key starts each page at its top.
+    <div class="nights" key={@page}>
+      <ul>
+        for listing in on_page(@listings, @page) {
+          is_current = listing.night == game.show.night
+          <li>
+            <button
+              class="plain"
+              aria-label={words.listing(listing)}
+              aria-current={is_current}
+              autofocus={is_current and @turned_to is none}
+              on.click={choose(listing.night)}
+            >
+              <Line listing={listing}/>
+            </button>
+          </li>
+        }
+      </ul>
+    </div>
+    <footer>
+      <Pagination page={@page} page_count={page_count()} on.change={@turned_to = value}/>
+    </footer>
+  </dialog.Dialog>
+}
+
+view Line(listing: Listing) {
+  <span class="name">"Night {listing.night}"</span>
+  <span class="leader"></span>
+  if listing.honors is some(honors) {
+    for rose in 0..3 {
+      <svg class="rose" class.missed={rose >= honors.roses} viewBox="-10 -18 20 36"><Rose/></svg>
+    }
+    if honors.record is some(record) { <span class="record">{words.peeks(record)}</span> }
+    if honors.has_laurel { <svg class="laurel" viewBox="-18 -18 36 36"><Laurel/></svg> }
+  }
+}
