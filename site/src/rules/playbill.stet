@@ -26,4 +26,10 @@ pub fn totals(listings: [Listing]) -> Totals {
   }
 }
 
+pub fn read_night(typed: Str) -> Night? { Night.of(try typed.trim().parse_digits(10)) }
+
 expect page_of(1) == 1 and page_of(50) == 1 and page_of(51) == 2 and page_count() == 21
+expect ["1", " 77 ", "1001"].filter_map(read_night) == [1, 77, 1001]
+
+expect ["", "0", "1002", "-1", "7.5", "1e2", "7 7", "18446744073709551617"].filter_map(read_night)
+  == []

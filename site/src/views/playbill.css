@@ -2,13 +2,13 @@
 .playbill {
   --ink: #2a1710;
   --red: #8d1029;
-  --faded: #6f5a48;
   display: flex;
   flex-direction: column;
   gap: 0;
   width: min(55rem, 100vw - 1rem);
   max-width: none;
-  max-height: calc(100dvh - 1rem);
+  height: min(44.5rem, 100dvh - 1rem);
+  max-height: none;
   padding: clamp(0.5rem, 2vw, 0.9rem);
   border-radius: 3px;
   background: #f7eed8;
@@ -45,7 +45,7 @@ h3::before { content: "❦ " / "" }
 h3::after { content: " ❦" / "" }
 #totals { margin: 0; color: var(--ink); font-size: 1rem; font-style: italic }
 
-.nights { min-height: 6rem; padding-block: 0.35rem; overflow-y: auto; border-block: 4px double var(--ink) }
+.nights { flex: 1; min-height: 6rem; padding-block: 0.35rem; overflow-y: auto; border-block: 4px double var(--ink) }
 ul { margin: 0; padding: 0; columns: 16.5rem; column-gap: 1rem; column-rule: 1px solid #d5c39d; list-style: none }
 li { margin: 0; break-inside: avoid }
 
@@ -63,7 +63,7 @@ li button {
 }
 
 li button:hover { background: #ecdfbd }
-li button[aria-current="true"] { background: #f5cf3d; box-shadow: inset 4px 0 var(--red); font-weight: 700 }
+li button[aria-current="true"] { background: #fbe592; box-shadow: inset 4px 0 var(--red); font-weight: 700 }
 
 .leader { flex: 1; height: 0.7em; margin-inline: 0.3rem; border-bottom: 2px dotted #b9a57f }
 .rose, .laurel { flex: none; height: 1.3rem }
@@ -74,6 +74,12 @@ li button[aria-current="true"] { background: #f5cf3d; box-shadow: inset 4px 0 va
 footer { display: flex; flex-wrap: wrap; align-items: start; justify-content: space-evenly; gap: 0.4rem 1rem; padding-top: 0.6rem }
 
 footer :global([aria-current="page"]) { background: var(--ink); color: #f7eed8 }
+
+form { display: grid; grid-template-columns: auto auto; align-items: center; gap: 0 0.4rem }
+label { display: flex; align-items: center; gap: 0.5rem; font: 1.05rem var(--font-heading); white-space: nowrap }
+input { width: 4.5rem; background: #fffaf0 }
+form button { margin: 0; background: var(--red); color: #f7eed8 }
+#refusal { grid-column: 1 / -1; margin: 0; color: var(--red) }
 
 @media (pointer: coarse) {
   li button { height: 2.5rem }

@@ -4,8 +4,8 @@ import extra/data_table/pagination { Pagination }
 import widgets/dialog
 import ../game
 import ../invitations
-import ../rules/deal { Night }
-import ../rules/playbill { Listing, on_page, page_count, page_of, totals }
+import ../rules/deal { Night, last_night }
+import ../rules/playbill { Listing, on_page, page_count, page_of, read_night, totals }
 import ../words
 import ./ovation { Laurel, Rose }
 
@@ -52,8 +52,36 @@ pub view Playbill(on.close) {
     </div>
     <footer>
       <Pagination page={@page} page_count={page_count()} on.change={@turned_to = value}/>
+      <GoToNight on.choose={choose(value)}/>
     </footer>
   </dialog.Dialog>
+}
+
+view GoToNight(on.choose: Night) {
+  var typed = ""
+  var is_refused = false
+
+  <form
+    on.submit={
+      if read_night(@typed) is some(night) { on.choose(night) } else { @is_refused = true }
+    }
+  >
+    <label>
+      "Go to night"
+      <input
+        inputmode="numeric"
+        autocomplete="off"
+        aria-invalid={@is_refused}
+        aria-describedby="refusal"
+        value={edit @typed}
+        on.input={@is_refused = false}
+      />
+    </label>
+    <button>"Go"</button>
+    <p id="refusal" role="alert">
+      if @is_refused { "Choose a night from 1 to {last_night}." }
+    </p>
+  </form>
 }
 
 view Line(listing: Listing) {

@@ -110,6 +110,45 @@ test "choosing a night asks what its link would, and choosing the current one as
   expect text(tab, "#night, #to-beat, #purse") == outcome
 }
 
+fn enter(tab: BrowserTab, typed: Str) {
+  tab.type("Go to night", typed)
+  tab.press("enter")
+}
+
+test "“Go to night” refuses what isn't a night, and asks before it spends one" {
+  tab = open_page(gala_77)
+  peek_after(tab, "Sun")
+  open_playbill(tab)
+  for typed in ["", "0", "1002", "x"] {
+    enter(tab, typed)
+    expect text(tab, "#refusal") == "Choose a night from 1 to 1001."
+  }
+
+  tab.type("Go to night", "")
+  for key in ["1", "2", "3"] { tab.press(key) }
+  expect tab.value("Go to night") == "123" and text(tab, "#refusal") == ""
+  expect label(tab, "#pulls") == "Pulled: nothing"
+  tab.press("enter")
+  expect tab.is_visible(warning) and nights(tab).is_empty()
+  (answer, outcome, sums) = each(
+    ("Keep mine", "Night 77 | 19 coins", "0 nights"),
+    ("Play it", "Night 123 | 20 coins", "1 night"),
+  )
+  tab.click(answer)
+  expect text(tab, "#night, #purse") == outcome
+  open_playbill(tab)
+  expect text(tab, "#totals") == "{sums} played, 0 roses, 0 laurels"
+}
+
+test "a second Enter doesn't give up the night" {
+  tab = open_page(gala_77)
+  peek_after(tab, "Sun")
+  open_playbill(tab)
+  enter(tab, "123")
+  tab.press("enter")
+  expect text(tab, "#night, #purse") == "Night 77 | 19 coins"
+}
+
 test "it asks about a night that another tab began while it was open" {
   (tab, other) = (open_page(gala_77), open_page(gala_77, browser: "other"))
   open_playbill(tab)
