@@ -85,6 +85,14 @@ h2, h3 { font-family: var(--font-heading) }
 .mask-slumber { --paint: #b39cf5 }
 .mask-love { --paint: #f9a3cb }
 
+/* On a laptop's short screen, the stage gives way to the wings until the notes fit below it. All
+   the rest takes 28rem of the height, and the stage is 840 by 372. */
+@media (width > 62rem) and (max-height: 56rem) {
+  main, .house, .house > div { gap: 0.5rem }
+  main { padding-top: 0.5rem }
+  .theater { grid-template-columns: clamp(52%, (100dvh - 28rem) * 840 / 372, 82%) minmax(0, 1fr) }
+}
+
 @media (max-width: 62rem) {
   /* The prompter floats over the page here, so a control that gets the focus scrolls clear of it. */
   html:has(aside.speaking) { scroll-padding-block: 6rem }

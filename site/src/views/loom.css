@@ -25,6 +25,6 @@ button:enabled:hover span { border-color: var(--cream) }
 .torn span { background: #7c1428 }
 [aria-pressed="true"] span { background: var(--cord); color: var(--hollow) }
 
-@media (max-width: 40rem) {
+@media (max-width: 40rem), (width > 62rem) and (max-height: 56rem) {
   svg { height: 3.2rem }
 }
