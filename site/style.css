@@ -94,7 +94,9 @@ h2, h3 { font-family: var(--font-heading) }
 }
 
 @media (max-width: 62rem) {
-  /* The prompter floats over the page here, so a control that gets the focus scrolls clear of it. */
+  /* The latest peek and the prompter float over the page here, so a control that gets the focus
+     scrolls clear of them. */
+  html { scroll-padding-bottom: 4rem }
   html:has(aside.speaking) { scroll-padding-block: 6rem }
 
   .house { grid-template-columns: repeat(2, minmax(0, 1fr)) }

@@ -1,6 +1,6 @@
 // What's needed for a thread is all in view at once.
 import test_tabs { BrowserTab, css, wait }
-import ./playing { gala_77, open_page, peek_after, pull, text, tie }
+import ./playing { gala_77, label, open_page, peek_after, peek_times, pull, text, tie }
 
 with test_tabs
 
@@ -53,4 +53,44 @@ test "they still fit when the top of the page has the most to say" {
   expect text(tab, "#night, #roses, #laurels")
     == "Night 1001 · practice | 12,012 roses | 3,003 laurels"
   expect_one_screen(tab, 768)
+}
+
+fn expect_latest_in_sight(tab: BrowserTab, peg: Str, height: Int) {
+  latest = tab.bounding_box(css("#latest"))
+  expect count_in_view(tab, css("#latest"), height) == 1 and count_in_view(tab, peg, height) == 1
+  expect not latest.overlaps(tab.bounding_box(peg))
+  expect not latest.overlaps(tab.bounding_box(css("aside")))
+}
+
+test "on a phone, the latest peek is in sight while any rope's thread is tied" {
+  set_time_limit(120s)
+  tab = open_page(gala_77)
+  tab.resize(390, 800)
+  peek_times(tab, 12)
+  expect label(tab, "#latest") == "Latest: {label(tab, ".peeks li:first-child button")}"
+  expect label(tab, "#latest").starts_with("Latest: Peek 12: Moon, Sun, Star showed")
+  if each(false, true) { tab.click("Wake the prompter") }
+  for (width, height) in [(390, 800), (320, 568), (850, 400)] {
+    tab.resize(width, height)
+    tab.focus("Mute")
+    for rope in ["Sun", "Moon", "Star"] {
+      for peg in ["{rope} from peg 2", "{rope} to peg 4"] {
+        tab.click(peg)
+        expect_latest_in_sight(tab, peg, height)
+      }
+    }
+
+    expect not tab.overflows_horizontally(css("html"))
+  }
+}
+
+test "the latest peek isn't shown twice in a wide window, or once the curtain is up" {
+  tab = open_page("/")
+  peek_after(tab, "Moon")
+  peek_after(tab, "Sun")
+  expect not tab.is_visible(css("#latest"))
+  tab.resize(390, 800)
+  expect text(tab, "#latest .journey, #latest .verdict") == "1 → 3 | clue"
+  playing.finish_with(tab, "Sun")
+  expect not tab.is_visible(css("#latest"))
 }

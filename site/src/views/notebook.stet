@@ -5,6 +5,7 @@ import ../rules/acts { tag_on }
 import ../rules/ropes { Rope }
 import ./emblems { Emblem }
 import ./loom { Knot, Loom, thread_start }
+import ./peeks { LatestPeek }
 
 pub view Notebook() {
   live is_over = game.show.phase == :over
@@ -23,6 +24,7 @@ pub view Notebook() {
     <div class="cards" key={(game.show.act, game.show.night, @is_over)}>
       for rope in Rope.all { <Card rope={rope}/> }
     </div>
+    if not @is_over { <LatestPeek/> }
   </section>
 }
 

@@ -35,3 +35,25 @@ small { width: 1.1rem; color: var(--dim) }
 .agrees { color: var(--right) }
 .conflicts { color: var(--wrong) }
 .reveals { color: var(--brass) }
+
+#latest {
+  display: none;
+  position: sticky;
+  bottom: 0.4rem;
+  align-items: center;
+  gap: 0.4rem;
+  margin-top: 0.5rem;
+  padding: 0.25rem 0.5rem;
+  border: 1px solid var(--brass);
+  border-radius: 8px;
+  background: #180d12;
+  box-shadow: 0 0 14px #000;
+}
+
+#latest small { width: auto; color: var(--brass) }
+#latest .ropes { font-size: 0.8rem }
+#latest .title { margin-right: -0.15rem }
+
+@media (max-width: 62rem) {
+  #latest { display: flex }
+}

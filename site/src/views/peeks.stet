@@ -26,31 +26,48 @@ pub view Peeks() {
   </section>
 }
 
-view Entry(number: Int, peek: Peek) {
-  live verdict = game.show.notes.judge(peek, game.show.tear())
+// In a narrow window the list is far from the notes, so they carry a copy of its first line.
+pub view LatestPeek() {
+  peek = game.show.peeks.last() else return
+  number = game.show.peeks.size
 
+  <div id="latest" role="img" aria-label="Latest: {describe(number, peek)}">
+    <small class="title">"Peek"</small>
+    <Sighting number={number} peek={peek}/>
+  </div>
+}
+
+view Entry(number: Int, peek: Peek) {
   <button
     class="plain"
-    aria-label="Peek {number}: {words.pulls(peek.pulls)} showed {peek.mask.label}. {explain(@verdict)}"
-    data-tip={explain(@verdict)}
+    aria-label={describe(number, peek)}
+    data-tip={explain(judge(peek))}
     aria-disabled={not game.show.can_chain(peek.pulls)}
     on.click={game.chain(peek.pulls)}
   >
-    <small>"{number}"</small>
-    <span class="ropes">
-      for at, rope in peek.pulls key at { <Emblem rope={rope}/> }
-    </span>
-    <svg class="seen" viewBox="-60 -78 120 136" aria-hidden="true"><Face mask={peek.mask}/></svg>
-    <span class="journey mask-{peek.mask.name}">
-      "{peek.mask.home + 1} → {game.show.tear() + 1}"
-    </span>
-    match @verdict {
-      :agrees => <span class="verdict agrees"><Icon name={icons.check}/>"noted"</span>
-      :conflicts => <span class="verdict conflicts"><Icon name={icons.x}/>"clash"</span>
-      :reveals(_) => <span class="verdict reveals"><Icon name={icons.lightbulb}/>"clue"</span>
-      :unexplained => <span class="verdict"><Icon name={icons.hourglass}/>"later"</span>
-    }
+    <Sighting number={number} peek={peek}/>
   </button>
+}
+
+view Sighting(number: Int, peek: Peek) {
+  <small>"{number}"</small>
+  <span class="ropes">
+    for at, rope in peek.pulls key at { <Emblem rope={rope}/> }
+  </span>
+  <svg class="seen" viewBox="-60 -78 120 136" aria-hidden="true"><Face mask={peek.mask}/></svg>
+  <span class="journey mask-{peek.mask.name}">"{peek.mask.home + 1} → {game.show.tear() + 1}"</span>
+  match judge(peek) {
+    :agrees => <span class="verdict agrees"><Icon name={icons.check}/>"noted"</span>
+    :conflicts => <span class="verdict conflicts"><Icon name={icons.x}/>"clash"</span>
+    :reveals(_) => <span class="verdict reveals"><Icon name={icons.lightbulb}/>"clue"</span>
+    :unexplained => <span class="verdict"><Icon name={icons.hourglass}/>"later"</span>
+  }
+}
+
+fn judge(peek: Peek) -> Verdict { game.show.notes.judge(peek, game.show.tear()) }
+
+fn describe(number: Int, peek: Peek) -> Text {
+  "Peek {number}: {words.pulls(peek.pulls)} showed {peek.mask.label}. {explain(judge(peek))}"
 }
 
 table explain(verdict: Verdict) -> Str {
