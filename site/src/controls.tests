@@ -1,5 +1,6 @@
 // Every control, link and answer leaves the page with the season that the rules give. Each test
-// starts with roses won and a night under way in every act, so that there's something to lose.
+// starts with roses, records and laurels won, and a night under way with a score to beat in every
+// act, so that there's something to lose.
 import json
 import random
 import test_tabs { BrowserTab, css, role, wait }
@@ -41,7 +42,9 @@ type Step =
   | next_night
   | next_act
   | choose(Act)
-  | link(act: Act, date: Date, answer: Answer)
+  | link(act: Act, date: Date, score: Int?, answer: Answer)
+  | press_night(Answer)
+  | enter_night(Date)
   | broken_link
   | reload
   | look_around
@@ -53,7 +56,7 @@ fn play(edit season: Season, moves: [Move]) {
 }
 
 fn stage(edit season: Season, act: Act, night: Night, progress: Progress) {
-  season.open(act, night, none, false)
+  season.open(act, night, none, false, 10 + Int(act))
   puzzle = deal(act, night)
   match progress {
     :dealt => {}
@@ -88,7 +91,7 @@ fn busy_season(act: Act, date: Date, progress: Progress) -> Season {
   ask(edit season, :choose(act))
   ask(edit season, :start_next_night)
   stage(edit season, act, date.night, progress)
-  expect season.roses() >= 12 and season.show().night == date.night
+  expect season.roses() >= 12 and season.laurels() >= 3 and season.show().night == date.night
   season
 }
 
@@ -105,6 +108,21 @@ fn reply(tab: BrowserTab, answer: Answer, yes: Str, no: Str) -> Bool {
 fn click(tab: BrowserTab, target: Str, edit season: Season, change: Change) {
   tab.click(target)
   ask(edit season, change)
+}
+
+// Answers the question that a link or the playbill asks, if it should be asking one.
+fn go_to(
+  tab: BrowserTab,
+  edit season: Season,
+  act: Act,
+  night: Night,
+  score: Int?,
+  answer: Answer,
+) {
+  mine = copy season.show_in(act)
+  if mine.night == night or not mine.is_unfinished() or reply(tab, answer, "Play it", "Keep mine") {
+    season.open(act, night, mine.night, true, score)
+  }
 }
 
 // Takes the step both in the page and by the rules, if the page should be offering it.
@@ -162,19 +180,30 @@ fn take_step(tab: BrowserTab, edit season: Season, step: Step) {
       click(tab, "On to the {next.title}", edit season, :choose(next))
     }
     :choose(act) => click(tab, role(:tab, "{act.numeral} {act.title}"), edit season, :choose(act))
-    :link(act, date, answer) => {
-      tab.visit("/?act={act.name}&night={date.night}")
-      mine = copy season.show_in(act)
-      if mine.night == date.night
-          or not mine.is_unfinished()
-          or reply(tab, answer, "Play it", "Keep mine") {
-        season.open(act, date.night, mine.night, true)
-      }
+    :link(act, date, score, answer) => {
+      beat = score.map(peeks => "&beat={peeks}") else ""
+      tab.visit("/?act={act.name}&night={date.night}{beat}")
+      go_to(tab, edit season, act, date.night, score, answer)
+    }
+    :press_night(answer) => {
+      tab.click(role(:button, "Playbill"))
+      tab.click(css(".nights li:first-child button"))
+      go_to(tab, edit season, show.act, (show.night - 1) / 50 * 50 + 1, none, answer)
+    }
+    :enter_night(date) => {
+      tab.click(role(:button, "Playbill"))
+      tab.type("Go to night", "{date.night}")
+      tab.click("Go")
+      go_to(tab, edit season, show.act, date.night, none, :yes)
     }
     :broken_link => tab.visit("/?act=gala&night=1002")
     :reload => tab.reload()
     :look_around => {
       for control in [role(:button, "How to play"), "To the stage"] { tab.click(control) }
+      for control in [role(:button, "Playbill"), "Page 21", "Go", "Close the playbill"] {
+        tab.click(control)
+      }
+
       for _ in 0..2 { tab.click(role(:button, "Mute")) }
       if is_over {
         for control in ["Watch the answer", "Challenge a friend"] { tab.click(control) }
@@ -189,8 +218,10 @@ fn expect_season(tab: BrowserTab, season: Season) {
   expect read_save(tab.stored(:local, "season") else "") == season
   show = season.show()
   night = "Night {show.night}{if season.is_practice_in(show.act) { " · practice" } else { "" }}"
-  expect text(tab, "[aria-selected=true], #night, #roses")
-    == "{show.act.numeral} {show.act.title} | {night} | {season.roses()} roses"
+  score = season.to_beat_in(show.act).map(peeks => " | To beat: {peeks} peeks") else ""
+  honors = "{season.roses()} roses | {season.laurels()} laurels"
+  expect text(tab, "[aria-selected=true], #night, #to-beat, #roses, #laurels")
+    == "{show.act.numeral} {show.act.title} | {night}{score} | {honors}"
 }
 
 fn open_with(season: Season) -> BrowserTab {
@@ -207,12 +238,14 @@ fn steps_to_try(act: Act, date: Date) -> List<Step> {
   var steps: List<Step> = [
     :spare_rope, :take_back, :spare_undo, :rehang, :peek, :chain_on, :tie, :cut, :tie_the_rest,
     :prompter, :keys, :next_night, :next_act, :broken_link, :reload, :look_around,
+    :press_night(:yes), :press_night(:no), :enter_night(date), :link(act, date, 5, :yes),
   ]
   for rope in Rope.all { steps.push(:pull(rope)) }
   for other in Act.all { steps.push(:choose(other)) }
   for answer in Answer.all {
     steps.push(:raise_curtain(answer))
-    for linked in [act, Act.all[(Int(act) + 1) % 4]] { steps.push(:link(linked, date, answer)) }
+    steps.push(:link(act, date, none, answer))
+    steps.push(:link(Act.all[(Int(act) + 1) % 4], date, 7, answer))
   }
 
   steps
