@@ -64,6 +64,16 @@ pub type Season {
       not (old @spent).has((act, night)) or @honors(act, night) == (old self).honors(act, night)
     }
   }
+  // A record is only ever set by winning a night that wasn't spent, and is that win's peeks.
+  claim every pub method {
+    every act: Act, night: Night {
+      show = @show_in(act)
+      is_first_win =
+        show.night == night and show.is_triumph() and not (old @spent).has((act, night))
+      @records.get((act, night)) == (old @records).get((act, night))
+        or (is_first_win and @records.get((act, night)) == show.peeks.size)
+    }
+  }
   // Nobody sees a night's answer, or leaves with what its peeks showed, without spending it.
   claim every pub method {
     every act: Act {
@@ -139,13 +149,15 @@ pub fn Season.apply(edit self, seen: Playing, change: Change) -> Mask? {
   claim is_up_to_date or change is :choose(_) or identical(self, old self)
   claim change is :raise_curtain or @keeps_honors(old self)
 
-  // Refusing everything would satisfy those, so this says that what's asked for is done.
+  // Refusing everything would satisfy those, so this says that what's asked for is done. It leaves
+  // a score to beat no way to change a show, a rose or a record.
   spec was = old @show()
   claim match change {
     :choose(act) => identical(self, Season { ..old self, act })
     _ if not is_up_to_date => result is none
     :play(move) => identical(@show(), after(was, move))
-    :raise_curtain => @show().phase == :over
+    :raise_curtain => identical(@show(), raised(was))
+      and @show().phase == :over
       and @show().continues(was)
       and @show().cue == was.cue
       and @spends_only(was, roses_for(@show()), record_for(@show()), old self)
@@ -269,10 +281,14 @@ fn Season.next_night(self) -> Night {
 
   tonight = @show().night
   for night in tonight + 1..=last_night {
+    invariant every passed: Night { not (tonight < passed < night) or @spent.has((@act, passed)) }
+
     if not @spent.has((@act, night)) { return night }
   }
 
   for night in 1..tonight {
+    invariant every passed: Night { passed >= night or @spent.has((@act, passed)) }
+
     if not @spent.has((@act, night)) { return night }
   }
 
@@ -325,6 +341,12 @@ pub fn Season.listings(self) -> List<Listing> {
 
 // What the night that's on stage adds to the total.
 pub fn Season.tonights_roses(self) -> Int { @spent.get((@act, @show().night)) else 0 }
+
+// Two seasons that have won the same have the same playbill, whatever their ropes do.
+pub proof fn playbill_keeps_the_secret(a: Season, b: Season) {
+  require a.act == b.act and a.keeps_honors(b)
+  claim a.listings() == b.listings()
+}
 
 // Only the show that's now on stage may have changed, or its score to beat.
 spec fn Season.keeps_other_acts(self, earlier: Season) -> Bool {
@@ -390,4 +412,10 @@ spec fn after(show: Show, move: Move) -> Show {
   var played = copy show
   _ = played.play(move)
   played
+}
+
+spec fn raised(show: Show) -> Show {
+  var ended = copy show
+  ended.raise_curtain()
+  ended
 }
