@@ -14,7 +14,7 @@ It's written in Stet, as HTML and SVG. Stet's pages are experimental, and this o
 3. **Chain pulls** to see distant pegs. If Sun brings peg 5 to the tear, then Moon, Sun shows what Moon put on peg 5.
 4. Pulls are free, so try them against your notes until all seven masks match. Then **raise the curtain**, which ends the night, right or wrong.
 
-There are four acts of 1,001 nights each. Later acts have more tangled ropes, and a request that's more pulls away. A prompter talks you through the first act, and will help in the others at the price of a rose. The browser saves your place in each act, and a finished night can be shared by a link. A link asks before it replaces an unfinished night, which is one in which a rope has been pulled or a thread is tied. In a tab that has fallen behind another, the first move, or “Next night”, only brings it up to date.
+There are four acts of 1,001 nights each. Later acts have more tangled ropes, and a request that's more pulls away. A prompter talks you through the first act, and will help in the others at the price of a rose. The browser saves your place in each act, the **playbill** lists what you've played and lets you choose a night, and a finished night can be shared by a link, with your record as the score to beat. A link asks before it replaces an unfinished night, which is one in which a rope has been pulled or a thread is tied. In a tab that has fallen behind another, the first move, or “Next night”, only brings it up to date.
 
 ## The rules, and how they're kept
 
@@ -22,7 +22,7 @@ There are four acts of 1,001 nights each. Later acts have more tangled ropes, an
    - A spent night that's dealt again is *practice*, and the top of the page says so until it's replaced. It plays as usual, but the prompter names no price, no roses are thrown, and it ends by saying what the night first earned.
    - An old save keeps its roses, and each night that it finished is spent. If one is on stage, it's practice unless its curtain is already up.
 2. **No rose is lost unless the page says that the save couldn't be read.** It then begins a new season, and the message stays until it's dismissed. Nothing is salvaged, and the next save moves the text to `season.unread` in the browser's storage. A tab that already has a season open keeps that one, and says so when it next saves.
-3. **A link moves your place in an act.** From night 40, a link to night 3 leads on to 4.
+3. **A link moves your place in an act.** From night 40, a link to night 3 leads on to 4, if that isn't spent.
 4. **A save's ropes aren't compared with the night's deal,** so someone who edits their save can play other ropes than their friends do.
 5. **A first playing that's won sets the night's *record*,** which is its number of peeks. Nothing else sets one. Three roses with at most 8 peeks in the Matinee or the Premiere, or 15 in the Gala, also win a *laurel*. The Rehearsal has none.
    - Once a night is spent, nothing changes its roses, its record or its laurel.
@@ -55,23 +55,29 @@ Of one night:
 Of the season, which is all that's saved but the mute button:
 
 - Each act has a night of its own, and nothing that's done in one act changes another's.
-- A night is replaced only by a fresh deal of another: by the next one once it's over, or by a link's. Until a night's curtain is up, a link loses none of its pulls, peeks or threads unless it's told to give up that very night.
+- A night is replaced only by a fresh deal of another: by “Next night” once it's over, or by a link's. Until a night's curtain is up, a link loses none of its pulls, peeks or threads unless it's told to give up that very night.
 - A night is spent when its curtain is first raised, for the roses that it's worth, or for none when a link gives it up after a peek. Nothing else spends one, and a link does so only if it's told that it may.
-- **Once a night is spent, no move or link raises or lowers its roses.**
+- “Next night” deals the first night that isn't spent, going round, or the very next if there's none.
+- A night gets a record just when its first playing is won, and that's its number of peeks. It has a laurel just if it won three roses with a record of at most 8, or 15 in the Gala, and isn't in the Rehearsal.
+- **Once a night is spent, no move or link changes its roses, its record or its laurel.**
+- **A friend's score changes no purse, rose, record or laurel.** The claims give each of those after any move or link, and none depends on a score.
+- Only a link sets a score to beat, and only one from 0 to the purse. A link that's refused sets none, a link to the current night changes nothing else in it, and the score goes just when its night is replaced.
+- The list that the playbill draws from has all 1,001 nights in order, each with what it won. **It's the same for any two seasons that have won the same,** whatever their ropes do.
 - A night is practice just if it was spent when it was dealt, and that doesn't change until it's replaced.
 - A move, raising the curtain or going on to the next night does nothing if it was meant for a show that another tab has since changed, or dealt again as practice. Otherwise it reaches that show. Choosing an act changes no night.
 
 Of every handler on the page, including any that's added later:
 
 - It can change the season only by way of `game.save` and `game.open`, which call the methods that keep all of the above.
-- It gives up an unfinished night only after a yes in a dialog.
+- It gives up an unfinished night only after a yes in a dialog. That includes the playbill's.
 
 ### Where the proofs stop
 
-- `game.save` and `game.open` each hand the saved season to one proved method, and `orchestra.toggle_mute` saves its own setting. That those three change nothing else is only tested. So is that the page passes the show that it's drawing, and the right move for each control. controls.tests compares the page's season with the rules' after each control, link and answer, starting with roses and nights under way in every act, so add any new control to it.
+- `game.save` and `game.open` each hand the saved season to one proved method, and `orchestra.toggle_mute` saves its own setting. That those three change nothing else is only tested. So is that the page passes the show that it's drawing, and the right move for each control. controls.tests compares the page's season with the rules' after each control, link and answer, starting with roses, records, laurels, scores and nights under way in every act, so add any new control to it.
 - The proof asks for a yes, and doesn't read the question. That it names the night that's lost, warns if that will be spent, and is asked again for another, is only tested.
 - The claims about handlers rely on Stet's model of a page, which is experimental.
 - Browsers have no lock on their storage, so if two tabs save within a few milliseconds, one change can be lost.
+- A tab that's still running the page from before records were kept drops them when it saves, along with laurels and scores, and says nothing. It keeps the roses.
 - No proof says that the dealer or the prompter ever finishes, or what a view draws.
 - `show_keeps_the_secret` lists what a `Show` can be asked today, so add any new method to it.
 
@@ -81,15 +87,15 @@ A show's puzzle is private, and `Show.revealed` gives it out only once the curta
 
 ### Checked as the page runs
 
-A save is set aside, and a new season begun, if it breaks a rule about the ropes, the masks, the request or the purse, or has a false peek, a show in another act's place or no list of roses. Damage that leaves a possible save, such as a 3 that becomes a 2, can't be noticed, and a save that's been removed looks like a first visit. A save's ropes aren't compared with the night's deal, or with their tags. They can also be read in the browser's storage, so their secret is only as safe as the player is honest.
+A save is set aside, and a new season begun, if it breaks a rule about the ropes, the masks, the request or the purse, or has a false peek, a show in another act's place, a record for a night that wasn't won, a record or a score outside the purse, or no list of roses. Damage that leaves a possible save, such as a 3 that becomes a 2 or the loss of the list of records, can't be noticed, and a save that's been removed looks like a first visit. A save's ropes aren't compared with the night's deal, or with their tags. They can also be read in the browser's storage, so their secret is only as safe as the player is honest.
 
 ### Only tested
 
 - Of all 4,004 nights: each is dealt, and has the same puzzle as when links were first shared. Its request takes just as many pulls as its act says, and its ropes do what the words on their tags say. A few nights are tried in the page too.
 - Doing as the prompter says wins a night within par. slow/every_night.sh checks all 4,004, in about four minutes, and the ordinary tests check 44.
 - The search behind “Tie the rest” agrees with trying all 5,040 shuffles, and the season with a plain model.
-- “Work backward”, the rest of the roses' rules and their total, reading and copying links, and saving, including that a save from the first version can still be read, and that the page says when one can't.
-- What the page draws and says, including that practice is labeled, that no mask shows through the curtain unless it's paid for, that Tab reaches every tooltip, and that the prompter's box doesn't hide the focus. The sounds are played in a test, but nothing checks how they sound.
+- “Work backward”, the rest of the roses' rules, the totals of roses and laurels, the playbill's pages and totals, reading a night's number, reading and copying links, comparing a record with a score, and saving, including that a save from the first version can still be read, and that the page says when one can't.
+- What the page draws and says, including that practice is labeled, when a laurel is offered or shown, that the keys rest in the playbill, what fits on a laptop's screen and a phone's, that no mask shows through the curtain unless it's paid for, that Tab reaches every tooltip, and that the prompter's box doesn't hide the focus. The sounds are played in a test, but nothing checks how they sound.
 
 ## The code
 
@@ -99,8 +105,8 @@ A save is set aside, and a new season begun, if it breaks a rule about the ropes
 | game.stet | The page's state, and everything that changes it |
 | views/ | The stage and the panels, each with its own styles |
 | words.stet, prompts.stet | The sentences that are made from the game |
-| invitations.stet, keyboard.stet, orchestra.stet | Links, keys and sounds |
+| invitations.stet, keyboard.stet, orchestra.stet | Links and the playbill's choices, keys, and sounds |
 
 To check a change, run `stet prove --thorough` and `stet test --thorough --scripts`. Run slow/every_night.sh too if it touches the dealer, the acts or the prompter. If a fingerprint in rules/deal.tests no longer matches, old links would lead to other puzzles, so mend the dealer and not the test.
 
-The page uses Stet's look, icons, dialog, tabs, toasts, tooltips and shortcuts. It leaves out two parts that might seem to fit. extra/data_table isn't used for the peeks, since they're a short list of buttons with nothing to sort or filter. extra/sortable isn't used for the pulls, since they're a record of what was pulled, which can be taken back but not reordered.
+The page uses Stet's look, icons, dialog, tabs, toasts, tooltips, shortcuts and pagination. It leaves out two parts that might seem to fit. extra/data_table isn't used for the peeks, since they're a short list of buttons with nothing to sort or filter, or for the playbill's nights, which are buttons too, always in order and set in columns like a cast list. extra/sortable isn't used for the pulls, since they're a record of what was pulled, which can be taken back but not reordered.
