@@ -14,11 +14,11 @@ It's written in Stet, as HTML and SVG. Stet's pages are experimental, and this o
 3. **Chain pulls** to see distant pegs. If Sun brings peg 5 to the tear, then Moon, Sun shows what Moon put on peg 5.
 4. Pulls are free, so try them against your notes until all seven masks match. Then **raise the curtain**, which ends the night, right or wrong.
 
-There are four acts of 1,001 nights each. Later acts have more tangled ropes, and a request that's more pulls away. A prompter talks you through the first act, and will help in the others at the price of a rose. The browser saves your place in each act, the **playbill** lists what you've played and lets you choose a night, and a finished night can be shared by a link, with your record as the score to beat. A link asks before it replaces an unfinished night, which is one in which a rope has been pulled or a thread is tied. In a tab that has fallen behind another, the first move, or “Next night”, only brings it up to date.
+There are four acts of 1,001 nights each. Later acts have more tangled ropes, and a request that's more pulls away. A prompter talks you through the first act, and will help in the others at the price of a rose. The browser saves your place in each act, the **playbill** lists what you've played and lets you choose a night, and a finished night can be shared by a link, with your record as the score to beat. A link asks before it replaces an unfinished night, which is one in which a rope has been pulled or a thread is tied. In a tab that has fallen behind another, the first move, “Next night” or “Start over” only brings it up to date.
 
 ## The rules, and how they're kept
 
-1. **Only a night's first playing wins roses.** A night is *spent* once its curtain has gone up, won or lost, or with no roses once it's given up after a paid peek. Each act's nights are its own. A link's question warns when a yes would spend a night, and is asked again if another tab has made that so meanwhile.
+1. **Only a night's first playing wins roses.** A night is *spent* once its curtain has gone up, won or lost, or with no roses once it's given up or started over after a paid peek. Each act's nights are its own. A link's question warns when a yes would spend a night, and is asked again if another tab has made that so meanwhile.
    - A spent night that's dealt again is *practice*, and the top of the page says so until it's replaced. It plays as usual, but the prompter names no price, no roses are thrown, and it ends by saying what the night first earned.
    - An old save keeps its roses, and each night that it finished is spent. If one is on stage, it's practice unless its curtain is already up.
 2. **No rose is lost unless the page says that the save couldn't be read.** It then begins a new season, and the message stays until it's dismissed. Nothing is salvaged, and the next save moves the text to `season.unread` in the browser's storage. A tab that already has a season open keeps that one, and says so when it next saves.
@@ -36,7 +36,11 @@ There are four acts of 1,001 nights each. Later acts have more tangled ropes, an
    - A link to the act's current night changes its score if it carries one, and nothing else in the night.
    - “Keep mine” drops the link's score. The night that's kept keeps its own.
    - A score is ignored unless it's the digits of a number from 0 to the act's purse.
-9. **There's room to work.** At 1366 by 768, the ropes, “Peek” and all the notes' pegs fit on one screen. In a narrow window, the latest peek stays in sight for as long as the notes do, until the curtain is up.
+9. **There's room to work.** At 1366 by 768, the ropes, “Peek”, “Start over” and all the notes' pegs fit on one screen. In a narrow window, “Your peeks” lists every peek with no scrolling of its own, and the latest stays in sight for as long as the notes do, until the curtain is up.
+10. **“Start over” puts the night on stage back as it was dealt,** with the same ropes, tear, request and score to beat, and changes no other night. It's beside “Your notes”, and on the ending.
+    - **It gives no second first playing.** After a paid peek it spends the night, which comes back as practice, and its question says so. From the ending it's practice too, and the night keeps what it won. Before any peek it costs nothing, and a rose that waking the prompter would have cost can be won again, as after leaving by a link.
+    - **An unfinished night is never started over without a yes.** A yes does nothing if another tab has changed the night since the question was asked. The ending asks nothing.
+    - It's disabled until a rope has been pulled or a thread is tied. Waking or hushing the prompter doesn't begin a night.
 
 ### Proved
 
