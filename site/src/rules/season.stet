@@ -4,14 +4,14 @@ import ./acts { Act }
 import ./deal { Night, last_night }
 import ./laurels { Honors, laurel_target, wins_laurel }
 import ./masks { Mask }
-import ./notes { Peek }
+import ./notes { Notes, Peek }
 import ./playbill { Listing }
 import ./roses { roses_for }
 import ./show { Move, Show }
 
 type RoseCount = Int where 0 <= it <= 3
 
-// Everything that the page's controls can ask for.
+// Everything that the page's controls can ask for, apart from giving up a playing.
 pub type Change = play(Move) | raise_curtain | start_next_night | choose(Act)
 
 // What the player sees of an act. A night's practice can have the very show that its first playing
@@ -49,8 +49,8 @@ pub type Season {
       @to_beat_in(act) == if is_same_night { (old self).to_beat_in(act) } else { none }
     }
   }
-  // Apart from a link, nothing replaces a night until it's over.
-  claim every pub method except [open] {
+  // Apart from a link or starting over, nothing replaces a night until it's over.
+  claim every pub method except [open, start_over] {
     every act: Act { is_sequel(@show_in(act), (old self).show_in(act)) }
   }
   claim every pub method { @keeps_other_acts(old self) }
@@ -74,15 +74,17 @@ pub type Season {
         or (is_first_win and @records.get((act, night)) == show.peeks.size)
     }
   }
-  // Nobody sees a night's answer, or leaves with what its peeks showed, without spending it.
+  // Nobody sees a night's answer, or leaves or starts over with what its peeks showed, without
+  // spending it.
   claim every pub method {
     every act: Act {
       was = (old self).show_in(act)
       not gives_away(@show_in(act), was) or @spent.has((act, was.night))
     }
   }
-  // A night is practice just if it was spent when it was dealt, and stays so until it's replaced.
-  claim every pub method {
+  // A night is practice just if it was spent when it was dealt, and stays so until it's replaced
+  // or started over.
+  claim every pub method except [start_over] {
     every act: Act {
       night = @show_in(act).night
       @is_practice_in(act)
@@ -249,6 +251,38 @@ pub fn Season.open(
   if score is some(peeks) and 0 <= peeks <= act.purse { @to_beat[Int(act)] = peeks }
 }
 
+// Puts the night that's on stage back as it was dealt, if it has been begun and is still what the
+// player has `seen`. A peek can't be unseen, so this spends a night just when giving it up would.
+pub fn Season.start_over(edit self, seen: Playing) {
+  spec was = old @show()
+  spec was_practice = (old self).is_practice_in(old @act)
+  spec was_spent = (old @spent).has((was.act, was.night))
+  spec goes_ahead = was == seen.show
+    and was_practice == seen.is_practice
+    and (was.phase != :opening or was.notes != Notes {})
+  spec would_spend = was.phase != :over and was.peeks.size > 0 and not was_spent
+  claim if goes_ahead {
+    @show().restarts(was) and @is_practice_in(@act) == (was_spent or would_spend)
+  } else {
+    identical(self, old self)
+  }
+
+  claim @act == old @act and identical(@to_beat, old @to_beat)
+  claim if goes_ahead and would_spend {
+    @spends_only(was, 0, none, old self)
+  } else {
+    @keeps_honors(old self)
+  }
+
+  // Nobody gets a coin back partway through a night, and still plays it for roses.
+  claim was.phase == :over or @show().coins == was.coins or @is_practice_in(@act)
+
+  if @playing() != seen { return }
+  if not @show().is_unfinished() and @show().phase != :over { return }
+  if @giving_up_spends(@act) { @spent[(@act, @show().night)] = 0 }
+  @shows[Int(@act)] = @show().as_dealt()
+}
+
 // Whether giving up the act's night would end its chance of roses.
 pub fn Season.giving_up_spends(self, act: Act) -> Bool {
   show = @show_in(act)
@@ -402,10 +436,10 @@ spec fn is_sequel(now: Show, was: Show) -> Bool {
     or (was.phase == :over and now.night != was.night and identical(now, Show(was.act, now.night)))
 }
 
-// The curtain has just gone up, or else the night has been left after a peek.
+// The curtain has just gone up, or else the night has been left or started over after a peek.
 spec fn gives_away(now: Show, was: Show) -> Bool {
-  was.phase != :over
-    and if now.night == was.night { now.phase == :over } else { was.peeks.size > 0 }
+  is_raised = now.night == was.night and now.phase == :over
+  was.phase != :over and (is_raised or (was.peeks.size > 0 and not now.continues(was)))
 }
 
 spec fn after(show: Show, move: Move) -> Show {

@@ -17,6 +17,7 @@ type Step =
   | win
   | lose
   | next_night
+  | start_over
   | choose(Act)
   | open(act: Act, night: FewNights, giving_up: FewNights?, may_spend: Bool, score: Score?)
 
@@ -63,6 +64,14 @@ fn Model.follow(edit self, step: Step) {
       @is_practice[at] = false
       @to_beat[at] = none
       @phases[at] = :opening
+    }
+    :start_over => {
+      if @has_peeked[at] { @spent.add((@act, @nights[at])) }
+      @has_peeked[at] = false
+      @peeks[at] = 0
+      @is_practice[at] = @spent.has((@act, @nights[at]))
+      @phases[at] = :opening
+      @has_work[at] = false
     }
     :choose(act) => @act = act
     :open(act, night, giving_up, may_spend, score) => {
@@ -115,6 +124,7 @@ fn take_step(edit season: Season, step: Step) {
       ask(edit season, :raise_curtain)
     }
     :next_night => ask(edit season, :start_next_night)
+    :start_over => season.start_over(season.playing())
     :choose(act) => ask(edit season, :choose(act))
     :open(act, night, giving_up, may_spend, score) =>
       season.open(act, night, giving_up, may_spend, score)
@@ -162,6 +172,35 @@ test "a night that's left and dealt again agrees with the model, however it was 
   }
 
   compare_with_model(steps + [:win])
+}
+
+test "a night that's started over agrees with the model, however it was played" {
+  set_time_limit(5m)
+  var steps: List<Step> = [:open(:gala, 2, none, false, 5)]
+  for _ in 0..2 {
+    steps.extend([each(Step.pull, Step.peek, Step.tie, Step.win, Step.lose), :start_over])
+  }
+
+  compare_with_model(steps + [:win])
+}
+
+test "starting over gives the night as it was dealt, in every act" {
+  act = Act.all[each(0..4)]
+  var season = Season()
+  take_step(edit season, :choose(act))
+  ask(edit season, :play(:toggle_prompter))
+  for step in [Step.tie, :peek, each(Step.pull, Step.win, Step.lose), :start_over] {
+    take_step(edit season, step)
+  }
+
+  expect season.show() == Show(act, 1)
+}
+
+test "starting over keeps a save's puzzle, even if it isn't the night's deal" {
+  saved = json.encode(Season()).replace(`"night":1,`, `"night":9,`)
+  var season = read_save(saved) else panic("the save wasn't read")
+  for step in [Step.pull, :start_over] { take_step(edit season, step) }
+  expect season == read_save(saved) and season.show() != Show(:rehearsal, 9)
 }
 
 test "a win's record and laurel agree with the model, and practice can't better them" {

@@ -80,8 +80,31 @@ pub fn Show.new(act: Act, night: Night) -> Show {
   claim result.cue.is_empty() and result.peeks.is_empty() and result.notes == Notes {}
   claim act == :rehearsal or result.prompter == :unasked
 
+  opening(act, night, deal(act, night))
+}
+
+// A new playing of this night. It isn't dealt again, since a save's puzzle may not be the deal's.
+pub fn Show.as_dealt(self) -> Show {
+  claim result.restarts(self)
+  claim if identical(@puzzle, deal(@act, @night)) { identical(result, Show(@act, @night)) }
+
+  opening(@act, @night, @puzzle)
+}
+
+// It has the same night and puzzle, and nothing that the player did.
+pub spec fn Show.restarts(self, earlier: Show) -> Bool {
+  is_same_night = @act == earlier.act and @night == earlier.night
+  is_untouched = @phase == :opening and @cue.is_empty() and @peeks.is_empty() and @notes == Notes {}
+  is_same_night
+    and identical(@puzzle, earlier.puzzle)
+    and is_untouched
+    and @coins == @act.purse
+    and @prompter == if @act == :rehearsal { :speaking } else { :unasked }
+}
+
+fn opening(act: Act, night: Night, take puzzle: Puzzle) -> Show {
   prompter: Prompter = if act.is_tutorial() { :speaking } else { :unasked }
-  Show { act, night, coins: act.purse, prompter, puzzle: deal(act, night) }
+  Show { act, night, coins: act.purse, prompter, puzzle }
 }
 
 pub fn Show.tear(self) -> Peg { @puzzle.tear }
@@ -314,4 +337,5 @@ pub proof fn show_keeps_the_secret(a: Show, b: Show, rope: Rope, pulls: [Rope]) 
   claim a.peek_refusal() == b.peek_refusal() and a.is_unfinished() == b.is_unfinished()
   claim a.expected_matches() == b.expected_matches()
   claim a.forced_finish(rope) == b.forced_finish(rope)
+  claim a.as_dealt().looks_like(b.as_dealt())
 }
