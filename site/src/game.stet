@@ -133,6 +133,34 @@ pub fn start_next_night() {
   _ = save(@on_stage, :start_next_night)
 }
 
+pub action offer_to_start_over() {
+  skip if running
+
+  asked_about = copy @on_stage
+  if asked_about.show.is_unfinished() {
+    var detail = "You'd lose this night's pulls, peeks and threads."
+    if giving_up_spends(@show.act) {
+      detail += " You've paid for a peek, so it would become practice, and win no roses."
+    }
+
+    is_sure = await dialog.confirm(
+      "Start night {@show.night} over?",
+      detail: detail,
+      accept: "Yes, start over",
+      decline: "Keep mine",
+    )
+    if not is_sure { return }
+  }
+
+  start_over(asked_about)
+}
+
+fn start_over(seen: Playing) {
+  clear_stage()
+  report_unreadable_save()
+  @season.change(it => it.start_over(seen))
+}
+
 pub fn choose(act: Act) {
   clear_stage()
   _ = save(@on_stage, :choose(act))
@@ -158,7 +186,7 @@ pub fn giving_up_spends(act: Act) -> Bool { @season.value.giving_up_spends(act) 
 
 fn play(move: Move) -> Mask? { save(@on_stage, :play(move)) }
 
-// The claims in app.stet rule out any way to change the season but this and `open`.
+// The claims in app.stet rule out any way to change the season but this, `open` and `start_over`.
 fn save(seen: Playing, change: Change) -> Mask? {
   report_unreadable_save()
   @season.change(it => it.apply(seen, change))

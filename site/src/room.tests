@@ -11,11 +11,12 @@ fn count_in_view(tab: BrowserTab, target: Str, height: Int) -> Int {
 fn expect_one_screen(tab: BrowserTab, height: Int) {
   wait(1s)
   expect count_in_view(tab, css("h1, .wings button, [aria-label=Peek]"), height) == 5
+  expect count_in_view(tab, "Start over", height) == 1
   expect count_in_view(tab, css(".loom button"), height) == 42
 }
 
 // A browser's own bars leave less than the screen's 768.
-test "on a laptop, the ropes, “Peek” and all the pegs fit on one screen" {
+test "on a laptop, the ropes, “Peek”, “Start over” and all the pegs fit on one screen" {
   set_time_limit(120s)
   height = each(768, 650)
   tab = open_page("/")

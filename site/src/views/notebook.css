@@ -12,6 +12,10 @@ small { color: var(--cream); font: italic 0.92rem / 1 var(--font-heading) }
 button { flex: none }
 .rest { background: var(--cord); color: var(--hollow) }
 
+/* It overhangs the heading's line, so that it doesn't push the pegs down. */
+.start-over { align-self: center; margin: -0.4rem 0 -0.4rem auto; color: var(--dim) }
+
 @media (max-width: 46rem) {
+  header p { order: 1; flex-basis: 100% }
   .cards { grid-template-columns: minmax(0, 1fr) }
 }

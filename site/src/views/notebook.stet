@@ -18,6 +18,13 @@ pub view Notebook() {
       } else {
         <h2>"Your notes"</h2>
         <p>"Press a peg in the top row, then the peg below that the rope carries its mask to."</p>
+        <button
+          class="ghost small start-over"
+          aria-disabled={not game.show.is_unfinished()}
+          on.click={game.offer_to_start_over()}
+        >
+          <Icon name={icons.rotate_ccw}/>"Start over"
+        </button>
       }
     </header>
     // The key drops a half-tied thread when the show ends or changes.
@@ -33,6 +40,12 @@ view Card(rope: Rope) {
 
   live sketch = game.show.notes.sketch(rope)
   live tag = tag_on(game.show.act, rope)
+
+  task drop_held_end_on_starting_over {
+    run while not game.show.is_unfinished()
+
+    @held = none
+  }
 
   <article class="rope-{rope.name}" tabindex="-1">
     <div class="heading">
