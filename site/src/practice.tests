@@ -53,7 +53,7 @@ test "a first playing never turns into practice, and practice can't better it" {
     expect text(tab, "#practice") == "Practice wins no roses. This night earned you 2 roses."
     expect tab.count(css("#ovation, .review li")) == 0
     expect text(tab, ".review button")
-      == "Watch the answer | Challenge a friend | Next night | On to the Matinee"
+      == "Watch the answer | Challenge a friend | Next night | On to the Matinee | Start over"
     tab.reload()
   }
 

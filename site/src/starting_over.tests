@@ -121,6 +121,61 @@ test "a first playing that's started over after a peek wins nothing, and the que
   expect tab.is_visible(role(:button, listing))
 }
 
+test "the ending asks nothing, and the same pulls win again" {
+  set_time_limit(120s)
+  tab = open_practice()
+  peek_after(tab, "Sun")
+  tie(tab, "Sun", "1 to 3")
+  finish_with(tab, gala_77_answer)
+  tab.click("Start over")
+  expect_as_dealt(tab)
+  expect text(tab, "#night, #purse") == "Night 77 · practice | 20 coins"
+  finish_with(tab, gala_77_answer)
+  expect text(tab, "#roses, #verdict") == "0 roses | Bravo!"
+}
+
+test "a first playing's ending leads to practice, which can't change what it won" {
+  (pulls, roses, listing) = each(
+    ("Sun", "0 roses", "Night 77, 0 roses"),
+    (gala_77_answer, "3 roses", "Night 77, 3 roses, 1 peek, laurel"),
+  )
+  tab = open_page("{gala_77}&beat=16")
+  peek_after(tab, "Sun")
+  finish_with(tab, pulls)
+  tab.click("Watch the answer")
+  tab.click("Start over")
+  wait(10s)
+  expect_as_dealt(tab)
+  expect text(tab, "#night, #to-beat") == "Night 77 · practice | To beat: 16 peeks"
+  finish_with(tab, gala_77_answer)
+  expect text(tab, "#practice") == "Practice wins no roses. This night earned you {roses}."
+  expect text(tab, "#roses, #laurel, #ovation") == roses
+  tab.click(role(:button, "Playbill"))
+  expect tab.is_visible(role(:button, listing))
+}
+
+test "the first version's ending leads to practice too" {
+  tab = open_page("/")
+  tab.store(:local, "season", first_save.utf8_lossy())
+  tab.reload()
+  tab.click(role(:tab, "I Rehearsal"))
+  tab.press_in("Start over", "enter")
+  expect_as_dealt(tab)
+  tab.press("2")
+  expect text(tab, "#night, #roses") == "Night 1 · practice | 3 roses"
+  expect label(tab, "#pulls") == "Pulled: Moon"
+}
+
+test "an ending that has fallen behind doesn't start over what another tab has since begun" {
+  (tab, other) = (open_page(gala_77), open_page(gala_77, browser: "other"))
+  for player in [tab, other] { finish_with(player, "Sun") }
+  other.click("Start over")
+  peek_after(other, "Moon")
+  tab.store(:local, "season", other.stored(:local, "season") else "", is_heard: false)
+  tab.click("Start over")
+  expect text(tab, "#night, #purse") == "Night 77 · practice | 19 coins"
+}
+
 test "a score to beat stays" {
   tab = open_page("{gala_77}&beat=16")
   pull(tab, "Star")

@@ -36,6 +36,9 @@ pub view Review(puzzle: Puzzle) {
           "On to the {next.title}"<Icon name={icons.arrow_right}/>
         </button>
       }
+      <button class="ghost small end" on.click={game.offer_to_start_over()}>
+        <Icon name={icons.rotate_ccw}/>"Start over"
+      </button>
     </div>
   </section>
 }
