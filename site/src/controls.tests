@@ -39,6 +39,7 @@ type Step =
   | prompter
   | keys
   | raise_curtain(Answer)
+  | start_over(Answer)
   | next_night
   | next_act
   | choose(Act)
@@ -175,6 +176,12 @@ fn take_step(tab: BrowserTab, edit season: Season, step: Step) {
         ask(edit season, :raise_curtain)
       }
     }
+    :start_over(answer) => if is_over or show.is_unfinished() {
+      tab.click("Start over")
+      if is_over or reply(tab, answer, "Yes, start over", "Keep mine") {
+        season.start_over(season.playing())
+      }
+    }
     :next_night => if is_over { click(tab, "Next night", edit season, :start_next_night) }
     :next_act => if show.is_triumph() and Act.all.get(Int(show.act) + 1) is some(next) {
       click(tab, "On to the {next.title}", edit season, :choose(next))
@@ -244,6 +251,7 @@ fn steps_to_try(act: Act, date: Date) -> List<Step> {
   for other in Act.all { steps.push(:choose(other)) }
   for answer in Answer.all {
     steps.push(:raise_curtain(answer))
+    steps.push(:start_over(answer))
     steps.push(:link(act, date, none, answer))
     steps.push(:link(Act.all[(Int(act) + 1) % 4], date, 7, answer))
   }
