@@ -214,6 +214,14 @@ test "neither a glimpse nor a half-tied thread outlasts a yes, though both outla
   expect_as_dealt(tab)
 }
 
+test "“How to play” mentions it, and its price" {
+  tab = open_page("/")
+  tab.click("How to play")
+  expect text(tab, ".help ol").contains(
+    "“Start over” puts the whole night back as it was dealt, but after a peek or the ending, that makes it practice."
+  )
+}
+
 test "it works by keyboard, and keeps the focus" {
   tab = open_page("/")
   tab.press("1")

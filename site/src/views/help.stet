@@ -20,7 +20,7 @@ pub view Help(on.close) {
       </li>
       <li>
         <b>"Take notes. "</b>
-        "If Sun brings the mask from peg 5 to a tear at peg 3, tie Sun's thread from 5 to 3. To cut a thread, press either end, then Cut."
+        "If Sun brings the mask from peg 5 to a tear at peg 3, tie Sun's thread from 5 to 3. To cut a thread, press either end, then Cut. “Start over” puts the whole night back as it was dealt, but after a peek or the ending, that makes it practice."
       </li>
       <li>
         <b>"Chain your pulls. "</b>
