@@ -85,6 +85,21 @@ test "on a phone, the latest peek is in sight while any rope's thread is tied" {
   }
 }
 
+test "on a phone, “Your peeks” lists them all, with no scrolling of its own" {
+  set_time_limit(120s)
+  count = each(12, 20)
+  tab = open_page(gala_77)
+  peek_times(tab, count)
+  for (width, height) in [(390, 800), (320, 568), (850, 400)] {
+    tab.resize(width, height)
+    list = tab.bounding_box(css(".peeks ol"))
+    lines = tab.bounding_boxes(css(".peeks li"))
+    expect lines.count(line => line.y >= list.y and line.y + line.height <= list.y + list.height)
+      == count
+    expect not tab.overflows_horizontally(css("html"))
+  }
+}
+
 test "the latest peek isn't shown twice in a wide window, or once the curtain is up" {
   tab = open_page("/")
   peek_after(tab, "Moon")

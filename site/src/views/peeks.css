@@ -55,5 +55,6 @@ small { width: 1.1rem; color: var(--dim) }
 #latest .title { margin-right: -0.15rem }
 
 @media (max-width: 62rem) {
+  ol { flex: none; overflow-y: visible }
   #latest { display: flex }
 }
