@@ -76,9 +76,11 @@ test "a tab that's already open says so too, as it saves over roses that it neve
     (true, role(:tab, "IV Gala")),
     (false, role(:tab, "IV Gala")),
     (true, "Play it"),
+    (true, "Yes, start over"),
   )
   if has_played { pull(tab, "Sun") }
   if control == "Play it" { tab.visit("/?act=rehearsal&night=5") }
+  if control == "Yes, start over" { tab.click("Start over") }
   damaged = damage(win_three_roses(other))
   tab.store(:local, "season", damaged, is_heard: each(false, true))
   tab.click(control)
