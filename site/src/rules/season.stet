@@ -267,7 +267,11 @@ pub fn Season.start_over(edit self, seen: Playing) {
     identical(self, old self)
   }
 
-  claim @act == old @act and identical(@to_beat, old @to_beat)
+  claim identical(self, Season { ..old self, shows: @shows, spent: @spent })
+  claim every act: Act {
+    act == @act or @is_practice_in(act) == (old self).is_practice_in(act)
+  }
+
   claim if goes_ahead and would_spend {
     @spends_only(was, 0, none, old self)
   } else {
