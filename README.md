@@ -14,6 +14,8 @@ It's written in Stet, as HTML and SVG. Stet's pages are experimental, and this o
 3. **Chain pulls** to see distant pegs. If Sun brings peg 5 to the tear, then Moon, Sun shows what Moon put on peg 5.
 4. Pulls are free, so try them against your notes until all seven masks match. Then **raise the curtain**, which ends the night, right or wrong.
 
+**Start over** puts the night back as it was dealt. After a peek or the ending, that makes it practice.
+
 There are four acts of 1,001 nights each. Later acts have more tangled ropes, and a request that's more pulls away. A prompter talks you through the first act, and will help in the others at the price of a rose. The browser saves your place in each act, the **playbill** lists what you've played and lets you choose a night, and a finished night can be shared by a link, with your record as the score to beat. A link asks before it replaces an unfinished night, which is one in which a rope has been pulled or a thread is tied. In a tab that has fallen behind another, the first move, “Next night” or “Start over” only brings it up to date.
 
 ## The rules, and how they're kept
@@ -46,7 +48,7 @@ There are four acts of 1,001 nights each. Later acts have more tangled ropes, an
 
 Of one night:
 
-- **Each rope always performs the same rearrangement,** whatever was pulled before it. No move changes a night's ropes, its tear or its request, or takes back a peek. Once the curtain is up, no move changes the night at all.
+- **Each rope always performs the same rearrangement,** whatever was pulled before it. No move changes a night's ropes, its tear or its request, or takes back a peek. Once the curtain is up, no move changes the night at all. Starting over isn't a move, but a new playing, and its rules are below.
 - **Every mask is always on exactly one peg.**
 - **Any peg's mask can be brought to the tear,** in eight pulls or fewer. This holds because it's checked on every deal and of every save, and a puzzle can't be built without passing.
 - **The requested row is always reachable,** in eight pulls or fewer. It's never the opening row, which is checked on every deal and of every save.
@@ -59,26 +61,28 @@ Of one night:
 Of the season, which is all that's saved but the mute button:
 
 - Each act has a night of its own, and nothing that's done in one act changes another's.
-- A night is replaced only by a fresh deal of another: by “Next night” once it's over, or by a link's. Until a night's curtain is up, a link loses none of its pulls, peeks or threads unless it's told to give up that very night.
-- A night is spent when its curtain is first raised, for the roses that it's worth, or for none when a link gives it up after a peek. Nothing else spends one, and a link does so only if it's told that it may.
+- Unless it's started over, a night is replaced only by a fresh deal of another: by “Next night” once it's over, or by a link's. Until a night's curtain is up, a link loses none of its pulls, peeks or threads unless it's told to give up that very night.
+- A night is spent when its curtain is first raised, for the roses that it's worth, or for none when a link gives it up, or it's started over, after a peek. Nothing else spends one, and a link does so only if it's told that it may.
+- **Starting over gives the same puzzle,** with the opening row, a full purse, no pulls, peeks or threads, and the prompter as at the start. It keeps the score to beat, **changes no other night,** and does nothing in a night that hasn't been begun.
+- **Nobody gets a coin back partway through a night and still plays it for roses.**
 - “Next night” deals the first night that isn't spent, going round, or the very next if there's none.
 - A night gets a record just when its first playing is won, and that's its number of peeks. It has a laurel just if it won three roses with a record of at most 8, or 15 in the Gala, and isn't in the Rehearsal.
-- **Once a night is spent, no move or link changes its roses, its record or its laurel.**
-- **A friend's score changes no purse, rose, record or laurel.** The claims give each of those after any move or link, and none depends on a score.
+- **Once a night is spent, no move, link or starting over changes its roses, its record or its laurel.**
+- **A friend's score changes no purse, rose, record or laurel.** The claims give each of those after any move, link or starting over, and none depends on a score.
 - Only a link sets a score to beat, and only one from 0 to the purse. A link that's refused sets none, a link to the current night changes nothing else in it, and the score goes just when its night is replaced.
 - The list that the playbill draws from has all 1,001 nights in order, each with what it won. **It's the same for any two seasons that have won the same,** whatever their ropes do.
-- A night is practice just if it was spent when it was dealt, and that doesn't change until it's replaced.
-- A move, raising the curtain or going on to the next night does nothing if it was meant for a show that another tab has since changed, or dealt again as practice. Otherwise it reaches that show. Choosing an act changes no night.
+- A night is practice just if it was spent when it was dealt, and that doesn't change until it's replaced or started over. Once started over, it's practice just if it's spent.
+- A move, raising the curtain, starting over or going on to the next night does nothing if it was meant for a show that another tab has since changed, or dealt again as practice. Otherwise it reaches that show. Choosing an act changes no night.
 
 Of every handler on the page, including any that's added later:
 
-- It can change the season only by way of `game.save` and `game.open`, which call the methods that keep all of the above.
-- It gives up an unfinished night only after a yes in a dialog. That includes the playbill's.
+- It can change the season only by way of `game.save`, `game.open` and `game.start_over`, which call the methods that keep all of the above.
+- It gives up an unfinished night, or starts one over, only after a yes in a dialog. That includes the playbill's.
 
 ### Where the proofs stop
 
-- `game.save` and `game.open` each hand the saved season to one proved method, and `orchestra.toggle_mute` saves its own setting. That those three change nothing else is only tested. So is that the page passes the show that it's drawing, and the right move for each control. controls.tests compares the page's season with the rules' after each control, link and answer, starting with roses, records, laurels, scores and nights under way in every act, so add any new control to it.
-- The proof asks for a yes, and doesn't read the question. That it names the night that's lost, warns if that will be spent, and is asked again for another, is only tested.
+- `game.save`, `game.open` and `game.start_over` each hand the saved season to one proved method, and `orchestra.toggle_mute` saves its own setting. That those four change nothing else is only tested. So is that the page passes the show that it's drawing, and the right move for each control. controls.tests compares the page's season with the rules' after each control, link and answer, starting with roses, records, laurels, scores and nights under way in every act, so add any new control to it.
+- The proof asks for a yes, and doesn't read the question. That it names the night that's lost, warns if that will be spent, and, for a link, is asked again for another, is only tested.
 - The claims about handlers rely on Stet's model of a page, which is experimental.
 - Browsers have no lock on their storage, so if two tabs save within a few milliseconds, one change can be lost.
 - A tab that's still running the page from before records were kept drops them when it saves, along with laurels and scores, and says nothing. It keeps the roses.
@@ -99,7 +103,7 @@ A save is set aside, and a new season begun, if it breaks a rule about the ropes
 - Doing as the prompter says wins a night within par. slow/every_night.sh checks all 4,004, in about four minutes, and the ordinary tests check 44.
 - The search behind “Tie the rest” agrees with trying all 5,040 shuffles, and the season with a plain model.
 - “Work backward”, the rest of the roses' rules, the totals of roses and laurels, the playbill's pages and totals, reading a night's number, reading and copying links, comparing a record with a score, and saving, including that a save from the first version can still be read, and that the page says when one can't.
-- What the page draws and says, including that practice is labeled, when a laurel is offered or shown, that the keys rest in the playbill, what fits on a laptop's screen and a phone's, that no mask shows through the curtain unless it's paid for, that Tab reaches every tooltip, and that the prompter's box doesn't hide the focus. The sounds are played in a test, but nothing checks how they sound.
+- What the page draws and says, including that practice is labeled, when a laurel is offered or shown, that the keys rest in the playbill, when “Start over” is disabled, that it drops a half-tied thread, what fits on a laptop's screen and a phone's, that no mask shows through the curtain unless it's paid for, that Tab reaches every tooltip, and that the prompter's box doesn't hide the focus. The sounds are played in a test, but nothing checks how they sound.
 
 ## The code
 
