@@ -48,46 +48,49 @@ There are four acts of 1,001 nights each. Later acts have more tangled ropes, an
 
 Of one night:
 
-- **Each rope always performs the same rearrangement,** whatever was pulled before it. No move changes a night's ropes, its tear or its request, or takes back a peek. Once the curtain is up, no move changes the night at all. Starting over isn't a move, but a new playing, and its rules are below.
+- **Each rope always performs the same rearrangement,** whatever was pulled before it.
 - **Every mask is always on exactly one peg.**
-- **Any peg's mask can be brought to the tear,** in eight pulls or fewer. This holds because it's checked on every deal and of every save, and a puzzle can't be built without passing.
-- **The requested row is always reachable,** in eight pulls or fewer. It's never the opening row, which is checked on every deal and of every save.
-- A peek gives the mask that's really at the tear and costs one coin. It's refused just when the night is over, the purse is empty, nothing has been pulled or those pulls have been paid for already, and then nothing changes.
-- A night is won just when the curtain has been raised on the requested row. A win is worth one to three roses, and a loss none. A detour loses the rose for flair, and so does waking the prompter after the first act.
+- **Any peg's mask can be brought to the tear,** in eight pulls or fewer. This is checked on every deal and of every save, and a puzzle can't be built without passing.
+- **The requested row is always reachable,** in eight pulls or fewer. It's never the opening row, which is checked in the same way.
+- No move changes the ropes, the tear or the request, or takes back a peek. Once the curtain is up, no move changes the night at all. A *move* is making or taking back pulls, peeking, working on the notes, or waking or hushing the prompter.
+- A peek gives the mask that's really at the tear, and costs one coin. It's refused just when the night is over, the purse is empty, nothing has been pulled or those pulls have been paid for already, and then nothing changes.
+- A night is won just when the curtain is raised on the requested row. A win is worth one to three roses, and a loss none. How many of the three it gets is only tested.
 - If every thread in your notes is true, any mask that they forecast is really there, no peek is marked as a clash, and any thread that's read from a peek is true. With every thread tied, every peg has a forecast.
 - No move removes a thread, except cutting it or tying another to one of its ends. Working on the notes leaves the pulls alone, and no pull, peek or thread wakes the prompter.
-- Until the curtain rises, two nights that differ only in their ropes get the same advice from the prompter, the same refusals to peek, the same count of matches and the same offer to “Tie the rest”.
+- Until the curtain rises, the prompter goes only by what you can see, and never by the secret ropes. So do a refusal to peek, the count of matching masks and the offer to “Tie the rest”.
 
-Of the season, which is all that's saved but the mute button:
+Of the *season*, which is your place in each act and all that you've won:
 
-- Each act has a night of its own, and nothing that's done in one act changes another's.
-- Unless it's started over, a night is replaced only by a fresh deal of another: by “Next night” once it's over, or by a link's. Until a night's curtain is up, a link loses none of its pulls, peeks or threads unless it's told to give up that very night.
-- A night is spent when its curtain is first raised, for the roses that it's worth, or for none when a link gives it up, or it's started over, after a peek. Nothing else spends one, and a link does so only if it's told that it may.
+- Each act has a night of its own, and nothing that's done in one act changes another's. Choosing an act changes no night.
+- Only “Next night”, once the curtain is up, or a link puts another night in its place, and that one is freshly dealt. A link loses nothing of an unfinished night unless you give up that very night.
 - **Starting over gives the same puzzle,** with the opening row, a full purse, no pulls, peeks or threads, and the prompter as at the start. It keeps the score to beat, **changes no other night,** and does nothing in a night that hasn't been begun.
-- **Nobody gets a coin back partway through a night and still plays it for roses.**
-- “Next night” deals the first night that isn't spent, going round, or the very next if there's none.
+- A night is spent when its curtain is first raised, for the roses that it's worth. It's spent for none if it's given up or started over after a peek. Nothing else spends one.
+- A playing is practice just if its night is spent by the time that it begins, whether by a deal or by starting over.
+- **Starting over, or leaving by a link and coming back, never gives you a coin back and still lets you play the night for roses.**
 - A night gets a record just when its first playing is won, and that's its number of peeks. It has a laurel just if it won three roses with a record of at most 8, or 15 in the Gala, and isn't in the Rehearsal.
 - **Once a night is spent, no move, link or starting over changes its roses, its record or its laurel.**
-- **A friend's score changes no purse, rose, record or laurel.** The claims give each of those after any move, link or starting over, and none depends on a score.
-- Only a link sets a score to beat, and only one from 0 to the purse. A link that's refused sets none, a link to the current night changes nothing else in it, and the score goes just when its night is replaced.
-- The list that the playbill draws from has all 1,001 nights in order, each with what it won. **It's the same for any two seasons that have won the same,** whatever their ropes do.
-- A night is practice just if it was spent when it was dealt, and that doesn't change until it's replaced or started over. Once started over, it's practice just if it's spent.
-- A move, raising the curtain, starting over or going on to the next night does nothing if it was meant for a show that another tab has since changed, or dealt again as practice. Otherwise it reaches that show. Choosing an act changes no night.
+- “Next night” deals the next night that isn't spent, going round from 1001 to 1. If they're all spent, it deals the very next.
+- **A friend's score changes no purse, rose, record or laurel.**
+- Only a link sets a score to beat, and only one from 0 to the purse. The score goes just when its night is replaced. A link that you turn down sets none, and a link to the current night changes nothing else in it.
+- The playbill's list has all 1,001 nights in order, each with what it won. **It depends only on what you've won, and not on the ropes.**
+- If another tab has changed the night, or dealt it again as practice, then a move, raising the curtain, starting over or “Next night” in a tab that hasn't caught up changes nothing. In a tab that's up to date, it's carried out.
 
-Of every handler on the page, including any that's added later:
+Of every control, key and link on the page, including any that's added later:
 
-- It can change the season only by way of `game.save`, `game.open` and `game.start_over`, which call the methods that keep all of the above.
-- It gives up an unfinished night, or starts one over, only after a yes in a dialog. That includes the playbill's.
+- It can change the season only through `game.save`, `game.open` and `game.start_over`.
+- It gives up an unfinished night, or starts one over, only after a yes in a dialog. That includes choosing a night in the playbill.
 
 ### Where the proofs stop
 
-- `game.save`, `game.open` and `game.start_over` each hand the saved season to one proved method, and `orchestra.toggle_mute` saves its own setting. That those four change nothing else is only tested. So is that the page passes the show that it's drawing, and the right move for each control. controls.tests compares the page's season with the rules' after each control, link and answer, starting with roses, records, laurels, scores and nights under way in every act, so add any new control to it.
-- The proof asks for a yes, and doesn't read the question. That it names the night that's lost, warns if that will be spent, and, for a link, is asked again for another, is only tested.
-- The claims about handlers rely on Stet's model of a page, which is experimental.
-- Browsers have no lock on their storage, so if two tabs save within a few milliseconds, one change can be lost.
-- A tab that's still running the page from before records were kept drops them when it saves, along with laurels and scores, and says nothing. It keeps the roses.
-- No proof says that the dealer or the prompter ever finishes, or what a view draws.
-- `show_keeps_the_secret` lists what a `Show` can be asked today, so add any new method to it.
+- **The rules are proved, but that the page follows them is only tested.** That means that each control asks for the right move in the night that's drawn, and that those three functions and the mute button do nothing else to the season. controls.tests compares the page's season with the rules' after each control, link and answer, so add any new control to it.
+- **The proof asks for a yes, and doesn't read the question or its buttons.** It's only tested that “Keep mine” is the no, that the question names the night that you'd lose and warns if that would be spent, and that a link asks again if another tab has changed either.
+- **The proofs don't cover the browser's storage.**
+  - If it's full or refused, the page says that it couldn't save, and plays on. A reload then goes back to the last save, so roses won since are lost, and coins paid since come back.
+  - If two tabs save within a few milliseconds, one change can be lost.
+  - A tab that's still running the page from before records were kept may drop them when it saves, along with laurels and scores, and say nothing. It keeps the roses.
+- No proof says what the page draws, or that the dealer or the prompter ever finishes.
+- The claims about controls rely on Stet's model of a page, which is experimental.
+- The proof that a night keeps its ropes secret, `show_keeps_the_secret`, lists what a `Show` can be asked today, so add any new method to it.
 
 ### Checked by the compiler
 
@@ -102,7 +105,8 @@ A save is set aside, and a new season begun, if it breaks a rule about the ropes
 - Of all 4,004 nights: each is dealt, and has the same puzzle as when links were first shared. Its request takes just as many pulls as its act says, and its ropes do what the words on their tags say. A few nights are tried in the page too.
 - Doing as the prompter says wins a night within par. slow/every_night.sh checks all 4,004, in about four minutes, and the ordinary tests check 44.
 - The search behind “Tie the rest” agrees with trying all 5,040 shuffles, and the season with a plain model.
-- “Work backward”, the rest of the roses' rules, the totals of roses and laurels, the playbill's pages and totals, reading a night's number, reading and copying links, comparing a record with a score, and saving, including that a save from the first version can still be read, and that the page says when one can't.
+- How many roses a win gets. There's one for setting the row, one for peeking no more than the act's *par*, and one for using the fewest pulls, without waking the prompter after the first act.
+- “Work backward”, the totals of roses and laurels, the playbill's pages and totals, reading a night's number, reading and copying links, comparing a record with a score, and saving, including that a save from the first version can still be read, and that the page says when one can't.
 - What the page draws and says, including that practice is labeled, when a laurel is offered or shown, that the keys rest in the playbill, when “Start over” is disabled, that it drops a half-tied thread, what fits on a laptop's screen and a phone's, that no mask shows through the curtain unless it's paid for, that Tab reaches every tooltip, and that the prompter's box doesn't hide the focus. The sounds are played in a test, but nothing checks how they sound.
 
 ## The code
