@@ -39,3 +39,45 @@ All of it was on the built site, in Chromium.
 - A season with all 4,004 nights spent. Its totals were right, and the slowest of four presses took 0.12 seconds.
 
 Two slips that I planted in a copy left all 138 claims proved: giving every win three roses, and swapping “Yes, start over” with “Keep mine”. So README.md shouldn't call either of those proved.
+
+## 2027-01-08, of 01530d8
+
+The code is as it was for the review above, so I looked where that didn't. I found one bug, and no way to break the spec's rules or the ticket's.
+
+### Bug: after one wrong thread, the prompter goes round in a circle
+
+**Input.** In a new season, in Rehearsal 1, where the prompter is speaking:
+1. Tie Moon from 1 to 3. That's wrong, and it's the only guess. (It's true of Sun, so a newcomer could just have used the wrong card.)
+2. Do as the prompter says. That's tying Moon from 3 to 1, peeking after Sun, after Star and after Star, Sun, and tying the four other threads that it names.
+3. It now says “Your threads can't make the row in 3 pulls, so one is wrong. Cut any that was a guess.” Cut Moon's thread from 1 to 3.
+4. Go on doing as it says.
+
+**The right answer** is advice that leads on to the row, since the guess has been cut as asked, and 13 of the 16 coins are left. README.md says that the prompter “talks you through the first act”, and in the other acts its help costs a rose. At the least, it shouldn't tell the player to tie the very thread that it has just had them cut.
+
+**What it did.** It said “Moon swaps two pairs, so your other threads give you one for free. Tie Moon's thread from 1 to 3.” Once that was tied, it gave the words of step 3 again. I went round three times, and nothing changed. Cutting Moon's thread from 3 to 1 as well does lead on to 3 roses, but the prompter dictated that one, and never casts doubt on it. “Start over” warns that it would cost the night's roses.
+
+It's the usual result of a mistake. I tried each of the 126 wrong threads that could be tied first in Rehearsal 1, and cut it whenever the prompter asked for a guess to be cut.
+- With 52, it had me tie that thread again, round and round.
+- With 63, it asked for a guess to be cut when every thread left was one that it had given. Moon from 1 to 7 is a short example.
+- With 11, it led to the row.
+
+In the other three acts it got stuck in one of those two ways in 16 of 36 random tries, including 4 of 12 in the Gala.
+
+### For the owner to decide
+
+None of these counts as a bug.
+- **Should the prompter check a guess before it says to raise the curtain?** In Rehearsal 3, tie Moon from 5 to 5, and then do as it says. All nine peeks are “noted”, and it says that the notes can make the row. With 7 coins left, Sun, Star, Moon gets “By your notes, this is the row. Raise the curtain!”, no question is asked, and the night is lost and spent. It does say “your notes”, and the proofs promise nothing of wrong ones. In the first 12 nights of the Rehearsal and the Matinee, 31 of the 3,024 wrong first threads end that way.
+- **Should a swipe that begins on a peg change the notes?** At 390 by 800, it never scrolls the page. An upward swipe of 50 to 120 pixels from a lower peg counts as a drag, and so replaces up to two threads, with no way to undo it. Three such swipes turned seven true threads of Sun's in Gala 77 into five, three of them wrong.
+- **Should “Play it” open under the finger that chose a night?** At 390 by 800, peek in Gala 77, open the playbill, and tap the right end of night 79's line twice, 0.4 seconds apart. The second tap answers the question, and night 77 is spent for no roses. Taps 0.25 seconds apart don't do it, and nor does a mouse's double click.
+
+### What I tried
+
+All of it was on the released site, in Chromium, apart from the count of 31, which came from a test of the rules that I didn't commit.
+- The prompter after a wrong thread, as above. The last review followed it only with true ones.
+- Dragging threads by mouse and pen: both ways, across cards, off the card, back to the start, and with Escape, which doesn't cancel a drag. Also an end that's held while another card is used, and swipes by finger.
+- Double presses on the playbill's nights, the ropes and a peek in the list, and what lies under a second press of “Next night” and “On to the…”, in twelve windows.
+- The keyboard: the acts' tabs past an ending, where the focus goes after “Peek”, “Cut” and “Next night”, Caps Lock, the number pad, Ctrl and Alt, and odd digits in “Go to night”. On a Russian layout the P key doesn't peek, and on a French one the digits need Shift.
+- Back and Forward, after another tab has played and with a link's question open. The page came back up to date.
+- “Watch the answer” pressed twice, cut short by a pull and by “Next night”; a refused clipboard, which shows the link instead; and a damaged mute setting, which leaves the season alone.
+- Phones on their side, a width of 320, forced colors and reduced motion. In forced colors on white, Moon's threads are faint.
+- The Gala's prompter with the processor slowed six times. A move took under 0.4 seconds.
