@@ -15,6 +15,9 @@ fn follow_prompt(tab: BrowserTab) -> Bool {
     peek_after(tab, ropes)
   } else if between(prompt, "to finish ", ".") is some(rope) {
     tab.click("Tie the rest of {rope}")
+  } else if between(prompt, "Cut ", "'s") is some(rope)
+      and between(prompt, "thread from ", " to") is some(peg) {
+    for control in ["{rope} from peg {peg}", "Cut {rope}'s thread"] { tab.click(control) }
   } else if between(prompt, "Tie ", "'s") is some(rope)
       and between(prompt, "thread from ", ".") is some(ends) {
     tie(tab, rope, ends)
@@ -23,6 +26,24 @@ fn follow_prompt(tab: BrowserTab) -> Bool {
   }
 
   true
+}
+
+// Follows the prompter for as long as it talks of peeks and threads, and returns all that it said.
+fn follow_prompts(tab: BrowserTab) -> Text {
+  var said = ""
+  for _ in 0..80 {
+    said += text(tab, "#prompt")
+    if not follow_prompt(tab) { return said }
+  }
+
+  panic("the prompter is going round in a circle")
+}
+
+fn expect_bravo(tab: BrowserTab, ropes: Str, roses: Str) {
+  pull(tab, ropes)
+  expect text(tab, "#news") == "By your notes, this is the row. Raise the curtain!"
+  tab.click("Raise the curtain")
+  expect text(tab, "#verdict, #roses") == "{roses} | Bravo!"
 }
 
 test "a newcomer who does what the prompter says wins all three roses" {
@@ -35,6 +56,17 @@ test "a newcomer who does what the prompter says wins all three roses" {
   tab.click("Raise the curtain")
   expect text(tab, "#verdict") == "Bravo!"
   expect text(tab, ".earned") == "Set the row | Use 11 peeks or fewer | Finish in 3 pulls"
+}
+
+test "after one wrong thread, the prompter still leads to the row" {
+  set_time_limit(120s)
+  tab = open_page("/")
+  tie(tab, "Moon", each("1 to 3", "1 to 7"))
+  expect not follow_prompts(tab).contains("Moon's thread from 3 to 1")
+  expect text(tab, "#prompt")
+    .starts_with("Your notes can make the row in 3 pulls. Begin with Moon,")
+  expect tab.count(css(".peeks li")) <= 11
+  expect_bravo(tab, "Moon, Sun, Star", "3 roses")
 }
 
 test "the prompter points at each control in turn, until it's hushed" {
