@@ -57,6 +57,12 @@ pub fn tie_true_threads(tab: BrowserTab) {
   tie(tab, "Star", "1 to 1, 2 to 4, 3 to 3, 4 to 2, 5 to 5, 6 to 7, 7 to 6")
 }
 
+pub fn tie_gala_77(tab: BrowserTab) {
+  tie(tab, "Sun", "1 to 2, 2 to 6, 3 to 3, 4 to 1, 5 to 7, 6 to 5, 7 to 4")
+  tie(tab, "Moon", "1 to 2, 2 to 5, 3 to 6, 4 to 7, 5 to 1, 6 to 3, 7 to 4")
+  tie(tab, "Star", "1 to 6, 2 to 5, 3 to 1, 4 to 7, 5 to 4, 6 to 3, 7 to 2")
+}
+
 pub fn raise_anyway(tab: BrowserTab) {
   tab.click("Raise the curtain")
   tab.click("Raise it anyway")

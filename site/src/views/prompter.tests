@@ -1,5 +1,7 @@
 import test_tabs { BrowserTab, css, role }
-import ../playing { label, open_page, peek_after, pull, text, tie }
+import ../playing {
+  gala_77, gala_77_answer, label, open_page, peek_after, pull, text, tie, tie_gala_77,
+}
 
 with test_tabs
 
@@ -67,6 +69,50 @@ test "after one wrong thread, the prompter still leads to the row" {
     .starts_with("Your notes can make the row in 3 pulls. Begin with Moon,")
   expect tab.count(css(".peeks li")) <= 11
   expect_bravo(tab, "Moon, Sun, Star", "3 roses")
+}
+
+test "a wrong thread that no peek clashes with doesn't lose the night" {
+  set_time_limit(120s)
+  tab = open_page("/?act=rehearsal&night=3")
+  tie(tab, "Moon", "5 to 5")
+  _ = follow_prompts(tab)
+  expect label(tab, ".rope-moon .loom svg").contains("5 to 1")
+  expect_bravo(tab, "Sun, Moon, Star", "3 roses")
+}
+
+test "a guess that's right is left alone, beside one that's wrong" {
+  set_time_limit(120s)
+  tab = open_page(gala_77)
+  tie(tab, "Sun", "7 to 7")
+  tie(tab, "Moon", "1 to 2")
+  tab.click("Wake the prompter")
+  while follow_prompt(tab) { expect label(tab, ".rope-moon .loom svg").contains("1 to 2") }
+  expect tab.count(css(".peeks li")) <= 18
+  expect_bravo(tab, gala_77_answer, "2 roses")
+}
+
+test "a row that rests on a guess gets a peek, or a warning once the purse is empty" {
+  set_time_limit(120s)
+  tab = open_page(gala_77)
+  tie_gala_77(tab)
+  tab.click("Wake the prompter")
+  expect text(tab, "#prompt").starts_with("Pull Sun and then peek.")
+
+  // These count in binary, so each is new, and none uses Star.
+  for code in 2..22 {
+    var ropes = List<Text>(), rest = code
+    while rest > 1 {
+      ropes.push(if rest % 2 == 0 { "Sun" } else { "Moon" })
+      rest /= 2
+    }
+
+    peek_after(tab, ropes.join(", "))
+  }
+
+  expect text(tab, "#purse") == "0 coins"
+  expect text(tab, "#prompt").starts_with("There's no more peeking, and the row rests on a guess.")
+  expect not follow_prompt(tab)
+  expect_bravo(tab, gala_77_answer, "1 rose")
 }
 
 test "the prompter points at each control in turn, until it's hushed" {
