@@ -3,7 +3,7 @@ import ./acts { tag_on }
 import ./deduce { candidates }
 import ./masks { Row }
 import ./notes { Thread }
-import ./ropes { Cue, Rope, max_pulls }
+import ./ropes { Cue, Rigging, Rope, max_pulls }
 import ./search { shortest_cues }
 import ./show { Show }
 import ./shuffle { Peg, Shuffle, pegs }
@@ -109,4 +109,26 @@ fn plan(show: Show) -> Cue? {
 pub proof fn prompter_keeps_the_secret(a: Show, b: Show) {
   require a.looks_like(b)
   claim identical(advise(a), advise(b))
+}
+
+// These ropes do what the tags say, and would have shown every peek.
+spec fn could_be(rigging: Rigging, show: Show) -> Bool {
+  suits_tags = every rope: Rope { tag_on(show.act, rope).describes(rigging.shuffle(rope)) }
+  suits_tags and every peek in show.peeks {
+    rigging.row_after(peek.pulls).masks[show.tear()] == peek.mask
+  }
+}
+
+// Whatever has been tied, the advice is right of any ropes that the player can't rule out.
+pub proof fn prompter_never_misleads(show: Show, rigging: Rigging) {
+  require could_be(rigging, show)
+  claim match advise(show) {
+    :recheck_peek(_) | :recheck_tag(_) | :recheck_everything => false
+    :tie_from_peek(_, thread) | :tie_from_tag(thread) =>
+      rigging.shuffle(thread.rope).target(thread.from) == thread.to
+    :tie_the_rest(rope) => show.forced_finish(rope) == rigging.shuffle(rope)
+    :set_row(cue) => rigging.row_after(cue) == show.request()
+    :ask(_) => show.coins > 0
+    :guess => show.coins == 0
+  }
 }

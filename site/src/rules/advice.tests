@@ -1,10 +1,13 @@
 import ./acts { Act }
-import ./deal { Night }
+import ./deal { Night, deal }
+import ./roses { roses_for }
 
-// Plays a whole night by doing as the prompter says.
-fn obey(act: Act, night: Night) -> Show {
-  var show = Show(act, night)
-  while show.phase != :over {
+// Plays the rest of a night by doing as the prompter says, which may add only true threads and
+// remove only false ones.
+fn obey(take show: Show) -> Show {
+  truth = deal(show.act, show.night).rigging
+  for _ in 0..100 {
+    before = copy show.notes
     match advise(show) {
       :tie_from_peek(_, thread) | :tie_from_tag(thread) => show.tie(thread)
       :tie_the_rest(rope) => show.tie_the_rest(rope)
@@ -15,23 +18,71 @@ fn obey(act: Act, night: Night) -> Show {
       :set_row(cue) => {
         for rope in cue { show.pull(rope) }
         show.raise_curtain()
+        return show
       }
       else => panic("the prompter is stuck")
     }
+
+    for rope in Rope.all {
+      for peg in pegs {
+        (was, now) = (before.sketch(rope).target(peg), show.notes.sketch(rope).target(peg))
+        right = truth.shuffle(rope).target(peg)
+        expect now == was or now == right or (now is none and was != right)
+      }
+    }
   }
 
+  panic("the prompter is going round in a circle")
+}
+
+fn with_threads(act: Act, night: Night, threads: [Thread]) -> Show {
+  var show = Show(act, night)
+  for thread in threads { show.tie(thread) }
   show
 }
 
 // slow/every_night.sh asks this of every puzzle.
 fn wins_within_par(act: Act, night: Night) -> Bool {
-  show = obey(act, night)
+  show = obey(Show(act, night))
   show.is_triumph() and show.peeks.size <= act.par
 }
 
 test "following the prompter wins the night within par" (act: Act) {
   set_time_limit(120s)
   expect wins_within_par(act, 1 + 100 * each(0..=10))
+}
+
+// Chance would seldom give a true thread or a finished rope, so these are drawn too.
+type Hunch = any_thread(Thread) | true_thread(Rope, Peg) | whole_rope(Rope, like: Rope)
+
+fn threads_from(hunch: Hunch, truth: Rigging) -> List<Thread> {
+  match hunch {
+    :any_thread(thread) => [thread]
+    :true_thread(rope, from) => [Thread { rope, from, to: truth.shuffle(rope).target(from) }]
+    :whole_rope(rope, like) =>
+      pegs.map(from => Thread { rope, from, to: truth.shuffle(like).target(from) })
+  }
+}
+
+test "whatever has been tied, it wins within par, by the same peeks as from empty notes" (
+  act: Act,
+  night: Night,
+  hunches: List<Hunch>,
+) {
+  set_time_limit(5m)
+  truth = deal(act, night).rigging
+  show = obey(with_threads(act, night, hunches.flat_map(hunch => threads_from(hunch, truth))))
+  expect show.is_triumph() and show.peeks.size <= act.par
+  expect show.peeks == obey(Show(act, night)).peeks
+}
+
+test "any first thread in the first night still leads to three roses" {
+  set_time_limit(5m)
+  (rope, from) = (each(Rope.all), each(pegs))
+  for to in pegs {
+    show = obey(with_threads(:rehearsal, 1, [Thread { rope, from, to }]))
+    expect roses_for(show) == 3 and show.peeks.size <= 11 and show.cue == [:moon, :sun, :star]
+  }
 }
 
 test "a thread that defies a peek or a tag is pointed out" {
