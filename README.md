@@ -43,6 +43,11 @@ There are four acts of 1,001 nights each. Later acts have more tangled ropes, an
     - **It gives no second first playing.** After a paid peek it spends the night, which comes back as practice, and its question says so. From the ending it's practice too, and the night keeps what it won. Before any peek it costs nothing, and a rose that waking the prompter would have cost can be won again, as after leaving by a link.
     - **An unfinished night is never started over without a yes.** A yes does nothing if another tab has changed the night since the question was asked. The ending asks nothing.
     - It's disabled until a rope has been pulled or a thread is tied. Waking or hushing the prompter doesn't begin a night.
+11. **The prompter relies on no guess.** A *guess* is any thread that it can't work out from your peeks and the tags, even a true one. It works out a thread when that's the one step missing from a peek's path, or when a tag and the threads found so far leave no other.
+    - Whatever you've tied, if your purse is full and you then do as it says, you win within par.
+    - It never has you tie a thread or press “Tie the rest” on the strength of a guess. It has you cut a thread only by name, and only once your peeks and the tags rule it out.
+    - While you have coins, it asks for a peek until the row needs no guess. If guesses are left in your notes then, it names every pull, since a search might find a false row among them. With an empty purse, it says so if the row rests on a guess.
+    - “By your notes” and “Tie the rest” go by all your threads, guesses too.
 
 ### Proved
 
@@ -57,6 +62,7 @@ Of one night:
 - A night is won just when the curtain is raised on the requested row. A win is worth one to three roses, and a loss none. How many of the three it gets is only tested.
 - If every thread in your notes is true, any mask that they forecast is really there, no peek is marked as a clash, and any thread that's read from a peek is true. With every thread tied, every peg has a forecast.
 - No move removes a thread, except cutting it or tying another to one of its ends. Working on the notes leaves the pulls alone, and no pull, peek or thread wakes the prompter.
+- **Whatever you've tied, the prompter never has you tie a false thread or cut a true one,** by name or by “Tie the rest”. Any row that it gives without a warning is the requested one, and it gives a warning only when the purse is empty. This holds of any ropes that do what their tags say. That the dealer's ropes do, and that the prompter never gives up, are only tested.
 - Until the curtain rises, the prompter goes only by what you can see, and never by the secret ropes. So do a refusal to peek, the count of matching masks and the offer to “Tie the rest”.
 
 Of the *season*, which is your place in each act and all that you've won:
@@ -98,12 +104,13 @@ A show's puzzle is private, and `Show.revealed` gives it out only once the curta
 
 ### Checked as the page runs
 
-A save is set aside, and a new season begun, if it breaks a rule about the ropes, the masks, the request or the purse, or has a false peek, a show in another act's place, a record for a night that wasn't won, a record or a score outside the purse, or no list of roses. Damage that leaves a possible save, such as a 3 that becomes a 2 or the loss of the list of records, can't be noticed, and a save that's been removed looks like a first visit. A save's ropes aren't compared with the night's deal, or with their tags. They can also be read in the browser's storage, so their secret is only as safe as the player is honest.
+A save is set aside, and a new season begun, if it breaks a rule about the ropes, the masks, the request or the purse, or has a false peek, a show in another act's place, a record for a night that wasn't won, a record or a score outside the purse, or no list of roses. Damage that leaves a possible save, such as a 3 that becomes a 2 or the loss of the list of records, can't be noticed, and a save that's been removed looks like a first visit. A save's ropes aren't compared with the night's deal, or with their tags, so edited ropes can mislead the prompter or make it give up. They can also be read in the browser's storage, so their secret is only as safe as the player is honest.
 
 ### Only tested
 
 - Of all 4,004 nights: each is dealt, and has the same puzzle as when links were first shared. Its request takes just as many pulls as its act says, and its ropes do what the words on their tags say. A few nights are tried in the page too.
-- Doing as the prompter says wins a night within par. slow/every_night.sh checks all 4,004, in about four minutes, and the ordinary tests check 44.
+- Doing as the prompter says wins a night within par. slow/every_night.sh checks all 4,004, in about four minutes, and the ordinary tests check 44. They also follow it from random threads in random nights, and from every first thread in the first night.
+- The prompter's words, and the controls that it points at.
 - The search behind “Tie the rest” agrees with trying all 5,040 shuffles, and the season with a plain model.
 - How many roses a win gets. There's one for setting the row, one for peeking no more than the act's *par*, and one for using the fewest pulls, without waking the prompter after the first act.
 - “Work backward”, the totals of roses and laurels, the playbill's pages and totals, reading a night's number, reading and copying links, comparing a record with a score, and saving, including that a save from the first version can still be read, and that the page says when one can't.

@@ -2,28 +2,39 @@
 import ./rules/acts { tag_on }
 import ./rules/advice { Advice, Question }
 import ./rules/notes { Thread }
+import ./rules/ropes { Cue }
 import ./rules/show { Show }
 import ./words
 
 // The prompter leaves this many of the final pulls for the player to find.
 const pulls_held_back = 2
 
+const warning = "There's no more peeking, and the row rests on a guess."
+
 pub fn whisper(advice: Advice, show: Show) -> Text {
   match advice {
-    :recheck_peek(index) => "Your threads clash with peek {index + 1}. Follow {show.peeks[index].mask.label} through {words.pulls(show.peeks[index].pulls)}, and cut any thread that was a guess."
-    :recheck_tag(rope) => "{rope.label} {tag_on(show.act, rope).label}, and your threads for it can't do that. Cut any that was a guess."
-    :recheck_everything => "Your threads can't make the row in {show.act.pulls} pulls, so one is wrong. Cut any that was a guess."
+    :cut(thread) => "Your peeks and the tags rule out one of your threads. Cut {name(thread)}."
     :tie_from_peek(index, thread) => "{lesson(show, index)} So tie {name(thread)}."
     :tie_from_tag(thread) => "{thread.rope.label} {tag_on(show.act, thread.rope).label}, so your other threads give you one for free. Tie {name(thread)}."
     :tie_the_rest(rope) => "There's only one way left to finish {rope.label}. Press “Tie the rest”."
     :ask(question) => suggestion(question)
     :guess =>
       "There's no more peeking. Guess the missing threads, and see which guesses suit your peeks."
-    :set_row(cue) => {
-      start = cue[..max(cue.size - pulls_held_back, 1)]
-      "Your notes can make the row in {cue.size.with_noun("pull", "pulls")}. Begin with {words.pulls(start)}, and try ropes until all seven masks match. Then raise the curtain."
-    }
+    :set_row(cue) => "{promise(cue)} {hint(cue)} Then raise the curtain."
+    :dictate_row(cue) => "{promise(cue)} Begin with {words.pulls(cue)}, and stop there, since another way may rest on a guess. Then raise the curtain."
+    :risk_row(some(cue)) => "{warning} {hint(cue)}"
+    :risk_row(none) => "{warning} Look for guesses that suit your peeks and the tags, and make the row in {show.act.pulls} pulls."
+    :baffled => "This isn't the night that I rehearsed, so I can't help."
   }
+}
+
+fn promise(cue: Cue) -> Text {
+  "Your notes can make the row in {cue.size.with_noun("pull", "pulls")}."
+}
+
+fn hint(cue: Cue) -> Text {
+  start = cue[..max(cue.size - pulls_held_back, 1)]
+  "Begin with {words.pulls(start)}, and try ropes until all seven masks match."
 }
 
 fn name(thread: Thread) -> Text {

@@ -1,23 +1,29 @@
-// The prompter's next piece of advice. It knows only what the player knows.
+// The prompter's next piece of advice. It knows only what the player knows, and relies on no
+// *guess*, which is any thread that it can't work out from the peeks and the tags.
 import ./acts { tag_on }
-import ./deduce { candidates }
+import ./deduce { sources }
+import ./findings { Clues, Findings }
 import ./masks { Row }
-import ./notes { Thread }
+import ./notes { Notes, Thread, are_true }
 import ./ropes { Cue, Rigging, Rope, max_pulls }
-import ./search { shortest_cues }
+import ./search { reached, shortest_cues }
 import ./show { Show }
 import ./shuffle { Peg, Shuffle, pegs }
 
 pub type Advice =
-  | recheck_peek(index: Int)
-  | recheck_tag(Rope)
-  | recheck_everything
+  | cut(Thread)
   | tie_from_peek(index: Int, thread: Thread)
   | tie_from_tag(Thread)
   | tie_the_rest(Rope)
   | ask(Question)
   | guess
   | set_row(Cue)
+  // The row is certain, but a player who searched for it might find a false one among the guesses.
+  | dictate_row(Cue)
+  // The purse is empty, and the notes have guesses. This has the pulls, if those seem to work.
+  | risk_row(Cue?)
+  // Only a save that's been edited has ropes that defy their tags, or a row that's too far away.
+  | baffled
 
 // To see what `rope` brings to `peg`, pull it and then `route`, which leads on to the tear.
 pub data Question { rope: Rope, peg: Peg, route: List<Rope> }
@@ -25,10 +31,11 @@ pub data Question { rope: Rope, peg: Peg, route: List<Rope> }
 pub fn Question.pulls(self) -> List<Rope> { [@rope] + @route }
 
 // The one control that the prompter points at.
-pub type Step = pull(Rope) | take_back | peek | tie(Thread) | tie_the_rest(Rope)
+pub type Step = pull(Rope) | take_back | peek | tie(Thread) | cut(Thread) | tie_the_rest(Rope)
 
 pub fn Advice.next_step(self, cue: Cue) -> Step? {
   match self {
+    :cut(thread) => :cut(thread)
     :tie_from_peek(_, thread) | :tie_from_tag(thread) => :tie(thread)
     :tie_the_rest(rope) => :tie_the_rest(rope)
     :ask(question) => {
@@ -40,30 +47,72 @@ pub fn Advice.next_step(self, cue: Cue) -> Step? {
   }
 }
 
-pub fn advise(show: Show) -> Advice {
-  verdicts = show.peeks.map(peek => show.notes.judge(peek, show.tear()))
-  if verdicts.find(:conflicts) is some(index) { return :recheck_peek(index) }
-
-  possible = Rope.all.map(rope => candidates(show.notes.sketch(rope), tag_on(show.act, rope)))
-  for rope in Rope.all {
-    if possible[Int(rope)].is_empty() { return :recheck_tag(rope) }
+// Whether it does no harm to follow this advice, if these are the real ropes.
+spec fn Advice.is_sound(self, show: Show, rigging: Rigging) -> Bool {
+  match self {
+    :cut(thread) => show.notes.has(thread) and not thread.is_true(rigging)
+    :tie_from_peek(_, thread) | :tie_from_tag(thread) => thread.is_true(rigging)
+    :tie_the_rest(rope) => show.forced_finish(rope) == rigging.shuffle(rope)
+    // The player searches the notes for this row, so all of them have to be true.
+    :set_row(cue) => rigging.row_after(cue) == show.request() and are_true(show.notes, rigging)
+    :dictate_row(cue) => rigging.row_after(cue) == show.request()
+    :ask(_) => show.coins > 0
+    :guess | :risk_row(_) => show.coins == 0
+    :baffled => true
   }
-
-  for index, verdict in verdicts {
-    if verdict is :reveals(thread) { return :tie_from_peek(index, thread) }
-  }
-
-  if advise_from_tags(show, possible) is some(advice) { return advice }
-  if plan(show) is some(cue) { return :set_row(cue) }
-  question = best_question(show, possible) else return :recheck_everything
-  if show.coins == 0 { :guess } else { :ask(question) }
 }
 
-fn advise_from_tags(show: Show, possible: [List<Shuffle>]) -> Advice? {
+pub fn advise(show: Show) -> Advice {
+  // Whatever has been tied, the advice is right of any ropes that the player can't rule out.
+  claim every rigging: Rigging {
+    if clues_in(show).suit(rigging) { result.is_sound(show, rigging) }
+  }
+
+  clues = clues_in(show)
+  found = clues.work_out()
+  if clues.clash_with(found.known) or found.possible.any(it => it.is_empty()) { return :baffled }
+  if show.notes.threads().first_where(it => clues.rule_out(it, found)) is some(thread) {
+    return :cut(thread)
+  }
+
+  // The player is led to the findings a step at a time, from those that they have tied.
+  sure = show.notes.shared_with(found.known)
+  if sure != found.known {
+    if clues.first_revealed(sure) is some((index, thread)) { return :tie_from_peek(index, thread) }
+    if advise_from_tags(show, sure) is some(advice) { return advice }
+  }
+
+  has_guess = sure != show.notes
+  if plan(show, sure) is some(cue) {
+    return if has_guess { :dictate_row(cue) } else { :set_row(cue) }
+  }
+
+  question = best_question(show.tear(), found) else return :baffled
+  if show.coins > 0 { return :ask(question) }
+  if not has_guess { return :guess }
+  :risk_row(if clues.allow(show.notes) { plan(show, show.notes) } else { none })
+}
+
+fn clues_in(show: Show) -> Clues {
+  Clues { act: show.act, tear: show.tear(), peeks: show.peeks }
+}
+
+fn advise_from_tags(show: Show, sure: Notes) -> Advice? {
+  claim every rigging: Rigging {
+    if clues_in(show).suit(rigging) and are_true(sure, rigging) and result is some(advice) {
+      advice.is_sound(show, rigging)
+    }
+  }
+
   for rope in Rope.all {
-    if show.forced_finish(rope) is not none { return :tie_the_rest(rope) }
+    // “Tie the rest” goes by all of a rope's threads, so none may be a guess.
+    if sure.sketch(rope) == show.notes.sketch(rope) and show.forced_finish(rope) is not none {
+      return :tie_the_rest(rope)
+    }
+
+    possible = clues_in(show).candidates(sure, rope)
     for to in pegs {
-      if show.notes.sketch(rope).source(to) is none and sources(possible[Int(rope)], to) is [from] {
+      if sure.sketch(rope).source(to) is none and sources(possible, to) is [from] {
         return :tie_from_tag(Thread { rope, from, to })
       }
     }
@@ -73,16 +122,13 @@ fn advise_from_tags(show: Show, possible: [List<Shuffle>]) -> Advice? {
 }
 
 // The best question has the most possible answers, and then the fewest pulls.
-fn best_question(show: Show, possible: [List<Shuffle>]) -> Question? {
+fn best_question(tear: Peg, found: Findings) -> Question? {
   var best: Question? = none, most_answers = 1
-  ways_back = shortest_cues<Peg>(
-    show.tear(),
-    max_pulls - 1,
-    (peg, rope) => show.notes.sketch(rope).source(peg),
-  )
+  ways_back =
+    shortest_cues<Peg>(tear, max_pulls - 1, (peg, rope) => found.known.sketch(rope).source(peg))
   for peg, way_back in ways_back {
     for rope in Rope.all {
-      answers = sources(possible[Int(rope)], peg).size
+      answers = sources(found.possible[Int(rope)], peg).size
       if answers > most_answers {
         most_answers = answers
         best = Question { rope, peg, route: way_back.reversed() }
@@ -93,42 +139,39 @@ fn best_question(show: Show, possible: [List<Shuffle>]) -> Question? {
   best
 }
 
-// The pegs that any of these shuffles brings to `to`.
-fn sources(shuffles: [Shuffle], to: Peg) -> List<Peg> {
-  pegs.filter(from => shuffles.any(shuffle => shuffle.target(from) == to))
+// The pulls that set the requested row, if these notes are true.
+fn plan(show: Show, notes: Notes) -> Cue? {
+  claim if result is some(cue) {
+    every rigging: Rigging {
+      if are_true(notes, rigging) { rigging.row_after(cue) == show.request() }
+    }
+  }
+
+  cues = shortest_cues(Row.opening(), show.act.pulls, (row, rope) => notes.pull(row, rope))
+  cue = try cues.get(show.request())
+  prove every rigging: Rigging {
+    if are_true(notes, rigging) { rigging.row_after(cue) == show.request() }
+  } by {
+    true_notes_reach_truly(notes, rigging, cue)
+  }
+
+  cue
 }
 
-// The pulls that set the requested row, if the notes are true.
-fn plan(show: Show) -> Cue? {
-  shuffles = show.notes.sketches.map(sketch => sketch.to_shuffle())
-  cues =
-    shortest_cues(Row.opening(), show.act.pulls, (row, rope) => row.after(try shuffles[Int(rope)]))
-  cues.get(show.request())
+proof fn true_notes_reach_truly(notes: Notes, rigging: Rigging, pulls: [Rope]) {
+  require are_true(notes, rigging)
+  claim if reached(Row.opening(), pulls, (row, rope) => notes.pull(row, rope)) is some(end) {
+    end == rigging.row_after(pulls)
+  }
+
+  if pulls.last() is some(last) {
+    true_notes_reach_truly(notes, rigging, pulls[..pulls.size - 1])
+    prove rigging.row_after(pulls)
+      == rigging.row_after(pulls[..pulls.size - 1]).after(rigging.shuffle(last))
+  }
 }
 
 pub proof fn prompter_keeps_the_secret(a: Show, b: Show) {
   require a.looks_like(b)
   claim identical(advise(a), advise(b))
-}
-
-// These ropes do what the tags say, and would have shown every peek.
-spec fn could_be(rigging: Rigging, show: Show) -> Bool {
-  suits_tags = every rope: Rope { tag_on(show.act, rope).describes(rigging.shuffle(rope)) }
-  suits_tags and every peek in show.peeks {
-    rigging.row_after(peek.pulls).masks[show.tear()] == peek.mask
-  }
-}
-
-// Whatever has been tied, the advice is right of any ropes that the player can't rule out.
-pub proof fn prompter_never_misleads(show: Show, rigging: Rigging) {
-  require could_be(rigging, show)
-  claim match advise(show) {
-    :recheck_peek(_) | :recheck_tag(_) | :recheck_everything => false
-    :tie_from_peek(_, thread) | :tie_from_tag(thread) =>
-      rigging.shuffle(thread.rope).target(thread.from) == thread.to
-    :tie_the_rest(rope) => show.forced_finish(rope) == rigging.shuffle(rope)
-    :set_row(cue) => rigging.row_after(cue) == show.request()
-    :ask(_) => show.coins > 0
-    :guess => show.coins == 0
-  }
 }

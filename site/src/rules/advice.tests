@@ -1,3 +1,4 @@
+import json
 import ./acts { Act }
 import ./deal { Night, deal }
 import ./roses { roses_for }
@@ -9,13 +10,11 @@ fn obey(take show: Show) -> Show {
   for _ in 0..100 {
     before = copy show.notes
     match advise(show) {
+      :cut(thread) => show.cut(thread.rope, thread.from)
       :tie_from_peek(_, thread) | :tie_from_tag(thread) => show.tie(thread)
       :tie_the_rest(rope) => show.tie_the_rest(rope)
-      :ask(question) => {
-        for rope in question.pulls() { show.pull(rope) }
-        if show.peek() is none { panic("the peek was refused") }
-      }
-      :set_row(cue) => {
+      :ask(question) => peek_after(edit show, question.pulls())
+      :set_row(cue) | :dictate_row(cue) => {
         for rope in cue { show.pull(rope) }
         show.raise_curtain()
         return show
@@ -85,23 +84,38 @@ test "any first thread in the first night still leads to three roses" {
   }
 }
 
-test "a thread that defies a peek or a tag is pointed out" {
-  var show = Show(:rehearsal, 1)
-  show.tie(Thread { rope: :star, from: 0, to: 1 })
-  show.tie(Thread { rope: :star, from: 1, to: 2 })
-  expect advise(show) == :recheck_tag(:star)
-  show.pull(:star)
-  _ = show.peek()
-  expect advise(show) == :recheck_peek(0)
+fn peek_after(edit show: Show, pulls: [Rope]) {
+  for rope in pulls { show.pull(rope) }
+  if show.peek() is none { panic("the peek was refused") }
 }
 
-test "finished notes that can't make the row are doubted" {
-  var show = Show(:gala, 1)
-  for rope in Rope.all {
-    for peg in pegs { show.tie(Thread { rope, from: peg, to: peg }) }
-  }
+test "a thread that defies a peek or a tag is cut by name, but not while it may be true" {
+  threads = [(1, 2), (2, 1), (3, 4), (4, 5)].map(((from, to)) => Thread { rope: :sun, from, to })
+  var show = with_threads(:rehearsal, 1, threads)
 
-  expect advise(show) == :recheck_everything
+  // The tag doesn't allow both of the last two, but either could be the wrong one.
+  expect advise(show) is :ask(_)
+
+  // This shows that Sun carries peg 0 to 2, so it swaps them.
+  peek_after(edit show, [:sun])
+  expect advise(show) == :cut(threads[0])
+  show.cut(:sun, 1)
+  expect advise(show) == :cut(threads[1])
+  show.cut(:sun, 2)
+  expect advise(show) == :tie_from_peek(0, Thread { rope: :sun, from: 0, to: 2 })
+}
+
+test "a thread is cut if it clashes with a peek, even one that gives no thread away" {
+  thread = Thread { rope: :sun, from: 5, to: 5 }
+  var show = with_threads(:gala, 77, [thread])
+  peek_after(edit show, [:sun, :sun])
+  expect show.peeks[0].mask.home == 5 and show.tear() == 6
+  expect advise(show) == :cut(thread)
+}
+
+test "finished notes that can't make the row get a peek, like any other guesses" {
+  threads = Rope.all.flat_map(rope => pegs.map(peg => Thread { rope, from: peg, to: peg }))
+  expect advise(with_threads(:gala, 1, threads)) == advise(Show(:gala, 1))
 }
 
 test "with an empty purse, the prompter doesn't ask for a peek" {
@@ -112,4 +126,60 @@ test "with an empty purse, the prompter doesn't ask for a peek" {
   }
 
   expect advise(show) == :guess
+}
+
+// Peeks at all that Sun and Moon do and at nothing of Star's, and ties their true threads.
+fn knowing_all_but_star(night: Night) -> Show {
+  truth = deal(:gala, night).rigging
+  threads = [Rope.sun, :moon].flat_map(rope => threads_from(:whole_rope(rope, like: rope), truth))
+  var show = with_threads(:gala, night, threads)
+  ways_back = shortest_cues<Peg>(show.tear(), 7, (peg, rope) => show.notes.sketch(rope).source(peg))
+  for _, way_back in ways_back {
+    for rope in [Rope.sun, :moon] { peek_after(edit show, [rope] + way_back.reversed()) }
+  }
+
+  show
+}
+
+fn guess_star(edit show: Show, like: Rope) {
+  truth = deal(show.act, show.night).rigging
+  for thread in threads_from(:whole_rope(:star, like), truth) { show.tie(thread) }
+}
+
+test "a row that needs no guess is given in full, if a guess could fake it" {
+  answer: Cue = [:moon, :sun, :sun, :moon, :moon, :sun]
+  var show = knowing_all_but_star(128)
+  expect advise(show) == :set_row(answer)
+  guess_star(edit show, like: :sun)
+  expect advise(show) == :dictate_row(answer)
+
+  // This is where a search from the usual hint might have ended.
+  for rope in answer[..5] + [:star] { show.pull(rope) }
+  expect show.expected_matches() == 7
+  show.raise_curtain()
+  expect not show.is_triumph()
+}
+
+test "the last coin goes on a guess, and only then is the row risked" {
+  var show = knowing_all_but_star(77)
+  guess_star(edit show, like: :star)
+  for coin in 0..6 {
+    expect advise(show) is :ask(_)
+    peek_after(edit show, List.filled_by(8, at => if at == coin { Rope.moon } else { :sun }))
+  }
+
+  expect show.coins == 0
+  expect advise(show) == :risk_row([:star, :sun, :sun, :moon, :moon, :sun])
+  guess_star(edit show, like: :moon)
+  expect advise(show) == :risk_row(none)
+}
+
+test "the prompter gives up on a save whose ropes defy their tags" {
+  edited = json.encode(Show(:gala, 77)).replace("gala", "rehearsal").replace(":20", ":16")
+  var show = json.decode<Show>(edited)
+
+  // Sun carries peg 4 to the tear and peg 5 to peg 4, which no swap does.
+  peek_after(edit show, [:sun])
+  peek_after(edit show, [:sun, :sun])
+  expect advise(show) == :baffled
 }

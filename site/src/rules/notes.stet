@@ -2,7 +2,7 @@
 // secret, which appears only in the proofs that true notes never mislead.
 import ./masks { Mask, Row }
 import ./ropes { Cue, Rigging, Rope }
-import ./shuffle { Peg }
+import ./shuffle { Peg, pegs }
 import ./sketch { Sketch }
 
 pub data Notes { sketches: [Sketch; 3] = [Sketch(), Sketch(), Sketch()] }
@@ -20,6 +20,39 @@ pub fn Notes.sketch(self, rope: Rope) -> Sketch { @sketches[Int(rope)] }
 
 pub fn Notes.tie(edit self, thread: Thread) {
   @sketches[Int(thread.rope)].tie(thread.from, thread.to)
+}
+
+pub fn Notes.threads(self) -> List<Thread> {
+  claim every thread: Thread { result.has(thread) == @has(thread) }
+
+  Rope.all.flat_map(rope => pegs.filter_map(from => @sketch(rope)
+    .target(from)
+    .map(to => Thread { rope, from, to })))
+}
+
+// The threads that both have.
+pub fn Notes.shared_with(self, other: Notes) -> Notes {
+  claim every rigging: Rigging {
+    if are_true(other, rigging) { are_true(result, rigging) }
+  }
+
+  var shared = Notes {}
+  for thread in @threads() {
+    if other.has(thread) { shared.tie(thread) }
+  }
+
+  shared
+}
+
+// The row that the notes say a pull makes of this one, if all of that rope's threads are tied.
+pub fn Notes.pull(self, row: Row, rope: Rope) -> Row? {
+  claim every rigging: Rigging {
+    if are_true(self, rigging) and result is some(after) {
+      after == row.after(rigging.shuffle(rope))
+    }
+  }
+
+  row.after(try @sketch(rope).to_shuffle())
 }
 
 // Where the notes say that these pulls carry the mask on `peg`.
@@ -53,7 +86,7 @@ pub fn Notes.judge(self, peek: Peek, tear: Peg) -> Verdict {
   :unexplained
 }
 
-pub spec fn Notes.has(self, thread: Thread) -> Bool {
+pub fn Notes.has(self, thread: Thread) -> Bool {
   @sketch(thread.rope).target(thread.from) == thread.to
 }
 
@@ -61,7 +94,11 @@ pub spec fn Notes.differ_only_on(self, rope: Rope, earlier: Notes) -> Bool {
   every other: Rope { other == rope or @sketch(other) == earlier.sketch(other) }
 }
 
-spec fn are_true(notes: Notes, rigging: Rigging) -> Bool {
+pub spec fn Thread.is_true(self, rigging: Rigging) -> Bool {
+  rigging.shuffle(@rope).target(@from) == @to
+}
+
+pub spec fn are_true(notes: Notes, rigging: Rigging) -> Bool {
   every rope: Rope { notes.sketch(rope).fits(rigging.shuffle(rope)) }
 }
 

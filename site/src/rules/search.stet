@@ -6,12 +6,17 @@ import ./ropes { Cue, Rope }
 pub fn shortest_cues<T: Key + Copy + Owned>(
   start: T,
   most_pulls: Int,
-  pull: fn(T, Rope) -> T?,
+  pull: pure fn(T, Rope) -> T?,
 ) -> Map<T, Cue> {
+  claim every state, cue in result { reached(start, cue, pull) == state }
+
   var cues = Map<T, Cue>(), waiting = Deque<(T, Cue)>()
   cues[start] = []
   waiting.push_back((start, []))
   while waiting.pop_front() is some((state, cue)) {
+    invariant every other, way in cues { reached(start, way, pull) == other }
+    invariant every (other, way) in waiting { reached(start, way, pull) == other }
+
     if cue.size >= most_pulls { break }
     for rope in Rope.all {
       next = pull(state, rope) else continue
@@ -23,4 +28,9 @@ pub fn shortest_cues<T: Key + Copy + Owned>(
   }
 
   cues
+}
+
+pub spec fn reached<T: Copy + Owned>(start: T, pulls: [Rope], pull: pure fn(T, Rope) -> T?) -> T? {
+  last = pulls.last() else return start
+  pull(try reached(start, pulls[..pulls.size - 1], pull), last)
 }

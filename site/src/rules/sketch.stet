@@ -34,6 +34,10 @@ pub fn Sketch.source(self, peg: Peg) -> Peg? {
 
 // Returns none if a thread is missing.
 pub fn Sketch.to_shuffle(self) -> Shuffle? {
+  claim every shuffle: Shuffle {
+    if @fits(shuffle) { result is none or result == shuffle }
+  }
+
   var targets = pegs
   for peg in pegs { targets[peg] = try @targets[peg] }
   Shuffle.from_targets(targets)

@@ -17,7 +17,7 @@ pub view Loom(
   rope: Rope,
   sketch: Sketch,
   truth: Shuffle?,
-  prompted: Thread?,
+  prompted: List<Knot>,
   tear: Peg,
   edit held: Knot?,
   on.tie: Thread,
@@ -62,7 +62,7 @@ pub view Loom(
         <button
           class="plain {side.name}"
           class.tied={thread_start(@shown, knot) is not none}
-          class.prompted={peg == if side == :from { prompted?.from } else { prompted?.to }}
+          class.prompted={prompted.has(knot)}
           class.torn={side == :to and peg == tear}
           aria-label="{rope.label} {side.name} peg {peg + 1}"
           disabled={truth is not none}

@@ -40,6 +40,22 @@ view Card(rope: Rope) {
 
   live sketch = game.show.notes.sketch(rope)
   live tag = tag_on(game.show.act, rope)
+  live held_thread = if @held is some(knot) { thread_start(@sketch, knot) } else { none }
+
+  // The top end of the thread that the prompter wants cut. It points there, and then at “Cut”.
+  live doomed = if game.prompted_step is some(:cut(thread)) and thread.rope == rope {
+    some(thread.from)
+  } else {
+    none
+  }
+
+  live prompted: List<Knot> = if game.prompted_step is some(:tie(thread)) and thread.rope == rope {
+    [Knot { side: :from, peg: thread.from }, Knot { side: :to, peg: thread.to }]
+  } else if @doomed is some(peg) and @held_thread != peg {
+    [Knot { side: :from, peg }]
+  } else {
+    []
+  }
 
   task drop_held_end_on_starting_over {
     run while not game.show.is_unfinished()
@@ -50,9 +66,10 @@ view Card(rope: Rope) {
   <article class="rope-{rope.name}" tabindex="-1">
     <div class="heading">
       <h3><Emblem rope={rope}/>"{rope.label} "<small>{@tag.label}</small></h3>
-      if @held is some(knot) and thread_start(@sketch, knot) is some(from) {
+      if @held_thread is some(from) {
         <button
           class="small"
+          class.prompted={@doomed == from}
           aria-label="Cut {rope.label}'s thread"
           on.click={
             game.cut(rope, from)
@@ -80,9 +97,7 @@ view Card(rope: Rope) {
       rope={rope}
       sketch={@sketch}
       truth={game.show.revealed()?.rigging.shuffle(rope)}
-      prompted={
-        if game.prompted_step is some(:tie(thread)) and thread.rope == rope { thread } else { none }
-      }
+      prompted={@prompted}
       tear={game.show.tear()}
       held={edit @held}
       on.tie={game.tie(value)}

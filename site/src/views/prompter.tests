@@ -130,6 +130,20 @@ test "the prompter points at each control in turn, until it's hushed" {
   expect tab.count(css(".prompted")) == 0 and text(tab, "#prompt") == "The prompter is dozing."
 }
 
+test "the prompter names a thread to cut, and points at its end and then at “Cut”" {
+  tab = open_page("/")
+  tie(tab, "Sun", "2 to 3, 4 to 4")
+  peek_after(tab, "Sun")
+  expect text(tab, "#prompt")
+    == "Your peeks and the tags rule out one of your threads. Cut Sun's thread from 2 to 3."
+  tab.click("Sun from peg 4")
+  expect label(tab, ".prompted") == "Sun from peg 2"
+  tab.click("Sun from peg 2")
+  expect label(tab, ".prompted") == "Cut Sun's thread"
+  tab.click("Cut Sun's thread")
+  expect text(tab, "#prompt").ends_with("So tie Sun's thread from 1 to 3.")
+}
+
 test "in a later act, the prompter names its price and then helps" {
   tab = open_page("/?act=gala&night=1")
   expect text(tab, "#prompt").ends_with("it will cost you a rose.")
