@@ -1,12 +1,9 @@
 // What's needed for a thread is all in view at once.
 import test_tabs { BrowserTab, css, wait }
 import ./playing { gala_77, label, open_page, peek_after, peek_times, pull, text, tie }
+import ./touching { count_in_view }
 
 with test_tabs
-
-fn count_in_view(tab: BrowserTab, target: Str, height: Int) -> Int {
-  tab.bounding_boxes(target).count(box => box.y >= 0.0 and box.y + box.height <= F64(height))
-}
 
 fn expect_one_screen(tab: BrowserTab, height: Int) {
   wait(1s)

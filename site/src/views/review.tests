@@ -1,5 +1,9 @@
 import test_tabs { css, wait }
-import ../playing { label, open_page, pull, raise_anyway, text, tie, tie_true_threads }
+import ../playing {
+  gala_77, gala_77_answer, tie_gala_77, label, open_page, pull, raise_anyway, text, tie,
+  tie_true_threads,
+}
+import ../touching { count_in_view, middle, open_phone, scrolled, tap_at }
 
 with test_tabs
 
@@ -62,4 +66,28 @@ test "the answer plays from the opening row, and stops if the next night begins"
   tab.click("Next night")
   wait(5s)
   expect label(tab, "#on-stage") == opening
+}
+
+test "on a small phone, the curtain rises in view, and a second tap doesn't lose the ending" {
+  set_time_limit(5m)
+  (width, height) = each((375, 667), (360, 640), (390, 664))
+  tab = open_phone("{gala_77}&beat=16", width, height)
+  tie_gala_77(tab)
+  noted = tab.stored(:local, "season")
+  for gap in [450ms, 650ms, 800ms] {
+    tab.store(:local, "season", noted)
+    tab.reload()
+    tab.scroll_by(css("h1"), 0, -5000)
+    pull(tab, gala_77_answer)
+    expect scrolled(tab) == 0.0
+    spot = middle(tab.bounding_box("Raise the curtain"))
+    tap_at(tab, spot)
+    wait(gap)
+    tap_at(tab, spot)
+    expect text(tab, "#night") == "Night 77" and count_in_view(tab, css(".hanger"), height) == 7
+    wait(2s)
+    expect text(tab, "#verdict, #rivalry") == "Bravo! | You beat your friend by 16 peeks."
+    expect count_in_view(tab, css("#verdict"), height) == 1
+    expect label(tab, "#laurel svg") == "Laurel won:"
+  }
 }

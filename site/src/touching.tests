@@ -1,0 +1,30 @@
+// Steps that the tests of a touch screen share.
+import test_tabs { BoundingBox, BrowserTab, css, open_blank_tab }
+
+// A point on the screen, which stays where it is when the page scrolls or changes.
+pub data Spot { x: F64, y: F64 }
+
+pub fn open_phone(address: Str, width: Int, height: Int) -> BrowserTab {
+  tab = open_blank_tab()
+  tab.add_touch_screen()
+  tab.resize(width, height)
+  tab.visit(address)
+  tab.store(:local, "muted", "true")
+  tab
+}
+
+pub fn middle(box: BoundingBox) -> Spot {
+  Spot { x: box.x + box.width / 2.0, y: box.y + box.height / 2.0 }
+}
+
+pub fn scrolled(tab: BrowserTab) -> F64 { -tab.bounding_box(css("html")).y }
+
+// Taps whatever is there.
+pub fn tap_at(tab: BrowserTab, spot: Spot) {
+  tab.finger_down(css("html"), spot.x, spot.y + scrolled(tab))
+  tab.finger_up()
+}
+
+pub fn count_in_view(tab: BrowserTab, target: Str, height: Int) -> Int {
+  tab.bounding_boxes(target).count(box => box.y >= 0.0 and box.y + box.height <= F64(height))
+}
