@@ -91,3 +91,52 @@ test "on a small phone, the curtain rises in view, and a second tap doesn't lose
     expect label(tab, "#laurel svg") == "Laurel won:"
   }
 }
+
+test "in any window, the stage stays put as the curtain rises, and then the verdict is in view" {
+  set_time_limit(5m)
+  (width, height) = each((320, 568), (390, 800), (667, 375), (850, 400), (768, 1024), (1366, 470))
+  tab = open_phone(gala_77, width, height)
+
+  // The second of these is lost, and is practice.
+  for pulls in [gala_77_answer, "Sun"] {
+    pull(tab, pulls)
+
+    // This shows as much of the stage as it can, and just enough of the desk.
+    button = tab.bounding_box("Raise the curtain")
+    tab.scroll_by("Raise the curtain", 0, button.y + button.height - F64(height))
+    tab.tap("Raise the curtain")
+    wait(2s)
+    before = scrolled(tab)
+    tab.tap("Raise it anyway")
+    for _ in 0..7 {
+      wait(200ms)
+      expect scrolled(tab) == before and count_in_view(tab, css(".hanger"), height) == 7
+    }
+
+    wait(600ms)
+    expect count_in_view(tab, css("#verdict"), height) == 1
+    tab.tap("Start over")
+    wait(1s)
+  }
+}
+
+test "no button of the ending takes a tap before it shows, and each does then" {
+  set_time_limit(5m)
+  button =
+    each("Watch the answer", "Challenge a friend", "Next night", "On to the Matinee", "Start over")
+  tab = open_phone("/", 390, 1000)
+  pull(tab, "Moon, Sun, Star")
+  tab.click("Raise the curtain")
+  tab.press_in("Raise it anyway", "enter")
+  spot = middle(tab.bounding_box(button))
+  ending = tab.screen()
+  for _ in 0..2 {
+    wait(600ms)
+    tap_at(tab, spot)
+    expect tab.screen() == ending
+  }
+
+  wait(1.5s)
+  tap_at(tab, spot)
+  expect tab.screen() != ending
+}
