@@ -131,6 +131,9 @@ fn take_step(tab: BrowserTab, edit season: Season, step: Step) {
   show = copy season.show()
   is_over = show.phase == :over
   has_pulls = not is_over and not show.cue.is_empty()
+
+  // The ending's buttons take a moment to show.
+  if is_over { wait(2s) }
   match step {
     :pull(rope) => if is_over or show.can_pull() {
       click(tab, "Pull {rope.label}", edit season, :play(:chain([rope])))

@@ -37,6 +37,7 @@ test "roses are kept, and the next night starts afresh" {
   raise_anyway(tab)
   expect text(tab, ".earned") == "Set the row | Use 11 peeks or fewer"
   tab.reload()
+  wait(2s)
   tab.click("Next night")
   expect text(tab, "#night, #roses, #purse") == "Night 2 | 2 roses | 16 coins"
 }

@@ -1,5 +1,5 @@
 // Three roses in few enough peeks also win a laurel.
-import test_tabs { BrowserTab, css, role }
+import test_tabs { BrowserTab, css, role, wait }
 import ./playing {
   finish_with, first_save, gala_77, gala_77_answer, label, open_page, peek_times, text,
 }
@@ -90,6 +90,7 @@ test "a night that an old save has spent shows no laurel, even on stage" {
   tab.reload()
   expect text(tab, "#night, #roses, #laurels") == "Night 77 | {top}"
   expect tab.count(css(".review li")) == 3 and laurel(tab) == "" and target(tab) == ""
+  wait(2s)
   tab.click("Next night")
   expect target(tab) == "Win three roses in 15 peeks or fewer."
 }

@@ -45,6 +45,7 @@ test "a first playing never turns into practice, and practice can't better it" {
   if each(true, false) { tab.reload() } else { tab.visit(rehearsal_1) }
   expect text(tab, "#night, .earned, #practice") == "Night 1 | Set the row | Use 11 peeks or fewer"
   expect tab.count(css("#ovation")) == 1
+  wait(2s)
   tab.click("Next night")
   tab.visit(rehearsal_1)
   finish_with(tab, "Moon, Sun, Star")
@@ -57,6 +58,7 @@ test "a first playing never turns into practice, and practice can't better it" {
     tab.reload()
   }
 
+  wait(2s)
   tab.click("Next night")
   expect text(tab, "#night") == "Night 2"
   finish_with(tab, "Sun, Star, Moon")
@@ -118,6 +120,7 @@ test "an old save's finished night is spent, and its unfinished one isn't" {
   expect text(tab, "#night, #roses, #purse") == "Night 77 | 3 roses | 15 coins"
   tab.click(role(:tab, "I Rehearsal"))
   expect text(tab, "#night, #verdict") == "Night 1 | Bravo!" and tab.count(css(".earned")) == 3
+  wait(2s)
   tab.click("Next night")
   tab.visit(rehearsal_1)
   expect text(tab, "#night, #roses") == "Night 1 · practice | 3 roses"

@@ -117,6 +117,7 @@ test "the first version's save has no records, and its unfinished night takes a 
   tab = open_page("/")
   tab.store(:local, "season", first_save.utf8_lossy())
   tab.visit("/?act=rehearsal&night=1&beat=2")
+  wait(2s)
   expect challenge(tab) == "act=rehearsal&night=1"
   expect text(tab, "#rivalry") == "Your friend set the row in 2 peeks."
   tab.visit("/?act=matinee&night=77&beat=5")

@@ -21,7 +21,9 @@ pub fn scrolled(tab: BrowserTab) -> F64 { -tab.bounding_box(css("html")).y }
 
 // Taps whatever is there.
 pub fn tap_at(tab: BrowserTab, spot: Spot) {
-  tab.finger_down(css("html"), spot.x, spot.y + scrolled(tab))
+  layer = css(if tab.count(css("dialog")) > 0 { "dialog" } else { "html" })
+  box = tab.bounding_box(layer)
+  tab.finger_down(layer, spot.x - box.x, spot.y - box.y)
   tab.finger_up()
 }
 

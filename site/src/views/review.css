@@ -14,6 +14,7 @@
 .review > * { animation: arrive 0.6s 0.9s backwards }
 .review > :first-child { flex: 1 1 18rem }
 .row { flex-basis: 100% }
+.arriving { pointer-events: none }
 
 h2 { margin: 0; font-size: 1.9rem; font-style: italic }
 .triumph h2 { color: var(--brass) }

@@ -1,4 +1,5 @@
 // Takes the desk's place once the curtain is up.
+import browser
 import icons { Icon }
 import ../game
 import ../invitations
@@ -8,8 +9,32 @@ import ../rules/roses { Feat }
 import ../words
 import ./ovation { Laurel, Rose }
 
+// The styles take this long to raise the curtain and to show this panel.
+const curtain_time = 1.5s
+
 pub view Review(puzzle: Puzzle) {
-  <section class="review" class.triumph={game.show.is_triumph()} tabindex="-1" autofocus>
+  var has_arrived = false
+  var has_scrolled = false
+
+  task notice_scrolling {
+    await Window.wait_for(["wheel", "touchmove"])
+    @has_scrolled = true
+  }
+
+  // The page stays put while the curtain rises, and afterward too if the player has scrolled it.
+  task arrive {
+    await sleep(curtain_time)
+    @has_arrived = true
+    if not @has_scrolled { Window.scroll_into_view("verdict") }
+  }
+
+  // `autofocus` would scroll the stage away.
+  <section
+    class="review"
+    class.triumph={game.show.is_triumph()}
+    tabindex="-1"
+    on.mount={element.focus(prevent_scroll: true)}
+  >
     <div>
       <h2 id="verdict">
         if game.show.is_triumph() { "Bravo!" } else { "A polite cough." }
@@ -25,7 +50,7 @@ pub view Review(puzzle: Puzzle) {
     } else {
       <Feats/>
     }
-    <div class="row">
+    <div class="row" class.arriving={not @has_arrived}>
       <button on.click={game.play_answer()}><Icon name={icons.play}/>"Watch the answer"</button>
       <button on.click={invitations.copy_link()}>
         <Icon name={icons.link}/>"Challenge a friend"

@@ -92,31 +92,35 @@ test "on a small phone, the curtain rises in view, and a second tap doesn't lose
   }
 }
 
-test "in any window, the stage stays put as the curtain rises, and then the verdict is in view" {
+test "in any window, the stage stays in view as the curtain rises, and then the verdict is in view" {
   set_time_limit(5m)
   (width, height) = each((320, 568), (390, 800), (667, 375), (850, 400), (768, 1024), (1366, 470))
-  tab = open_phone(gala_77, width, height)
+  tab = open_phone("/", width, height)
 
-  // The second of these is lost, and is practice.
-  for pulls in [gala_77_answer, "Sun"] {
+  // The prompter speaks in the first. The last is lost, and is practice.
+  for (address, pulls) in [("/", "Moon, Sun, Star"), (gala_77, gala_77_answer), (gala_77, "Sun")] {
+    tab.visit(address)
     pull(tab, pulls)
 
     // This shows as much of the stage as it can, and just enough of the desk.
     button = tab.bounding_box("Raise the curtain")
-    tab.scroll_by("Raise the curtain", 0, button.y + button.height - F64(height))
-    tab.tap("Raise the curtain")
+    covered = if address == "/" { tab.bounding_box(css("aside")).height } else { 0.0 }
+    tab.scroll_by(css("html"), 0, button.y + button.height + covered - F64(height))
+    before = tab.bounding_box(css(".stage")).y
+    tap_at(tab, middle(tab.bounding_box("Raise the curtain")))
     wait(2s)
-    before = scrolled(tab)
-    tab.tap("Raise it anyway")
+    tap_at(tab, middle(tab.bounding_box("Raise it anyway")))
     for _ in 0..7 {
       wait(200ms)
-      expect scrolled(tab) == before and count_in_view(tab, css(".hanger"), height) == 7
+
+      // A first laurel can make the top of the page taller.
+      expect tab.bounding_box(css(".stage")).y >= before - 1.0
+      expect count_in_view(tab, css(".hanger"), height) == 7
     }
 
     wait(600ms)
     expect count_in_view(tab, css("#verdict"), height) == 1
     tab.tap("Start over")
-    wait(1s)
   }
 }
 
@@ -139,4 +143,16 @@ test "no button of the ending takes a tap before it shows, and each does then" {
   wait(1.5s)
   tap_at(tab, spot)
   expect tab.screen() != ending
+}
+
+test "a player who scrolls on while the curtain rises isn't pulled back to the verdict" {
+  set_time_limit(120s)
+  tab = open_phone("/", 375, 667)
+  pull(tab, "Sun")
+  tab.click("Raise the curtain")
+  tab.press_in("Raise it anyway", "enter")
+  expect tab.is_focused(css(".review"))
+  tab.scroll_by(css(".stage"), 0, 700)
+  wait(3s)
+  expect count_in_view(tab, css("#verdict"), 667) == 0
 }
