@@ -19,12 +19,24 @@ pub fn middle(box: BoundingBox) -> Spot {
 
 pub fn scrolled(tab: BrowserTab) -> F64 { -tab.bounding_box(css("html")).y }
 
-// Taps whatever is there.
+// These two press whatever is there.
 pub fn tap_at(tab: BrowserTab, spot: Spot) {
+  (layer, x, y) = on_top_layer(tab, spot)
+  tab.finger_down(layer, x, y)
+  tab.finger_up()
+}
+
+pub fn click_at(tab: BrowserTab, spot: Spot) {
+  (layer, x, y) = on_top_layer(tab, spot)
+  tab.point_at(layer, x, y)
+  tab.pointer_down()
+  tab.pointer_up()
+}
+
+fn on_top_layer(tab: BrowserTab, spot: Spot) -> (Text, F64, F64) {
   layer = css(if tab.count(css("dialog")) > 0 { "dialog" } else { "html" })
   box = tab.bounding_box(layer)
-  tab.finger_down(layer, spot.x - box.x, spot.y - box.y)
-  tab.finger_up()
+  (layer, spot.x - box.x, spot.y - box.y)
 }
 
 pub fn count_in_view(tab: BrowserTab, target: Str, height: Int) -> Int {
