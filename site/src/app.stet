@@ -1,3 +1,4 @@
+import browser
 import widgets/dialog
 import widgets/tabs
 import widgets/toasts
@@ -12,6 +13,7 @@ import ./views/marquee { Marquee }
 import ./views/notebook { Notebook }
 import ./views/peeks { Peeks }
 import ./views/prompter { PrompterBox }
+import ./views/question { Question, watch_taps }
 import ./views/review { Review }
 import ./views/stage { Stage }
 import ./views/wings { Wings }
@@ -29,7 +31,7 @@ claim before game.start_over(seen) {
 }
 
 view Page() {
-  <main class="dark" on.keydown={keyboard.press(event)}>
+  <main class="dark" on.keydown={keyboard.press(event)} on.mount={watch_taps(element)}>
     <Marquee/>
     <tabs.Panel id="acts" class="house">
       <div>
@@ -43,7 +45,7 @@ view Page() {
       </div>
       <div><Forecast/><Peeks/></div>
     </tabs.Panel>
-    <dialog.ConfirmDialog/>
+    <Question/>
     <toasts.ToastList/>
     <tooltips.Tooltips/>
   </main>

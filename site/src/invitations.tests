@@ -78,6 +78,9 @@ test "a yes to losing one night doesn't lose another that was begun meanwhile" {
     "You'd lose your unfinished night 2. It won't win roses if you come back to it."
   )
   (answer, outcome) = each(("Keep mine", "Night 2 | 15 coins"), ("Play it", "Night 9 | 16 coins"))
+
+  // The question has come back under the pointer, where a quick second click wouldn't count.
+  wait(2s)
   first.click(answer)
   expect text(first, "#night, #purse") == outcome
 }

@@ -65,6 +65,9 @@ pub fn tie_gala_77(tab: BrowserTab) {
 
 pub fn raise_anyway(tab: BrowserTab) {
   tab.click("Raise the curtain")
+
+  // Without this pause the page would compare the two clicks' positions, which needs Chromium.
+  wait(1s)
   tab.click("Raise it anyway")
   wait(2s)
 }

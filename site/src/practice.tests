@@ -185,6 +185,9 @@ test "a yes that was given with no warning doesn't spend a night that another ta
   first.click("Play it")
   expect first.is_visible(warning)
   (answer, outcome) = each(("Keep mine", "Night 77 | 19 coins"), ("Play it", "Night 78 | 20 coins"))
+
+  // The question has come back under the pointer, where a quick second click wouldn't count.
+  wait(2s)
   first.click(answer)
   expect text(first, "#night, #purse") == outcome
 }
