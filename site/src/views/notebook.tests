@@ -1,5 +1,6 @@
 import test_tabs { BrowserTab, css, open_blank_tab }
-import ../playing { label, open_page, text, tie }
+import ../playing { gala_77, label, open_page, text, tie }
+import ../touching { middle, open_phone, scrolled }
 
 with test_tabs
 
@@ -117,6 +118,37 @@ test "a finger's drag ties nothing if it's interrupted or ends off the card" {
   if ending == "interrupted" { tab.cancel_touch() } else { tab.finger_up() }
   expect sun_threads(tab) == if ending == "lifted" { "Sun: 2 to 7" } else { "Sun: no threads" }
   expect tab.count(css(".loose")) == 0
+}
+
+const true_sun = "1 to 2, 2 to 6, 3 to 3, 4 to 1, 5 to 7, 6 to 5, 7 to 4"
+
+// Scrolls Sun's card to the middle of the screen.
+fn open_with_sun_tied() -> BrowserTab {
+  tab = open_phone(gala_77, 390, 800)
+  tie(tab, "Sun", true_sun)
+  card = css("article.rope-sun")
+  tab.scroll_by(card, 0, middle(tab.bounding_box(card)).y - 400.0)
+  tab
+}
+
+// Returns how far the page scrolled.
+fn swipe(tab: BrowserTab, peg: Str, across: F64, down: F64) -> F64 {
+  before = scrolled(tab)
+  tab.finger_down(peg, 20, 17)
+  tab.finger_move(peg, 20.0 + across, 17.0 + down)
+  tab.finger_up()
+  scrolled(tab) - before
+}
+
+test "a swipe from a peg scrolls the page and leaves the threads, and two taps tie one" {
+  set_time_limit(120s)
+  tab = open_with_sun_tied()
+  expect swipe(tab, "Sun to peg 4", 0, -80) > 40.0
+  expect swipe(tab, "Sun from peg 4", 0, 80) < -40.0
+  expect sun_threads(tab) == "Sun: {true_sun}"
+  expect tab.count(css(".loom [aria-pressed=true], .loose")) == 0
+  for end in ["Moon from peg 1", "Moon to peg 2"] { tab.tap(end) }
+  expect label(tab, ".rope-moon .loom svg") == "Moon: 1 to 2"
 }
 
 test "the rest of a rope can be tied once there's only one way, even a mistaken one" {
