@@ -151,6 +151,25 @@ test "a swipe from a peg scrolls the page and leaves the threads, and two taps t
   expect label(tab, ".rope-moon .loom svg") == "Moon: 1 to 2"
 }
 
+test "no swipe from a peg changes the notes, or the end that's held" {
+  set_time_limit(5m)
+  tab = open_with_sun_tied()
+  held = each("", "2")
+  if held != "" { tab.tap("Sun from peg {held}") }
+  for peg in ["Sun to peg 3", "Sun from peg 4", "Sun to peg 4", "Sun from peg 5"] {
+    for (across, down) in [
+      (0.0, 25.0), (0.0, 55.0), (45.0, 90.0), (0.0, 120.0), (100.0, 0.0), (100.0, 60.0),
+    ] {
+      for way in [1.0, -1.0] {
+        moved = swipe(tab, peg, across * way, down * way)
+        expect sun_threads(tab) == "Sun: {true_sun}"
+          and text(tab, ".loom [aria-pressed=true]") == held
+        expect down <= across or moved * way < 0.0
+      }
+    }
+  }
+}
+
 test "the rest of a rope can be tied once there's only one way, even a mistaken one" {
   tab = open_page("/")
   tie(tab, "Sun", "1 to 3")
