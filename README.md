@@ -10,7 +10,7 @@ It's written in Stet, as HTML and SVG. Stet's pages are experimental, and this o
 ## How to play
 
 1. **Pull** up to eight ropes (keys 1, 2 and 3), and **peek** (P). The masks then go back to the opening row.
-2. **Tie a thread** in your notes for what you learned, by pressing its two ends or by dragging.
+2. **Tie a thread** in your notes for what you learned, by pressing its two ends, or by dragging with a mouse.
 3. **Chain pulls** to see distant pegs. If Sun brings peg 5 to the tear, then Moon, Sun shows what Moon put on peg 5.
 4. Pulls are free, so try them against your notes until all seven masks match. Then **raise the curtain**, which ends the night, right or wrong.
 
@@ -50,6 +50,7 @@ There are four acts of 1,001 nights each. Later acts have more tangled ropes, an
     - “By your notes” and “Tie the rest” go by all your threads, guesses too.
 12. **Raising the curtain doesn't scroll the stage away.** Once the curtain is up, after a second and a half, the page scrolls as far as it must to show the verdict, unless you've scrolled it yourself. The ending's buttons take no tap or click until then, even with reduced motion.
 13. **A second tap on the same spot within a second answers no question.** The same spot is within 48 pixels, across and down, and the second runs from the latest tap, even one that was ignored. A mouse's click counts as a tap. For the page's first second, a question ignores a finger anywhere, since a link may have been there. The keyboard answers at once.
+14. **A finger ties a thread by tapping its two ends.** Its swipe scrolls the page and changes no thread. A mouse still drags, and so does a pen, unless the browser scrolls with it.
 
 ### Proved
 
@@ -116,7 +117,7 @@ A save is set aside, and a new season begun, if it breaks a rule about the ropes
 - The search behind “Tie the rest” agrees with trying all 5,040 shuffles, and the season with a plain model.
 - How many roses a win gets. There's one for setting the row, one for peeking no more than the act's *par*, and one for using the fewest pulls, without waking the prompter after the first act.
 - “Work backward”, the totals of roses and laurels, the playbill's pages and totals, reading a night's number, reading and copying links, comparing a record with a score, and saving, including that a save from the first version can still be read, and that the page says when one can't.
-- What the page draws and says, including that practice is labeled, when a laurel is offered or shown, that the keys rest in the playbill, when “Start over” is disabled, that it drops a half-tied thread, what fits on a laptop's screen and a phone's, what's in view and takes a tap as the curtain rises, that a question ignores a second tap, that no mask shows through the curtain unless it's paid for, that Tab reaches every tooltip, and that the prompter's box doesn't hide the focus. The sounds are played in a test, but nothing checks how they sound.
+- What the page draws and says, including that practice is labeled, when a laurel is offered or shown, that the keys rest in the playbill, when “Start over” is disabled, that it drops a half-tied thread, what fits on a laptop's screen and a phone's, what's in view and takes a tap as the curtain rises, that a question ignores a second tap, that a swipe changes no thread, that no mask shows through the curtain unless it's paid for, that Tab reaches every tooltip, and that the prompter's box doesn't hide the focus. The sounds are played in a test, but nothing checks how they sound.
 
 ## The code
 

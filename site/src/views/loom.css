@@ -5,7 +5,7 @@ path { fill: none; stroke: var(--cord); stroke-width: 3; vector-effect: non-scal
 .mistaken { stroke: var(--wrong) }
 .loose, .mistaken { stroke-dasharray: 4 4 }
 
-button { display: block; padding: 0; border-radius: 2rem; cursor: pointer; touch-action: none }
+button { display: block; padding: 0; border-radius: 2rem; cursor: pointer; touch-action: manipulation }
 
 span {
   display: grid;

@@ -105,7 +105,7 @@ test "a drag draws a loose thread only until the curtain is up" {
   expect tab.count(css(".loose")) == if is_over { 0 } else { 1 }
 }
 
-test "a finger's drag ties nothing if it's interrupted or ends off the card" {
+test "a finger's drag ties nothing, however it ends" {
   set_time_limit(120s)
   tab = open_blank_tab()
   tab.add_touch_screen()
@@ -116,7 +116,7 @@ test "a finger's drag ties nothing if it's interrupted or ends off the card" {
   ending = each("lifted", "interrupted", "strayed")
   if ending == "strayed" { tab.finger_move("Moon to peg 4", 10, 10) }
   if ending == "interrupted" { tab.cancel_touch() } else { tab.finger_up() }
-  expect sun_threads(tab) == if ending == "lifted" { "Sun: 2 to 7" } else { "Sun: no threads" }
+  expect sun_threads(tab) == "Sun: no threads"
   expect tab.count(css(".loose")) == 0
 }
 
