@@ -48,7 +48,7 @@ There are four acts of 1,001 nights each. Later acts have more tangled ropes, an
     - It never has you tie a thread or press “Tie the rest” on the strength of a guess. It has you cut a thread only by name, and only once your peeks and the tags rule it out.
     - While you have coins, it asks for a peek until the row needs no guess. If guesses are left in your notes then, it names every pull, since a search might find a false row among them. With an empty purse, it says so if the row rests on a guess.
     - “By your notes” and “Tie the rest” go by all your threads, guesses too.
-12. **Raising the curtain doesn't scroll the stage away.** Once the curtain is up, after a second and a half, the page scrolls as far as it must to show the verdict, unless you've scrolled it yourself. The ending's buttons take no tap or click until then, even with reduced motion.
+12. **Raising the curtain doesn't scroll the stage away.** A second and a half later, when the curtain is up, the page scrolls as far as it must to show the verdict, unless you've scrolled it yourself. The ending's buttons take no tap or click until then, even with reduced motion.
 13. **A second tap on the same spot within a second answers no question.** The same spot is within 48 pixels, across and down, and the second runs from the latest tap, even one that was ignored. A mouse's click counts as a tap. For the page's first second, a question ignores a finger anywhere, since a link may have been there. The keyboard answers at once.
 14. **A finger ties a thread by tapping its two ends.** Its swipe scrolls the page and changes no thread. A mouse still drags, and so does a pen, unless the browser scrolls with it.
 

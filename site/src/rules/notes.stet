@@ -25,9 +25,10 @@ pub fn Notes.tie(edit self, thread: Thread) {
 pub fn Notes.threads(self) -> List<Thread> {
   claim every thread: Thread { result.has(thread) == @has(thread) }
 
-  Rope.all.flat_map(rope => pegs.filter_map(from => @sketch(rope)
-    .target(from)
-    .map(to => Thread { rope, from, to })))
+  Rope.all.flat_map(rope => pegs.filter_map(from => {
+    to = try @sketch(rope).target(from)
+    Thread { rope, from, to }
+  }))
 }
 
 // The threads that both have.
@@ -38,7 +39,7 @@ pub fn Notes.shared_with(self, other: Notes) -> Notes {
 
   var shared = Notes {}
   for thread in @threads() {
-    if other.has(thread) { shared.tie(thread) }
+    if other.sketch(thread.rope).target(thread.from) == thread.to { shared.tie(thread) }
   }
 
   shared
@@ -86,7 +87,7 @@ pub fn Notes.judge(self, peek: Peek, tear: Peg) -> Verdict {
   :unexplained
 }
 
-pub fn Notes.has(self, thread: Thread) -> Bool {
+pub spec fn Notes.has(self, thread: Thread) -> Bool {
   @sketch(thread.rope).target(thread.from) == thread.to
 }
 

@@ -30,6 +30,7 @@ pub fn shortest_cues<T: Key + Copy + Owned>(
   cues
 }
 
+// Where these pulls lead from `start`, if each of them is known.
 pub spec fn reached<T: Copy + Owned>(start: T, pulls: [Rope], pull: pure fn(T, Rope) -> T?) -> T? {
   last = pulls.last() else return start
   pull(try reached(start, pulls[..pulls.size - 1], pull), last)

@@ -1,6 +1,6 @@
 // Two rows of pegs, for before and after a pull, between which the player ties threads. That takes
-// a press on each end, in either order, or a drag from one to the other. A finger never drags, since that can't be
-// told from a swipe, which scrolls the page.
+// a press on each end, in either order, or a drag from one to the other. A finger never drags,
+// since that can't be told from a swipe, which scrolls the page.
 import ../rules/notes { Thread }
 import ../rules/ropes { Rope }
 import ../rules/shuffle { Peg, Shuffle, peg_count, pegs }
@@ -68,7 +68,9 @@ pub view Loom(
           aria-label="{rope.label} {side.name} peg {peg + 1}"
           disabled={truth is not none}
           aria-pressed={@held == knot}
-          on.pointerdown={if event.button == 0 and not event.touch and truth is none { @grabbed = knot }}
+          on.pointerdown={
+            if event.button == 0 and not event.touch and truth is none { @grabbed = knot }
+          }
           on.pointermove={}
           on.click={if not ends_a_drag(event) { press(knot) }}
         >
