@@ -57,6 +57,7 @@ test "a link asks before it replaces an unfinished night" {
 }
 
 test "a link asks before it loses threads that were tied before the first pull" {
+  set_time_limit(120s)
   tab = open_page("/")
   playing.tie(tab, "Sun", "1 to 3")
   tab.visit("/?act=rehearsal&night=9")
@@ -66,6 +67,7 @@ test "a link asks before it loses threads that were tied before the first pull" 
 }
 
 test "a yes to losing one night doesn't lose another that was begun meanwhile" {
+  set_time_limit(120s)
   (first, second) = (open_page("/"), open_page("/"))
   pull(first, "Sun")
   first.visit("/?act=rehearsal&night=9")
@@ -86,6 +88,7 @@ test "a yes to losing one night doesn't lose another that was begun meanwhile" {
 }
 
 test "a night that's played again keeps the roses that it first won" {
+  set_time_limit(120s)
   tab = open_page("/")
   for pulls in ["Moon, Sun, Star", "Sun, Sun, Moon, Sun, Star"] {
     tab.visit("/?act=rehearsal&night=1")

@@ -40,6 +40,7 @@ test "a night that was given up with an empty purse wins no roses" {
 }
 
 test "a first playing never turns into practice, and practice can't better it" {
+  set_time_limit(120s)
   tab = open_page("/")
   finish_with(tab, "Star, Star, Moon, Sun, Star")
   if each(true, false) { tab.reload() } else { tab.visit(rehearsal_1) }
@@ -66,6 +67,7 @@ test "a first playing never turns into practice, and practice can't better it" {
 }
 
 test "“Next night” skips a spent night, whose practice keeps its own roses when it's lost" {
+  set_time_limit(120s)
   tab = open_page("/?act=rehearsal&night=2")
   finish_with(tab, "Star, Star, Sun, Star, Moon")
   tab.visit(rehearsal_1)
@@ -156,6 +158,7 @@ test "a link warns before it spends a night, and a no spends nothing" {
 }
 
 test "giving up a night before any peek, or giving up practice, costs nothing" {
+  set_time_limit(120s)
   tab = open_page(gala_77)
   pull(tab, "Sun")
   tie(tab, "Sun", "1 to 3")

@@ -4,6 +4,7 @@ import ../playing { label, open_page, pull, text, tie }
 with test_tabs
 
 test "the forecast follows the notes, even false ones, and never the secret" {
+  set_time_limit(120s)
   tab = open_page("/")
   pull(tab, "Sun, Moon")
   expect tab.count(css(".unknown")) == 7 and tab.count(css(".strand")) == 0

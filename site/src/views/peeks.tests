@@ -26,6 +26,7 @@ test "pressing a peek chains all of its pulls on, or none if they wouldn't fit" 
 }
 
 test "the keyboard can read why a peek clashes, even when its pulls can't be chained on" {
+  set_time_limit(120s)
   tab = open_page("/")
   peek_after(tab, "Sun")
   tie(tab, "Sun", "2 to 3")

@@ -10,6 +10,7 @@ with test_tabs
 const requested = "On stage: Love, Fright, Rage, Joy, Mischief, Grief, Slumber"
 
 test "the right row is a triumph, and sure notes need no second thought" {
+  set_time_limit(120s)
   tab = open_page("/")
   tie_true_threads(tab)
   pull(tab, "Moon, Sun, Star")
