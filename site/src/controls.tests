@@ -10,7 +10,7 @@ import ./rules/deal { Night, deal }
 import ./rules/notes { Thread }
 import ./rules/ropes { Rope }
 import ./rules/season { Change, Season, read_save }
-import ./rules/show { Move }
+import ./rules/steps { ask, play }
 
 with test_tabs
 
@@ -49,12 +49,6 @@ type Step =
   | broken_link
   | reload
   | look_around
-
-fn ask(edit season: Season, change: Change) { _ = season.apply(season.playing(), change) }
-
-fn play(edit season: Season, moves: [Move]) {
-  for move in moves { ask(edit season, :play(move)) }
-}
 
 fn stage(edit season: Season, act: Act, night: Night, progress: Progress) {
   season.open(act, night, none, false, 10 + Int(act))

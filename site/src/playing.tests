@@ -7,6 +7,7 @@
 //
 // The tear is at peg 3, and Moon, Sun, Star sets the requested row.
 import test_tabs { BrowserTab, css, open_tab, wait }
+import ./rules/steps { different_pulls }
 
 // It has won Rehearsal 1 for three roses, and is partway through Matinee 77.
 pub const first_save: [u8] = embed "golden/first_save.json"
@@ -32,9 +33,8 @@ pub fn peek_after(tab: BrowserTab, ropes: Str) {
 
 // Pays for this many different peeks.
 pub fn peek_times(tab: BrowserTab, count: Int) {
-  ropes = ["Sun", "Moon", "Star"]
-  for code in 0..count {
-    peek_after(tab, "{ropes[code / 9]}, {ropes[code / 3 % 3]}, {ropes[code % 3]}")
+  for number in 0..count {
+    peek_after(tab, different_pulls(number).map(rope => rope.label).join(", "))
   }
 }
 

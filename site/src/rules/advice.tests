@@ -2,6 +2,7 @@ import json
 import ./acts { Act }
 import ./deal { Night, deal }
 import ./roses { roses_for }
+import ./steps { make, peek_after, peek_times, pull_all }
 
 // Plays the rest of a night by doing as the prompter says, which may add only true threads and
 // remove only false ones.
@@ -10,12 +11,12 @@ fn obey(take show: Show) -> Show {
   for _ in 0..100 {
     before = copy show.notes
     match advise(show) {
-      :cut(thread) => show.cut(thread.rope, thread.from)
-      :tie_from_peek(_, thread) | :tie_from_tag(thread) => show.tie(thread)
-      :tie_the_rest(rope) => show.tie_the_rest(rope)
+      :cut(thread) => make(edit show, :cut(thread.rope, thread.from))
+      :tie_from_peek(_, thread) | :tie_from_tag(thread) => make(edit show, :tie(thread))
+      :tie_the_rest(rope) => make(edit show, :tie_the_rest(rope))
       :ask(question) => peek_after(edit show, question.pulls())
       :set_row(cue) | :dictate_row(cue) => {
-        for rope in cue { show.pull(rope) }
+        pull_all(edit show, cue)
         show.raise_curtain()
         return show
       }
@@ -36,7 +37,7 @@ fn obey(take show: Show) -> Show {
 
 fn with_threads(act: Act, night: Night, threads: [Thread]) -> Show {
   var show = Show(act, night)
-  for thread in threads { show.tie(thread) }
+  for thread in threads { make(edit show, :tie(thread)) }
   show
 }
 
@@ -84,11 +85,6 @@ test "any first thread in the first night still leads to three roses" {
   }
 }
 
-fn peek_after(edit show: Show, pulls: [Rope]) {
-  for rope in pulls { show.pull(rope) }
-  if show.peek() is none { panic("the peek was refused") }
-}
-
 test "a thread that defies a peek or a tag is cut by name, but not while it may be true" {
   threads = [(1, 2), (2, 1), (3, 4), (4, 5)].map(((from, to)) => Thread { rope: :sun, from, to })
   var show = with_threads(:rehearsal, 1, threads)
@@ -99,9 +95,9 @@ test "a thread that defies a peek or a tag is cut by name, but not while it may 
   // This shows that Sun carries peg 0 to 2, so it swaps them.
   peek_after(edit show, [:sun])
   expect advise(show) == :cut(threads[0])
-  show.cut(:sun, 1)
+  make(edit show, :cut(:sun, 1))
   expect advise(show) == :cut(threads[1])
-  show.cut(:sun, 2)
+  make(edit show, :cut(:sun, 2))
   expect advise(show) == :tie_from_peek(0, Thread { rope: :sun, from: 0, to: 2 })
 }
 
@@ -120,11 +116,7 @@ test "finished notes that can't make the row get a peek, like any other guesses"
 
 test "with an empty purse, the prompter doesn't ask for a peek" {
   var show = Show(:gala, 1)
-  for code in 0..20 {
-    for digit in [code / 9, code / 3 % 3, code % 3] { show.pull(Rope.all[digit]) }
-    _ = show.peek()
-  }
-
+  peek_times(edit show, 20)
   expect advise(show) == :guess
 }
 
@@ -143,7 +135,7 @@ fn knowing_all_but_star(night: Night) -> Show {
 
 fn guess_star(edit show: Show, like: Rope) {
   truth = deal(show.act, show.night).rigging
-  for thread in threads_from(:whole_rope(:star, like), truth) { show.tie(thread) }
+  for thread in threads_from(:whole_rope(:star, like), truth) { make(edit show, :tie(thread)) }
 }
 
 test "a row that needs no guess is given in full, if a guess could fake it" {
@@ -154,7 +146,7 @@ test "a row that needs no guess is given in full, if a guess could fake it" {
   expect advise(show) == :dictate_row(answer)
 
   // This is where a search from the usual hint might have ended.
-  for rope in answer[..5] + [:star] { show.pull(rope) }
+  pull_all(edit show, answer[..5] + [:star])
   expect show.expected_matches() == 7
   show.raise_curtain()
   expect not show.is_triumph()

@@ -1,9 +1,10 @@
-import ./deal { deal }
-import ./ropes { Rope }
 import ./acts { Act }
+import ./deal { deal }
+import ./steps { make, peek_times, pull_all }
 
 fn feats_after_winning(take show: Show) -> List<Feat> {
-  for rope in deal(show.act, show.night).solution { show.pull(rope) }
+  solution = deal(show.act, show.night).solution
+  pull_all(edit show, solution)
   show.raise_curtain()
   Feat.all.filter(feat => feat.is_earned(show))
 }
@@ -11,11 +12,7 @@ fn feats_after_winning(take show: Show) -> List<Feat> {
 test "one peek over par loses the rose for thrift" {
   peeks = each(13, 14)
   var show = Show(:matinee, 1)
-  for code in 0..peeks {
-    for digit in [code / 9, code / 3 % 3, code % 3] { show.pull(Rope.all[digit]) }
-    _ = show.peek()
-  }
-
+  peek_times(edit show, peeks)
   expect feats_after_winning(show).has(:thrift) == (peeks == 13)
 }
 
@@ -23,7 +20,7 @@ test "a detour or a word from the prompter loses the rose for flair" {
   var show = Show(:matinee, 1)
   takes_detour = each(true, false)
   for _ in 0..2 {
-    if takes_detour { show.pull(:moon) } else { show.toggle_prompter() }
+    make(edit show, if takes_detour { :chain([:moon]) } else { :toggle_prompter })
   }
 
   expect feats_after_winning(show) == [:row, :thrift]
@@ -32,6 +29,6 @@ test "a detour or a word from the prompter loses the rose for flair" {
 test "a prompter who is still speaking costs the rose for flair too" {
   var show = Show(each(Act.matinee, Act.premiere, Act.gala), 1)
   expect feats_after_winning(show) == [:row, :thrift, :flair]
-  show.toggle_prompter()
+  make(edit show, :toggle_prompter)
   expect feats_after_winning(show) == [:row, :thrift]
 }

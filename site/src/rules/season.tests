@@ -1,8 +1,8 @@
 import json
 import ./deal { deal }
 import ./notes { Thread }
-import ./ropes { Rope }
 import ./show { Phase }
+import ./steps { ask, different_pulls, play }
 
 // With only a few nights, generated steps often come back to one.
 type FewNights = Int where 1 <= it <= 3
@@ -105,16 +105,13 @@ fn Model.honors(self, act: Act, night: Int) -> Honors? {
   Honors { roses: 3, record: peeks, has_laurel: peeks <= [-1, 8, 8, 15][Int(act)] }
 }
 
-fn ask(edit season: Season, change: Change) { _ = season.apply(season.playing(), change) }
-
 fn take_step(edit season: Season, step: Step) {
   match step {
     :pull => ask(edit season, :play(:chain([:sun])))
     :peek => {
       // These pulls differ from those of every earlier peek.
-      code = season.show().peeks.size
-      pulls = [code / 9, code / 3 % 3, code % 3].map(digit => Rope.all[digit])
-      for move in [Move.rehang, :chain(pulls), :peek] { ask(edit season, :play(move)) }
+      pulls = different_pulls(season.show().peeks.size)
+      play(edit season, [:rehang, :chain(pulls), :peek])
     }
     :tie => ask(edit season, :play(:tie(Thread { rope: :sun, from: 0, to: 0 })))
     :win | :lose => {

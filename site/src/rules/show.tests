@@ -1,6 +1,4 @@
-fn pull_all(edit show: Show, pulls: [Rope]) {
-  for rope in pulls { show.pull(rope) }
-}
+import ./steps { peek_times, pull_all }
 
 test "a peek costs a coin and rehangs the masks, and isn't sold twice" {
   var show = Show(:gala, 1)
@@ -14,11 +12,7 @@ test "a peek costs a coin and rehangs the masks, and isn't sold twice" {
 
 test "with an empty purse there's no peeking, but the show can still be won" {
   var show = Show(:gala, 1)
-  for code in 0..20 {
-    pull_all(edit show, [Rope.all[code / 9], Rope.all[code / 3 % 3], Rope.all[code % 3]])
-    expect show.peek() is not none
-  }
-
+  peek_times(edit show, 20)
   solution = copy show.puzzle.solution
   pull_all(edit show, solution)
   expect show.peek_refusal() == :no_coins
@@ -29,7 +23,7 @@ test "with an empty purse there's no peeking, but the show can still be won" {
 
 test "a sequence stops at eight pulls" {
   var show = Show(:matinee, 1)
-  pull_all(edit show, List.filled(9, Rope.star))
+  for _ in 0..9 { show.pull(:star) }
   expect show.cue.size == 8
 }
 
