@@ -1,5 +1,6 @@
 import test_tabs { BrowserTab, css, wait }
 import ./playing { label, open_page, peek_after, pull, text }
+import ./saves { fetch_save, load_save }
 
 with test_tabs
 
@@ -75,11 +76,10 @@ test "two nights that differ only in their ropes look the same until the curtain
   pull(first, "Sun")
 
   // In the second, Moon does what Star did, and Star what Moon did.
-  saved = first.stored(:local, "season") else panic("nothing was saved")
+  saved = fetch_save(first)
   (rehearsal, some(rest)) = saved.cut_text(`"matinee"`) else panic("there's no Matinee")
   rerigged = exchange(exchange(rehearsal, "moon", "star"), "[0,4,6,3,1,5,2]", "[0,3,2,1,4,6,5]")
-  second.store(:local, "season", rerigged + `"matinee"` + rest)
-  second.reload()
+  load_save(second, rerigged + `"matinee"` + rest)
 
   for step in [
     "Peek", "Sun from peg 1", "Sun to peg 3", "Work backward", "Pull Moon", "Pull Sun", "Pull Star",

@@ -11,6 +11,7 @@ import ./rules/notes { Thread }
 import ./rules/ropes { Rope }
 import ./rules/season { Change, Season, read_save }
 import ./rules/steps { ask, play }
+import ./saves { fetch_save, store_save }
 
 with test_tabs
 
@@ -219,7 +220,7 @@ fn take_step(tab: BrowserTab, edit season: Season, step: Step) {
 }
 
 fn expect_season(tab: BrowserTab, season: Season) {
-  expect read_save(tab.stored(:local, "season") else "") == season
+  expect read_save(fetch_save(tab)) == season
   show = season.show()
   night = "Night {show.night}{if season.is_practice_in(show.act) { " · practice" } else { "" }}"
   score = season.to_beat_in(show.act).map(peeks => " | To beat: {peeks} peeks") else ""
@@ -233,7 +234,7 @@ fn open_with(season: Season) -> BrowserTab {
 
   // The spare ropes show only in a narrow window.
   tab.resize(700, 900)
-  tab.store(:local, "season", json.encode(season))
+  store_save(tab, json.encode(season))
   tab
 }
 
@@ -266,7 +267,7 @@ test "each control, link and answer does just what the rules say, at every point
   tab = open_with(start)
   for step in steps_to_try(act, :middle) {
     var season = copy start
-    tab.store(:local, "season", json.encode(season))
+    store_save(tab, json.encode(season))
     take_step(tab, edit season, step)
     expect_season(tab, season)
   }

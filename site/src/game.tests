@@ -1,5 +1,6 @@
 import test_tabs { BrowserTab, css, role, wait }
-import ./playing { first_save, label, open_page, peek_after, raise_anyway, text }
+import ./playing { label, open_page, peek_after, raise_anyway, text }
+import ./saves { fetch_save, load_save, open_first_save, save_unheard }
 
 with test_tabs
 
@@ -86,9 +87,7 @@ test "a glimpse ends when another tab changes the act" {
 }
 
 test "a season that the first version saved carries on" {
-  tab = open_page("/")
-  tab.store(:local, "season", first_save.utf8_lossy())
-  tab.reload()
+  tab = open_first_save()
   expect text(tab, "[aria-selected=true], #night, #roses, #purse")
     == "II Matinee | Night 77 | 3 roses | 15 coins"
   expect label(tab, ".rope-sun .loom svg") == "Sun: 1 to 1"
@@ -100,27 +99,25 @@ test "a season that the first version saved carries on" {
 test "a save that breaks a rule is set aside" {
   tab = open_page("/")
   peek_after(tab, "Sun")
-  saved = tab.stored(:local, "season") else panic("nothing was saved")
+  saved = fetch_save(tab)
   (honest, forged) = each(
     (`"coins":15`, `"coins":99`),
     ("[2,6,0,3,4,5,1]", "[2,2,0,3,4,5,1]"),
     (`"solution":["moon"`, `"solution":["star"`),
     (`"act":"matinee"`, `"act":"premiere"`),
   )
-  tab.store(:local, "season", saved.replace(honest, forged))
-  tab.reload()
+  load_save(tab, saved.replace(honest, forged))
   expect text(tab, "#purse") == "16 coins"
 }
 
 test "a save that asks for the opening row is set aside" {
   tab = open_page("/")
   playing.pull(tab, "Sun")
-  saved = tab.stored(:local, "season") else panic("nothing was saved")
+  saved = fetch_save(tab)
   request =
     `["love","fright","rage","joy","mischief","grief","slumber"]},"solution":["moon","sun","star"]`
   opening = `["rage","mischief","joy","fright","grief","slumber","love"]},"solution":[]`
-  tab.store(:local, "season", saved.replace(request, opening))
-  tab.reload()
+  load_save(tab, saved.replace(request, opening))
   expect label(tab, "#pulls") == "Pulled: nothing"
   expect text(tab, "#prompt").starts_with("Pull Sun and then peek.")
 }
@@ -141,11 +138,6 @@ test "a tab that's ahead of its last save isn't taken to have fallen behind" {
   playing.pull(tab, "Moon, Sun, Star")
   raise_anyway(tab)
   expect text(tab, "#verdict") == "Bravo!"
-}
-
-// A tab that's frozen in the background misses what another tab saves.
-fn save_unheard(tab: BrowserTab, other: BrowserTab) {
-  tab.store(:local, "season", other.stored(:local, "season") else "", is_heard: false)
 }
 
 test "a tab that has fallen behind doesn't skip a night that was begun in another" {

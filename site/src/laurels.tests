@@ -1,8 +1,7 @@
 // Three roses in few enough peeks also win a laurel.
 import test_tabs { BrowserTab, css, role, wait }
-import ./playing {
-  finish_with, first_save, gala_77, gala_77_answer, label, open_page, peek_times, text,
-}
+import ./playing { finish_with, gala_77, gala_77_answer, label, open_page, peek_times, text }
+import ./saves { fetch_save, load_save, open_first_save }
 
 with test_tabs
 
@@ -85,9 +84,8 @@ test "a night that an old save has spent shows no laurel, even on stage" {
   finish_with(tab, pulls)
 
   // The last version wrote just the fields that come before the records.
-  saved = tab.stored(:local, "season") else panic("nothing was saved")
-  tab.store(:local, "season", saved.cut_text(`,"records":`).0 + "}")
-  tab.reload()
+  saved = fetch_save(tab)
+  load_save(tab, saved.cut_text(`,"records":`).0 + "}")
   expect text(tab, "#night, #roses, #laurels") == "Night 77 | {top}"
   expect tab.count(css(".review li")) == 3 and laurel(tab) == "" and target(tab) == ""
   wait(2s)
@@ -96,9 +94,7 @@ test "a night that an old save has spent shows no laurel, even on stage" {
 }
 
 test "an old save's unfinished night can still win one" {
-  tab = open_page("/")
-  tab.store(:local, "season", first_save.utf8_lossy())
-  tab.reload()
+  tab = open_first_save()
   tab.click("Take back a pull")
   finish_with(tab, "Sun, Sun, Star, Moon")
   expect text(tab, "#roses, #laurels") == "6 roses | 1 laurel"

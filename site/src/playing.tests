@@ -9,9 +9,6 @@
 import test_tabs { BrowserTab, css, open_tab, wait }
 import ./rules/steps { different_pulls }
 
-// It has won Rehearsal 1 for three roses, and is partway through Matinee 77.
-pub const first_save: [u8] = embed "golden/first_save.json"
-
 pub const gala_77 = "/?act=gala&night=77"
 pub const gala_77_answer = "Star, Sun, Sun, Moon, Moon, Sun"
 

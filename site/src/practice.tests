@@ -1,9 +1,9 @@
 // Only a night's first playing wins roses.
-import test_tabs { BrowserTab, css, role, wait }
+import test_tabs { css, role, wait }
 import ./playing {
-  finish_with, first_save, gala_77, gala_77_answer, open_page, peek_after, peek_times, pull, text,
-  tie,
+  finish_with, gala_77, gala_77_answer, open_page, peek_after, peek_times, pull, text, tie,
 }
+import ./saves { fetch_save, first_save, load_save, open_first_save }
 
 with test_tabs
 
@@ -107,18 +107,15 @@ test "“Next night” leads to practice only when the whole act is spent" {
     if night != unspent { spent.push("[[\"gala\",{night}],0]") }
   }
 
-  saved = tab.stored(:local, "season") else panic("nothing was saved")
-  tab.store(:local, "season", saved.replace(`"best":[`, `"best":[` + spent.join(",")))
-  tab.reload()
+  saved = fetch_save(tab)
+  load_save(tab, saved.replace(`"best":[`, `"best":[` + spent.join(",")))
   finish_with(tab, "Sun")
   tab.click("Next night")
   expect text(tab, "#night") == next
 }
 
 test "an old save's finished night is spent, and its unfinished one isn't" {
-  tab = open_page("/")
-  tab.store(:local, "season", first_save.utf8_lossy())
-  tab.reload()
+  tab = open_first_save()
   expect text(tab, "#night, #roses, #purse") == "Night 77 | 3 roses | 15 coins"
   tab.click(role(:tab, "I Rehearsal"))
   expect text(tab, "#night, #verdict") == "Night 1 | Bravo!" and tab.count(css(".earned")) == 3
@@ -130,12 +127,7 @@ test "an old save's finished night is spent, and its unfinished one isn't" {
 
 test "a replay that's under way in an old save is practice" {
   tab = open_page("/")
-  tab.store(
-    :local,
-    "season",
-    first_save.utf8_lossy().replace(`"best":[`, `"best":[[["matinee",77],1],`),
-  )
-  tab.reload()
+  load_save(tab, first_save.replace(`"best":[`, `"best":[[["matinee",77],1],`))
   expect text(tab, "#night, #roses, #purse") == "Night 77 · practice | 4 roses | 15 coins"
   tab.click("Take back all pulls")
   finish_with(tab, "Sun, Sun, Star, Moon")

@@ -1,9 +1,7 @@
 // A link can carry a friend's score to beat.
 import test_tabs { BrowserTab, role, wait }
-import ./playing {
-  finish_with, first_save, gala_77, gala_77_answer, label, open_page, peek_after, peek_times, pull,
-  text, tie,
-}
+import ./playing { finish_with, gala_77, gala_77_answer, label, open_page, peek_after, peek_times, pull, text, tie }
+import ./saves { first_save, store_save }
 
 with test_tabs
 
@@ -115,7 +113,7 @@ test "a score that arrives in another tab doesn't cost this one its next move" {
 
 test "the first version's save has no records, and its unfinished night takes a score" {
   tab = open_page("/")
-  tab.store(:local, "season", first_save.utf8_lossy())
+  store_save(tab, first_save)
   tab.visit("/?act=rehearsal&night=1&beat=2")
   wait(2s)
   expect challenge(tab) == "act=rehearsal&night=1"

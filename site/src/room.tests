@@ -1,6 +1,7 @@
 // What's needed for a thread is all in view at once.
 import test_tabs { BrowserTab, css, wait }
 import ./playing { gala_77, label, open_page, peek_after, peek_times, pull, text, tie }
+import ./saves { fetch_save, store_save }
 import ./touching { count_in_view }
 
 with test_tabs
@@ -42,11 +43,11 @@ test "they still fit when the top of the page has the most to say" {
     }
   }
 
-  saved = tab.stored(:local, "season") else panic("nothing was saved")
+  saved = fetch_save(tab)
   full = saved
     .replace(`"best":[`, `"best":[` + roses.join(","))
     .replace(`"records":[`, `"records":[` + records.join(","))
-  tab.store(:local, "season", full)
+  store_save(tab, full)
   tab.click("Wake the prompter")
   expect text(tab, "#night, #roses, #laurels")
     == "Night 1001 · practice | 12,012 roses | 3,003 laurels"

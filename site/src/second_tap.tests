@@ -1,6 +1,7 @@
 // A question can open under the finger that asked for it.
-import test_tabs { BoundingBox, BrowserTab, css, role, wait }
+import test_tabs { BoundingBox, BrowserTab, role, wait }
 import ./playing { gala_77, peek_after, pull, text }
+import ./saves { fetch_save }
 import ./touching { Spot, click_at, middle, open_phone, tap_at }
 
 with test_tabs
@@ -56,26 +57,24 @@ fn line_up(tab: BrowserTab, asking: Asking) -> Spot {
   spot
 }
 
-fn saved(tab: BrowserTab) -> Text? { tab.stored(:local, "season") }
-
 test "no question takes a tap or a click on the same spot within a second, however many come" {
   set_time_limit(5m)
   (asking, is_finger) = (each(Asking.all), each(true, false))
   tab = open_peeked()
   spot = line_up(tab, asking)
-  before = saved(tab)
+  before = fetch_save(tab)
 
   // A finger never lands on quite the same pixel.
   for (gap, slip) in [(0ms, 0.0), (400ms, 8.0), (950ms, -8.0), (700ms, 0.0)] {
     wait(gap)
     near = Spot { x: spot.x + slip, y: spot.y - slip }
     if is_finger { tap_at(tab, near) } else { click_at(tab, near) }
-    expect tab.is_visible(asking.yes) and saved(tab) == before
+    expect tab.is_visible(asking.yes) and fetch_save(tab) == before
   }
 
   wait(1050ms)
   if is_finger { tap_at(tab, spot) } else { click_at(tab, spot) }
-  expect not tab.is_visible(asking.yes) and saved(tab) != before
+  expect not tab.is_visible(asking.yes) and fetch_save(tab) != before
 }
 
 test "a second tap on a link doesn't answer its question" {

@@ -1,8 +1,7 @@
 // “Start over” puts the night back as it was dealt, and gives no second first playing.
 import test_tabs { BrowserTab, css, role, wait }
-import ./playing {
-  finish_with, first_save, gala_77, gala_77_answer, label, open_page, peek_after, pull, text, tie,
-}
+import ./playing { finish_with, gala_77, gala_77_answer, label, open_page, peek_after, pull, text, tie }
+import ./saves { fetch_save, open_first_save, save_unheard }
 
 with test_tabs
 
@@ -66,10 +65,10 @@ test "before any peek, a yes gives the night as it was dealt, still to be won" {
 test "“Keep mine” and Escape change nothing" {
   set_time_limit(120s)
   tab = open_tangle()
-  saved = tab.stored(:local, "season")
+  saved = fetch_save(tab)
   tab.click("Start over")
   if each(true, false) { tab.click("Keep mine") } else { tab.press("escape") }
-  expect tab.count(css("dialog")) == 0 and tab.stored(:local, "season") == saved
+  expect tab.count(css("dialog")) == 0 and fetch_save(tab) == saved
   expect threads(tab) == "Sun: 1 to 3 | Moon: 2 to 5 | Star: no threads"
   expect label(tab, "#pulls") == "Pulled: Sun, Star"
   expect text(tab, "#prompt") == "The prompter is dozing."
@@ -155,9 +154,7 @@ test "a first playing's ending leads to practice, which can't change what it won
 }
 
 test "the first version's ending leads to practice too" {
-  tab = open_page("/")
-  tab.store(:local, "season", first_save.utf8_lossy())
-  tab.reload()
+  tab = open_first_save()
   tab.click(role(:tab, "I Rehearsal"))
   tab.press_in("Start over", "enter")
   expect_as_dealt(tab)
@@ -171,7 +168,7 @@ test "an ending that has fallen behind doesn't start over what another tab has s
   for player in [tab, other] { finish_with(player, "Sun") }
   other.click("Start over")
   peek_after(other, "Moon")
-  tab.store(:local, "season", other.stored(:local, "season") else "", is_heard: false)
+  save_unheard(tab, other)
   tab.click("Start over")
   expect text(tab, "#night, #purse") == "Night 77 · practice | 19 coins"
 }
@@ -188,9 +185,7 @@ test "a score to beat stays" {
 }
 
 test "the first version's save keeps its roses, and its night in another act" {
-  tab = open_page("/")
-  tab.store(:local, "season", first_save.utf8_lossy())
-  tab.reload()
+  tab = open_first_save()
   tab.click(role(:tab, "IV Gala"))
   pull(tab, "Sun")
   start_over(tab)

@@ -1,6 +1,7 @@
 // No rose is lost unless the page says that the save couldn't be read.
 import test_tabs { BrowserTab, css, role, wait }
-import ./playing { first_save, label, open_page, pull, raise_anyway, text }
+import ./playing { label, open_page, pull, raise_anyway, text }
+import ./saves { fetch_save, first_save, load_save, store_save }
 
 with test_tabs
 
@@ -10,7 +11,7 @@ const message = "Your saved season couldn't be read, so a new one has begun."
 fn win_three_roses(tab: BrowserTab) -> Text {
   pull(tab, "Moon, Sun, Star")
   raise_anyway(tab)
-  tab.stored(:local, "season") else panic("nothing was saved")
+  fetch_save(tab)
 }
 
 fn damage(saved: Str) -> Text { saved.replace(`"coins":20`, `"coins":99`) }
@@ -22,7 +23,7 @@ fn times_shown(tab: BrowserTab, words: Str) -> Int {
 test "the page says when a save couldn't be read, and keeps its text" {
   tab = open_page("/")
   damaged = damage(win_three_roses(tab))
-  tab.store(:local, "season", damaged)
+  store_save(tab, damaged)
   if each(true, false) { tab.reload() } else { tab.visit("/?act=gala&night=5") }
   expect tab.is_visible(message) and text(tab, "#roses") == "0 roses"
   wait(1m)
@@ -44,8 +45,7 @@ test "whichever field is damaged, the roses are all there or the page says why n
   expect names.has("best") and names.has("coins")
   for name in names { texts.push(saved.replace("\"{name}\":", "\"{name}x\":")) }
   for damaged in texts {
-    tab.store(:local, "season", damaged)
-    tab.reload()
+    load_save(tab, damaged)
     expect text(tab, "#roses") == if tab.is_visible(message) { "0 roses" } else { "3 roses" }
   }
 }
@@ -54,7 +54,7 @@ test "however the page is opened, it says so once, until that's dismissed" {
   set_time_limit(120s)
   tab = open_page("/")
   damaged = damage(win_three_roses(tab))
-  tab.store(:local, "season", damaged)
+  store_save(tab, damaged)
   is_full = each(false, true)
   tab.set_storage_full(is_full)
   tab.visit(each("/", "/?act=rehearsal&night=1", "/?act=gala&night=5", "/?act=opera&night=5"))
@@ -82,7 +82,7 @@ test "a tab that's already open says so too, as it saves over roses that it neve
   if control == "Play it" { tab.visit("/?act=rehearsal&night=5") }
   if control == "Yes, start over" { tab.click("Start over") }
   damaged = damage(win_three_roses(other))
-  tab.store(:local, "season", damaged, is_heard: each(false, true))
+  store_save(tab, damaged, is_heard: each(false, true))
   tab.click(control)
   kept = "Your save couldn't be read, so this tab has kept the season that it had."
   expect tab.is_visible(if has_played { kept } else { message })
@@ -93,9 +93,8 @@ test "a tab that's already open says so too, as it saves over roses that it neve
 test "there's no message on a first visit, or for a sound save" {
   tab = open_page(each("/", "/?act=rehearsal&night=1"))
   expect not tab.is_visible(message)
-  for saved in [win_three_roses(tab), first_save.utf8_lossy()] {
-    tab.store(:local, "season", saved)
-    tab.reload()
+  for saved in [win_three_roses(tab), first_save] {
+    load_save(tab, saved)
     expect not tab.is_visible(message) and text(tab, "#roses") == "3 roses"
   }
 }

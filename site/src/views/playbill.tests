@@ -1,8 +1,6 @@
 import test_tabs { BrowserTab, css, role, wait }
-import ../playing {
-  finish_with, first_save, gala_77, gala_77_answer, label, open_page, peek_after, peek_times, pull,
-  text,
-}
+import ../playing { finish_with, gala_77, gala_77_answer, label, open_page, peek_after, peek_times, pull, text }
+import ../saves { fetch_save, first_save, store_save }
 
 with test_tabs
 
@@ -45,7 +43,7 @@ test "a win in the Rehearsal has a record, unless an old save holds it" {
   tab = open_page("/")
   is_old = each(false, true)
   if is_old {
-    tab.store(:local, "season", first_save.utf8_lossy())
+    store_save(tab, first_save)
     tab.click(role(:tab, "I Rehearsal"))
   } else {
     finish_with(tab, "Moon, Sun, Star")
@@ -75,7 +73,7 @@ test "a spent night that's chosen is practice, has no score to beat, and keeps i
 test "it opens at the current night, has 50 to a page, and browsing changes nothing" {
   tab = open_page(gala_77)
   peek_after(tab, "Sun")
-  saved = tab.stored(:local, "season")
+  saved = fetch_save(tab)
   for _ in 0..2 {
     open_playbill(tab)
     expect nights(tab) == nights_from(51) and tab.is_focused("Night 77, not played")
@@ -89,7 +87,7 @@ test "it opens at the current night, has 50 to a page, and browsing changes noth
     tab.click("Close the playbill")
   }
 
-  expect tab.stored(:local, "season") == saved
+  expect fetch_save(tab) == saved
 }
 
 test "choosing a night asks what its link would, and choosing the current one asks nothing" {
@@ -153,7 +151,7 @@ test "it asks about a night that another tab began while it was open" {
   (tab, other) = (open_page(gala_77), open_page(gala_77, browser: "other"))
   open_playbill(tab)
   peek_after(other, "Sun")
-  tab.store(:local, "season", other.stored(:local, "season"), is_heard: each(true, false))
+  store_save(tab, fetch_save(other), is_heard: each(true, false))
   tab.click("Night 78, not played")
   expect tab.is_visible(warning)
 }
@@ -165,7 +163,7 @@ test "it works by keyboard, and the game's keys rest wherever the focus is" {
   // Measuring moves the test to Chromium, where a control that's redrawn can really lose the focus.
   expect tab.bounding_box(role(:button, "Playbill")).y < 60.0
   pull(tab, "Sun")
-  saved = tab.stored(:local, "season")
+  saved = fetch_save(tab)
   tab.press_in(role(:button, "Playbill"), "enter")
   for control in [
     "Page 1", "Previous page", "Page 5", "Page 21", "Page 17", "Page 1", "Next page",
@@ -178,7 +176,7 @@ test "it works by keyboard, and the game's keys rest wherever the focus is" {
   tab.click(css(".playbill h2"))
   tab.press("2")
   tab.press("escape")
-  expect tab.stored(:local, "season") == saved and tab.is_focused(role(:button, "Playbill"))
+  expect fetch_save(tab) == saved and tab.is_focused(role(:button, "Playbill"))
   for key in ["enter", "tab", "enter"] { tab.press(key) }
   tab.press_in("Play it", "enter")
   tab.press("3")
@@ -191,11 +189,11 @@ test "on a phone, the current night is in view and nothing scrolls sideways" {
   tab = open_page("/?act=gala&night=1000")
   tab.resize(width, height)
   pull(tab, "Sun")
-  saved = tab.stored(:local, "season") else panic("nothing was saved")
+  saved = fetch_save(tab)
   longest = saved
     .replace(`"best":[`, `"best":[[["gala",1000],3]`)
     .replace(`"records":[`, `"records":[[["gala",1000],15]`)
-  tab.store(:local, "season", longest)
+  store_save(tab, longest)
   open_playbill(tab)
   wait(1s)
   line = tab.bounding_box("Night 1000, 3 roses, 15 peeks, laurel")

@@ -1,8 +1,6 @@
 import test_tabs { css, wait }
-import ../playing {
-  gala_77, gala_77_answer, tie_gala_77, label, open_page, pull, raise_anyway, text, tie,
-  tie_true_threads,
-}
+import ../playing { gala_77, gala_77_answer, label, open_page, pull, raise_anyway, text, tie, tie_gala_77, tie_true_threads }
+import ../saves { fetch_save, load_save }
 import ../touching { count_in_view, middle, open_phone, scrolled, tap_at }
 
 with test_tabs
@@ -74,10 +72,9 @@ test "on a small phone, the curtain rises in view, and a second tap doesn't lose
   (width, height) = each((375, 667), (360, 640), (390, 664))
   tab = open_phone("{gala_77}&beat=16", width, height)
   tie_gala_77(tab)
-  noted = tab.stored(:local, "season")
+  noted = fetch_save(tab)
   for gap in [450ms, 650ms, 800ms] {
-    tab.store(:local, "season", noted)
-    tab.reload()
+    load_save(tab, noted)
     tab.scroll_by(css("h1"), 0, -5000)
     pull(tab, gala_77_answer)
     expect scrolled(tab) == 0.0
