@@ -1,5 +1,5 @@
 import test_tabs { BrowserTab, css, wait }
-import ./playing { label, open_page, peek_after, pull, text }
+import ./playing { finish_with, gala_77, gala_77_answer, label, open_page, peek_after, pull, text }
 import ./saves { fetch_save, load_save }
 
 with test_tabs
@@ -105,9 +105,9 @@ test "the page fits a small phone, a tablet and a laptop" {
 
 test "the ending's laurel isn't cut off on a small phone" {
   set_time_limit(120s)
-  tab = open_page("{playing.gala_77}&beat=20")
+  tab = open_page("{gala_77}&beat=20")
   tab.resize(320, 800)
-  playing.finish_with(tab, playing.gala_77_answer)
+  finish_with(tab, gala_77_answer)
   expect not tab.overflows_horizontally(css("html"))
   expect not tab.overflows_horizontally(css(".theater"))
 }

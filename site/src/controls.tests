@@ -4,7 +4,7 @@
 import json
 import random
 import test_tabs { BrowserTab, css, role, wait }
-import ./playing { open_page, text }
+import ./playing { open_page, text, wait_for_ending }
 import ./rules/acts { Act }
 import ./rules/deal { Night, deal }
 import ./rules/notes { Thread }
@@ -19,7 +19,7 @@ with test_tabs
 table Date | night: Night {
   first    | 1
   spent    | 2
-  middle   | 77
+  ordinary | 77
   last     | 1001
 }
 
@@ -126,9 +126,7 @@ fn take_step(tab: BrowserTab, edit season: Season, step: Step) {
   show = copy season.show()
   is_over = show.phase == :over
   has_pulls = not is_over and not show.cue.is_empty()
-
-  // The ending's buttons take a moment to show.
-  if is_over { wait(2s) }
+  if is_over { wait_for_ending() }
   match step {
     :pull(rope) => if is_over or show.can_pull() {
       click(tab, "Pull {rope.label}", edit season, :play(:chain([rope])))
@@ -265,7 +263,7 @@ test "each control, link and answer does just what the rules say, at every point
   act = Act.all[(Int(date) + Int(progress)) % 4]
   start = busy_season(act, date, progress)
   tab = open_with(start)
-  for step in steps_to_try(act, :middle) {
+  for step in steps_to_try(act, :ordinary) {
     var season = copy start
     store_save(tab, json.encode(season))
     take_step(tab, edit season, step)

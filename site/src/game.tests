@@ -1,5 +1,5 @@
 import test_tabs { BrowserTab, css, role, wait }
-import ./playing { label, open_page, peek_after, raise_anyway, text }
+import ./playing { finish_with, label, open_page, peek_after, raise_anyway, text, wait_for_ending }
 import ./saves { fetch_save, load_save, open_first_save, save_unheard }
 
 with test_tabs
@@ -34,11 +34,10 @@ test "neither a glimpse nor a half-tied thread follows the player to another act
 test "roses are kept, and the next night starts afresh" {
   tab = open_page("/")
   peek_after(tab, "Sun")
-  playing.pull(tab, "Star, Star, Moon, Sun, Star")
-  raise_anyway(tab)
+  finish_with(tab, "Star, Star, Moon, Sun, Star")
   expect text(tab, ".earned") == "Set the row | Use 11 peeks or fewer"
   tab.reload()
-  wait(2s)
+  wait_for_ending()
   tab.click("Next night")
   expect text(tab, "#night, #roses, #purse") == "Night 2 | 2 roses | 16 coins"
 }
@@ -47,8 +46,7 @@ test "a new night in one act leaves another act's unfinished night alone" {
   tab = open_page("/?act=gala&night=5")
   peek_after(tab, "Sun")
   tab.visit("/?act=matinee&night=9")
-  playing.pull(tab, "Sun")
-  raise_anyway(tab)
+  finish_with(tab, "Sun")
   tab.click("Next night")
   expect text(tab, "[aria-selected=true], #night") == "II Matinee | Night 10"
   tab.click(role(:tab, "IV Gala"))
@@ -57,11 +55,9 @@ test "a new night in one act leaves another act's unfinished night alone" {
 
 test "the same night of two acts wins roses in each" {
   tab = open_page("/")
-  playing.pull(tab, "Moon, Sun, Star")
-  raise_anyway(tab)
+  finish_with(tab, "Moon, Sun, Star")
   tab.click("On to the Matinee")
-  playing.pull(tab, "Moon, Sun, Star, Moon")
-  raise_anyway(tab)
+  finish_with(tab, "Moon, Sun, Star, Moon")
   expect text(tab, "#night, #roses") == "Night 1 | 6 roses"
 }
 
@@ -135,15 +131,13 @@ test "a tab that's ahead of its last save isn't taken to have fallen behind" {
   tab.set_storage_full(true)
   peek_after(tab, "Sun, Moon")
   expect text(tab, ".journey") == "2 → 3 | 1 → 3"
-  playing.pull(tab, "Moon, Sun, Star")
-  raise_anyway(tab)
+  finish_with(tab, "Moon, Sun, Star")
   expect text(tab, "#verdict") == "Bravo!"
 }
 
 test "a tab that has fallen behind doesn't skip a night that was begun in another" {
   (tab, other) = (open_page("/"), open_page("/?act=rehearsal&night=2", browser: "other"))
-  playing.pull(tab, "Sun")
-  raise_anyway(tab)
+  finish_with(tab, "Sun")
   peek_after(other, "Moon")
   save_unheard(tab, other)
   tab.click("Next night")
@@ -152,11 +146,7 @@ test "a tab that has fallen behind doesn't skip a night that was begun in anothe
 
 test "a tab that has fallen behind doesn't clear away a night that was finished in another" {
   (tab, other) = (open_page("/"), open_page("/?act=gala&night=5", browser: "other"))
-  for player in [tab, other] {
-    playing.pull(player, "Sun")
-    raise_anyway(player)
-  }
-
+  for player in [tab, other] { finish_with(player, "Sun") }
   save_unheard(tab, other)
   tab.click("Next night")
   expect text(tab, "[aria-selected=true], #night") == "IV Gala | Night 5"
@@ -179,8 +169,7 @@ test "a tab that has fallen behind neither ends nor pays for a night that it isn
 
 test "a tab that has fallen behind doesn't play as a first playing a night that's now practice" {
   (tab, other) = (open_page("/"), open_page("/", browser: "other"))
-  playing.pull(other, "Sun")
-  raise_anyway(other)
+  finish_with(other, "Sun")
   other.click("Next night")
   other.visit("/?act=rehearsal&night=1")
   save_unheard(tab, other)
@@ -193,8 +182,7 @@ test "a tab that has fallen behind doesn't play as a first playing a night that'
 // Wins three roses in the Rehearsal, and pays for a peek in the Matinee.
 fn open_with_something_to_lose() -> BrowserTab {
   tab = open_page("/")
-  playing.pull(tab, "Moon, Sun, Star")
-  raise_anyway(tab)
+  finish_with(tab, "Moon, Sun, Star")
   tab.click("On to the Matinee")
   peek_after(tab, "Sun")
   tab
@@ -214,8 +202,7 @@ test "giving up a night for a link keeps the roses and the other acts" {
 test "going on from the last night keeps the roses and the other acts" {
   tab = open_with_something_to_lose()
   tab.visit("/?act=gala&night=1001")
-  playing.pull(tab, "Sun")
-  raise_anyway(tab)
+  finish_with(tab, "Sun")
   tab.click("Next night")
   expect text(tab, "[aria-selected=true], #night, #roses") == "IV Gala | Night 1 | 3 roses"
   tab.click(role(:tab, "II Matinee"))

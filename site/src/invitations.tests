@@ -1,12 +1,13 @@
 import test_tabs { wait }
-import ./playing { label, open_page, peek_after, pull, raise_anyway, text }
+import ./playing {
+  finish_with, label, open_page, peek_after, pull, raise_anyway, text, tie, wait_out_last_tap,
+}
 
 with test_tabs
 
 test "a friend who opens the link gets the same night" {
   tab = open_page("/?act=premiere&night=1001")
-  pull(tab, "Sun")
-  raise_anyway(tab)
+  finish_with(tab, "Sun")
   tab.click("Challenge a friend")
   expect (tab.copied() else "").ends_with("/?act=premiere&night=1001")
   friend = open_page("/?act=premiere&night=1001", browser: "friend")
@@ -40,8 +41,7 @@ test "an old link leads to the puzzle that it always did" {
   )
   tab = open_page("/?act={link}")
   expect label(tab, "#request") == "Requested: {request}"
-  pull(tab, answer)
-  raise_anyway(tab)
+  finish_with(tab, answer)
   expect text(tab, "#verdict") == "Bravo!"
   tab.click("Challenge a friend")
   expect (tab.copied() else "").ends_with("/?act={link}&beat=0")
@@ -59,7 +59,7 @@ test "a link asks before it replaces an unfinished night" {
 test "a link asks before it loses threads that were tied before the first pull" {
   set_time_limit(120s)
   tab = open_page("/")
-  playing.tie(tab, "Sun", "1 to 3")
+  tie(tab, "Sun", "1 to 3")
   tab.visit("/?act=rehearsal&night=9")
   expect tab.is_visible("You'd lose your unfinished night 1.")
   tab.click("Keep mine")
@@ -82,7 +82,7 @@ test "a yes to losing one night doesn't lose another that was begun meanwhile" {
   (answer, outcome) = each(("Keep mine", "Night 2 | 15 coins"), ("Play it", "Night 9 | 16 coins"))
 
   // The question has come back under the pointer, where a quick second click wouldn't count.
-  wait(2s)
+  wait_out_last_tap()
   first.click(answer)
   expect text(first, "#night, #purse") == outcome
 }
@@ -92,8 +92,7 @@ test "a night that's played again keeps the roses that it first won" {
   tab = open_page("/")
   for pulls in ["Moon, Sun, Star", "Sun, Sun, Moon, Sun, Star"] {
     tab.visit("/?act=rehearsal&night=1")
-    pull(tab, pulls)
-    raise_anyway(tab)
+    finish_with(tab, pulls)
     tab.click("Next night")
     expect text(tab, "#roses") == "3 roses"
   }

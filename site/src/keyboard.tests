@@ -1,5 +1,5 @@
 import test_tabs { css }
-import ./playing { label, open_page, peek_after, text }
+import ./playing { label, open_page, peek_after, pull, raise_anyway, text }
 
 with test_tabs
 
@@ -35,8 +35,8 @@ test "Tab reaches everything that has a tooltip, at each point in a night" {
   tab = open_page("/")
   progress = each(0..=3)
   if progress >= 1 { peek_after(tab, "Sun, Moon") }
-  if progress >= 2 { playing.pull(tab, "Sun, Sun, Sun, Sun, Moon, Moon, Moon") }
-  if progress >= 3 { playing.raise_anyway(tab) }
+  if progress >= 2 { pull(tab, "Sun, Sun, Sun, Sun, Moon, Moon, Moon") }
+  if progress >= 3 { raise_anyway(tab) }
 
   var reached = Set<Text>()
   tab.focus(css("[aria-selected=true]"))

@@ -1,6 +1,8 @@
 // Three roses in few enough peeks also win a laurel.
-import test_tabs { BrowserTab, css, role, wait }
-import ./playing { finish_with, gala_77, gala_77_answer, label, open_page, peek_times, text }
+import test_tabs { BrowserTab, css, role }
+import ./playing {
+  finish_with, gala_77, gala_77_answer, label, open_page, peek_times, text, wait_for_ending,
+}
 import ./saves { fetch_save, load_save, open_first_save }
 
 with test_tabs
@@ -83,12 +85,12 @@ test "a night that an old save has spent shows no laurel, even on stage" {
   tab = open_page(gala_77)
   finish_with(tab, pulls)
 
-  // The last version wrote just the fields that come before the records.
+  // Before records were kept, a save had just the fields that come before them.
   saved = fetch_save(tab)
   load_save(tab, saved.cut_text(`,"records":`).0 + "}")
   expect text(tab, "#night, #roses, #laurels") == "Night 77 | {top}"
   expect tab.count(css(".review li")) == 3 and laurel(tab) == "" and target(tab) == ""
-  wait(2s)
+  wait_for_ending()
   tab.click("Next night")
   expect target(tab) == "Win three roses in 15 peeks or fewer."
 }

@@ -1,5 +1,5 @@
 import test_tabs { open_tab }
-import ./playing { peek_after, pull, raise_anyway, text }
+import ./playing { finish_with, peek_after, text }
 
 test "muting lasts through a reload" with test_tabs {
   tab = open_tab("/")
@@ -13,7 +13,6 @@ test "a night can be played with the sound on" with test_tabs {
   set_time_limit(120s)
   tab = open_tab("/")
   peek_after(tab, "Sun")
-  pull(tab, "Moon, Sun, Star")
-  raise_anyway(tab)
+  finish_with(tab, "Moon, Sun, Star")
   expect text(tab, "#verdict") == "Bravo!"
 }

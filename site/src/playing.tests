@@ -60,13 +60,19 @@ pub fn tie_gala_77(tab: BrowserTab) {
   tie(tab, "Star", "1 to 6, 2 to 5, 3 to 1, 4 to 7, 5 to 4, 6 to 3, 7 to 2")
 }
 
+// The ending's buttons take no tap or click for a second and a half.
+pub fn wait_for_ending() { wait(2s) }
+
+// A question ignores a tap or a click on the spot where the last one was, for a second.
+pub fn wait_out_last_tap() { wait(2s) }
+
 pub fn raise_anyway(tab: BrowserTab) {
   tab.click("Raise the curtain")
 
   // Without this pause the page would compare the two clicks' positions, which needs Chromium.
   wait(1s)
   tab.click("Raise it anyway")
-  wait(2s)
+  wait_for_ending()
 }
 
 pub fn finish_with(tab: BrowserTab, ropes: Str) {

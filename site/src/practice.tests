@@ -2,6 +2,7 @@
 import test_tabs { css, role, wait }
 import ./playing {
   finish_with, gala_77, gala_77_answer, open_page, peek_after, peek_times, pull, text, tie,
+  wait_for_ending, wait_out_last_tap,
 }
 import ./saves { fetch_save, first_save, load_save, open_first_save }
 
@@ -46,7 +47,7 @@ test "a first playing never turns into practice, and practice can't better it" {
   if each(true, false) { tab.reload() } else { tab.visit(rehearsal_1) }
   expect text(tab, "#night, .earned, #practice") == "Night 1 | Set the row | Use 11 peeks or fewer"
   expect tab.count(css("#ovation")) == 1
-  wait(2s)
+  wait_for_ending()
   tab.click("Next night")
   tab.visit(rehearsal_1)
   finish_with(tab, "Moon, Sun, Star")
@@ -59,7 +60,7 @@ test "a first playing never turns into practice, and practice can't better it" {
     tab.reload()
   }
 
-  wait(2s)
+  wait_for_ending()
   tab.click("Next night")
   expect text(tab, "#night") == "Night 2"
   finish_with(tab, "Sun, Star, Moon")
@@ -119,7 +120,7 @@ test "an old save's finished night is spent, and its unfinished one isn't" {
   expect text(tab, "#night, #roses, #purse") == "Night 77 | 3 roses | 15 coins"
   tab.click(role(:tab, "I Rehearsal"))
   expect text(tab, "#night, #verdict") == "Night 1 | Bravo!" and tab.count(css(".earned")) == 3
-  wait(2s)
+  wait_for_ending()
   tab.click("Next night")
   tab.visit(rehearsal_1)
   expect text(tab, "#night, #roses") == "Night 1 · practice | 3 roses"
@@ -182,7 +183,7 @@ test "a yes that was given with no warning doesn't spend a night that another ta
   (answer, outcome) = each(("Keep mine", "Night 77 | 19 coins"), ("Play it", "Night 78 | 20 coins"))
 
   // The question has come back under the pointer, where a quick second click wouldn't count.
-  wait(2s)
+  wait_out_last_tap()
   first.click(answer)
   expect text(first, "#night, #purse") == outcome
 }

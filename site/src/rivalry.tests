@@ -1,6 +1,9 @@
 // A link can carry a friend's score to beat.
 import test_tabs { BrowserTab, role, wait }
-import ./playing { finish_with, gala_77, gala_77_answer, label, open_page, peek_after, peek_times, pull, text, tie }
+import ./playing {
+  finish_with, gala_77, gala_77_answer, label, open_page, peek_after, peek_times, pull, text, tie,
+  wait_for_ending,
+}
 import ./saves { first_save, store_save }
 
 with test_tabs
@@ -115,7 +118,7 @@ test "the first version's save has no records, and its unfinished night takes a 
   tab = open_page("/")
   store_save(tab, first_save)
   tab.visit("/?act=rehearsal&night=1&beat=2")
-  wait(2s)
+  wait_for_ending()
   expect challenge(tab) == "act=rehearsal&night=1"
   expect text(tab, "#rivalry") == "Your friend set the row in 2 peeks."
   tab.visit("/?act=matinee&night=77&beat=5")

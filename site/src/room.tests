@@ -1,6 +1,6 @@
 // What's needed for a thread is all in view at once.
 import test_tabs { BrowserTab, css, wait }
-import ./playing { gala_77, label, open_page, peek_after, peek_times, pull, text, tie }
+import ./playing { finish_with, gala_77, label, open_page, peek_after, peek_times, pull, text, tie }
 import ./saves { fetch_save, store_save }
 import ./touching { count_in_view }
 
@@ -105,6 +105,6 @@ test "the latest peek isn't shown twice in a wide window, or once the curtain is
   expect not tab.is_visible(css("#latest"))
   tab.resize(390, 800)
   expect text(tab, "#latest .journey, #latest .verdict") == "1 → 3 | clue"
-  playing.finish_with(tab, "Sun")
+  finish_with(tab, "Sun")
   expect not tab.is_visible(css("#latest"))
 }

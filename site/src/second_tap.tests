@@ -1,6 +1,6 @@
 // A question can open under the finger that asked for it.
 import test_tabs { BoundingBox, BrowserTab, role, wait }
-import ./playing { gala_77, peek_after, pull, text }
+import ./playing { gala_77, peek_after, pull, text, wait_out_last_tap }
 import ./saves { fetch_save }
 import ./touching { Spot, click_at, middle, open_phone, tap_at }
 
@@ -11,7 +11,7 @@ test "a second tap on a night in the playbill doesn't spend the night on stage" 
   tab = open_phone(gala_77, 390, 800)
   peek_after(tab, "Sun")
   tab.click(role(:button, "Playbill"))
-  wait(2s)
+  wait_out_last_tap()
   line = tab.bounding_box("Night 79, not played")
   spot = Spot { x: line.x + line.width - 30.0, y: line.y + line.height / 2.0 }
   tap_at(tab, spot)
@@ -21,7 +21,7 @@ test "a second tap on a night in the playbill doesn't spend the night on stage" 
   tap_at(tab, spot)
   expect text(tab, "#night, #purse, dialog h2")
     == "Night 77 | 19 coins | Play night 79 of the Gala?"
-  wait(2s)
+  wait_out_last_tap()
   tap_at(tab, spot)
   expect text(tab, "#night, #purse, dialog h2") == "Night 79 | 20 coins"
 }
@@ -41,19 +41,19 @@ fn open_peeked() -> BrowserTab {
 
 fn show_control(tab: BrowserTab, asking: Asking) {
   if asking == :playbill { tab.click(role(:button, "Playbill")) }
-  wait(2s)
+  wait_out_last_tap()
 }
 
 // Scrolls the control to where its question's yes will open, and returns a spot that's on both.
 fn line_up(tab: BrowserTab, asking: Asking) -> Spot {
   show_control(tab, asking)
   tab.click(asking.control)
-  wait(2s)
+  wait_out_last_tap()
   spot = middle(tab.bounding_box(asking.yes))
   tab.press("escape")
   show_control(tab, asking)
   tab.scroll_by(asking.control, 0, middle(tab.bounding_box(asking.control)).y - spot.y)
-  wait(2s)
+  wait_out_last_tap()
   spot
 }
 
@@ -84,7 +84,7 @@ test "a second tap on a link doesn't answer its question" {
   wait(each(0ms, 900ms))
   tab.tap("Play it")
   expect text(tab, "#night, dialog h2") == "Night 77 | Play night 79 of the Gala?"
-  wait(2s)
+  wait_out_last_tap()
   tab.tap("Play it")
   expect text(tab, "#night, dialog h2") == "Night 79"
 }

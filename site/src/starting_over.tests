@@ -1,6 +1,8 @@
 // “Start over” puts the night back as it was dealt, and gives no second first playing.
 import test_tabs { BrowserTab, css, role, wait }
-import ./playing { finish_with, gala_77, gala_77_answer, label, open_page, peek_after, pull, text, tie }
+import ./playing {
+  finish_with, gala_77, gala_77_answer, label, open_page, peek_after, pull, text, tie,
+}
 import ./saves { fetch_save, open_first_save, save_unheard }
 
 with test_tabs

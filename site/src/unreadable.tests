@@ -1,6 +1,6 @@
 // No rose is lost unless the page says that the save couldn't be read.
 import test_tabs { BrowserTab, css, role, wait }
-import ./playing { label, open_page, pull, raise_anyway, text }
+import ./playing { finish_with, label, open_page, pull, text }
 import ./saves { fetch_save, first_save, load_save, store_save }
 
 with test_tabs
@@ -9,8 +9,7 @@ const message = "Your saved season couldn't be read, so a new one has begun."
 
 // Returns the save that holds them.
 fn win_three_roses(tab: BrowserTab) -> Text {
-  pull(tab, "Moon, Sun, Star")
-  raise_anyway(tab)
+  finish_with(tab, "Moon, Sun, Star")
   fetch_save(tab)
 }
 

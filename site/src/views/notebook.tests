@@ -1,5 +1,5 @@
 import test_tabs { BrowserTab, css, open_blank_tab }
-import ../playing { gala_77, label, open_page, text, tie }
+import ../playing { gala_77, label, open_page, pull, raise_anyway, text, tie }
 import ../touching { middle, open_phone, scrolled }
 
 with test_tabs
@@ -96,9 +96,9 @@ test "wherever a drag ends, nothing is left held, and the next press of any kind
 test "a drag draws a loose thread only until the curtain is up" {
   set_time_limit(120s)
   tab = open_laid_out()
-  playing.pull(tab, "Sun")
+  pull(tab, "Sun")
   is_over = each(false, true)
-  if is_over { playing.raise_anyway(tab) }
+  if is_over { raise_anyway(tab) }
   tab.point_at(css(".rope-sun .loom"), 15, 15)
   tab.pointer_down()
   tab.point_at(css(".rope-sun .loom"), 100, 125)

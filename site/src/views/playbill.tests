@@ -1,5 +1,7 @@
 import test_tabs { BrowserTab, css, role, wait }
-import ../playing { finish_with, gala_77, gala_77_answer, label, open_page, peek_after, peek_times, pull, text }
+import ../playing {
+  finish_with, gala_77, gala_77_answer, label, open_page, peek_after, peek_times, pull, text,
+}
 import ../saves { fetch_save, first_save, store_save }
 
 with test_tabs

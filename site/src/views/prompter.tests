@@ -1,5 +1,7 @@
 import test_tabs { BrowserTab, css, role }
-import ../playing { gala_77, gala_77_answer, label, open_page, peek_after, pull, text, tie, tie_gala_77 }
+import ../playing {
+  gala_77, gala_77_answer, label, open_page, peek_after, pull, text, tie, tie_gala_77,
+}
 
 with test_tabs
 

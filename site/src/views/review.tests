@@ -1,5 +1,8 @@
 import test_tabs { css, wait }
-import ../playing { gala_77, gala_77_answer, label, open_page, pull, raise_anyway, text, tie, tie_gala_77, tie_true_threads }
+import ../playing {
+  finish_with, gala_77, gala_77_answer, label, open_page, pull, text, tie, tie_gala_77,
+  tie_true_threads, wait_for_ending, wait_out_last_tap,
+}
 import ../saves { fetch_save, load_save }
 import ../touching { count_in_view, middle, open_phone, scrolled, tap_at }
 
@@ -23,8 +26,7 @@ test "the right row is a triumph, and sure notes need no second thought" {
 test "a wrong row ends the night, and the ropes are revealed" {
   tab = open_page("/")
   tie(tab, "Sun", "1 to 3, 2 to 2")
-  pull(tab, "Moon, Sun")
-  raise_anyway(tab)
+  finish_with(tab, "Moon, Sun")
   expect text(tab, "#verdict") == "A polite cough." and tab.count(css("#ovation")) == 0
   expect text(tab, "#review") == "You had 3 of 7 masks in place. The row needed Moon, Sun, Star."
   expect label(tab, "#on-stage") == "On stage: Love, Joy, Rage, Fright, Mischief, Slumber, Grief"
@@ -45,8 +47,7 @@ test "someone who isn't sure can leave the curtain down" {
 
 test "afterward the ropes work in plain sight, but can't change the verdict" {
   tab = open_page("/")
-  pull(tab, "Moon, Sun")
-  raise_anyway(tab)
+  finish_with(tab, "Moon, Sun")
   pull(tab, "Star")
   expect label(tab, "#on-stage") == requested
   expect text(tab, "#verdict") == "A polite cough."
@@ -55,8 +56,7 @@ test "afterward the ropes work in plain sight, but can't change the verdict" {
 test "the answer plays from the opening row, and stops if the next night begins" {
   tab = open_page("/")
   opening = label(tab, "#on-stage")
-  pull(tab, "Sun")
-  raise_anyway(tab)
+  finish_with(tab, "Sun")
   tab.click("Watch the answer")
   expect label(tab, "#on-stage") == opening
   wait(5s)
@@ -83,7 +83,7 @@ test "on a small phone, the curtain rises in view, and a second tap doesn't lose
     wait(gap)
     tap_at(tab, spot)
     expect text(tab, "#night") == "Night 77" and count_in_view(tab, css(".hanger"), height) == 7
-    wait(2s)
+    wait_for_ending()
     expect text(tab, "#verdict, #rivalry") == "Bravo! | You beat your friend by 16 peeks."
     expect count_in_view(tab, css("#verdict"), height) == 1
     expect label(tab, "#laurel svg") == "Laurel won:"
@@ -106,7 +106,7 @@ test "in any window, the stage stays in view as the curtain rises, and then the 
     tab.scroll_by(css("html"), 0, button.y + button.height + covered - F64(height))
     before = tab.bounding_box(css(".stage")).y
     tap_at(tab, middle(tab.bounding_box("Raise the curtain")))
-    wait(2s)
+    wait_out_last_tap()
     tap_at(tab, middle(tab.bounding_box("Raise it anyway")))
     for _ in 0..7 {
       wait(200ms)

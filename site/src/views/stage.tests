@@ -3,6 +3,7 @@
 import test_tabs { BrowserTab, css, wait }
 import ../playing { open_page, peek_after, pull, raise_anyway, tie }
 import ../rules/ropes { Rope }
+import ../touching { middle }
 
 with test_tabs
 
@@ -26,18 +27,14 @@ fn ropes_in(tab: BrowserTab, selector: Str) -> Text {
   left_to_right(tab, "{selector} .rope-", Rope.all.map(rope => "{rope.name}"))
 }
 
-fn middle(tab: BrowserTab, target: Str) -> F64 {
-  box = tab.bounding_box(target)
-  box.x + box.width / 2.0
-}
-
 test "the request, the tear, the peeks and the final row are drawn as they are" {
   set_time_limit(120s)
   tab = open_page("/")
   expect masks_in(tab, "#request") == "love fright rage joy mischief grief slumber"
   peek_after(tab, "Star, Sun, Moon")
   wait(1s)
-  expect (middle(tab, css("#tear .hole")) - middle(tab, css(".medal", text: "3"))).abs() < 2.0
+  (hole, medal) = (tab.bounding_box(css("#tear .hole")), tab.bounding_box(css(".medal", text: "3")))
+  expect (middle(hole).x - middle(medal).x).abs() < 2.0
   expect ropes_in(tab, ".peeks") == "star sun moon" and masks_in(tab, ".peeks") == "fright"
   pull(tab, "Moon, Sun")
   expect ropes_in(tab, "#pulls") == "moon sun"
