@@ -1,6 +1,9 @@
 import test_tabs { BrowserTab, css, role, wait }
-import ./playing { finish_with, label, open_page, peek_after, raise_anyway, text, wait_for_ending }
-import ./saves { fetch_save, load_save, open_first_save, save_unheard }
+import ./playing {
+  finish_with, gala_77, gala_77_answer, label, open_page, peek_after, raise_anyway, text,
+  wait_for_ending,
+}
+import ./saves { fetch_save, full_save, load_save, open_first_save, save_unheard }
 
 with test_tabs
 
@@ -90,6 +93,29 @@ test "a season that the first version saved carries on" {
   expect label(tab, "#pulls") == "Pulled: Star"
   tab.click(role(:tab, "I Rehearsal"))
   expect text(tab, "#verdict") == "Bravo!"
+}
+
+test "a season is saved in the same text as before" {
+  set_time_limit(120s)
+  tab = open_page("{gala_77}&beat=16")
+  peek_after(tab, "Sun")
+  finish_with(tab, gala_77_answer)
+  tab.visit("/?act=matinee&night=77")
+  peek_after(tab, "Sun")
+  for control in ["Start over", "Yes, start over"] { tab.click(control) }
+  playing.tie(tab, "Sun", "1 to 1")
+  expect fetch_save(tab) == full_save
+}
+
+test "a saved season carries on with its practice, its laurel and its score to beat" {
+  tab = open_page("/")
+  load_save(tab, full_save)
+  expect text(tab, "[aria-selected=true], #night, #roses, #laurels, #purse")
+    == "II Matinee | Night 77 · practice | 3 roses | 1 laurel | 16 coins"
+  expect label(tab, ".rope-sun .loom svg") == "Sun: 1 to 1"
+  tab.click(role(:tab, "IV Gala"))
+  expect text(tab, "#verdict, #rivalry") == "Bravo! | You beat your friend by 15 peeks."
+  expect label(tab, "#laurel svg") == "Laurel won:"
 }
 
 test "a save that breaks a rule is set aside" {

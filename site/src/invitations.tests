@@ -1,6 +1,7 @@
-import test_tabs { wait }
+import test_tabs { BrowserTab, wait }
 import ./playing {
-  finish_with, label, open_page, peek_after, pull, raise_anyway, text, tie, wait_out_last_tap,
+  finish_with, gala_77, gala_77_answer, label, open_page, peek_after, pull, raise_anyway, text, tie,
+  wait_out_last_tap,
 }
 
 with test_tabs
@@ -17,6 +18,20 @@ test "a friend who opens the link gets the same night" {
   tab.click("Next night")
   tab.reload()
   expect text(tab, "[aria-selected=true], #night") == "III Premiere | Night 1"
+}
+
+fn challenge_from_gala_77() -> BrowserTab {
+  tab = open_page(gala_77)
+  peek_after(tab, "Sun")
+  finish_with(tab, gala_77_answer)
+  tab.click("Challenge a friend")
+  tab
+}
+
+test "the page says that the link has been copied" {
+  tab = challenge_from_gala_77()
+  expect tab.is_visible("Link copied. Your friend will get the same ropes.")
+  expect (tab.copied() else "").ends_with("/?act=gala&night=77&beat=1")
 }
 
 // rules/deal.tests pins every night, but not in the JavaScript that a browser runs.

@@ -9,6 +9,15 @@ test "the keys pull, take back and peek" {
   expect text(tab, ".journey") == "4 → 3" and text(tab, "#purse") == "15 coins"
 }
 
+test "the desk says when no more pulls can be made, and a key then adds none" {
+  tab = open_page("/")
+  eight = List.filled(8, "Sun").join(", ")
+  pull(tab, eight)
+  expect text(tab, "#news") == "8 pulls is the most that you can make. Peek, or take some back."
+  tab.press("2")
+  expect label(tab, "#pulls") == "Pulled: {eight}"
+}
+
 test "the help lists the act's roses, and the keys rest while it's open" {
   tab = open_page("/?act=matinee&night=1")
   tab.click("How to play")

@@ -6,6 +6,9 @@ import ./playing { open_page }
 // Matinee 77.
 pub const first_save: Str = embed "golden/first_save.json"
 
+// This has a record, a laurel, a score to beat and a night of practice. game.tests has its steps.
+pub const full_save: Str = embed "golden/full_save.json"
+
 pub fn fetch_save(tab: BrowserTab) -> Text {
   tab.stored(:local, "season") else panic("nothing was saved")
 }

@@ -88,6 +88,18 @@ test "a thread begins a night, and the prompter doesn't" {
   expect_as_dealt(tab)
 }
 
+test "before any peek, it gives back the rose that waking the prompter would have cost" {
+  set_time_limit(120s)
+  tab = open_page(gala_77)
+  tab.click("Wake the prompter")
+  pull(tab, "Sun")
+  start_over(tab)
+  expect text(tab, "#prompt")
+    == "Stuck? The prompter can talk you through it, but it will cost you a rose."
+  finish_with(tab, gala_77_answer)
+  expect text(tab, "#roses, #laurels") == "3 roses | 1 laurel"
+}
+
 test "practice gets its coins back and the prompter sleeps, and a peek is sold again" {
   set_time_limit(120s)
   tab = open_practice()

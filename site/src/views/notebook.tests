@@ -1,5 +1,7 @@
-import test_tabs { BrowserTab, css, open_blank_tab }
-import ../playing { gala_77, label, open_page, pull, raise_anyway, text, tie }
+import test_tabs { BrowserTab, css, open_blank_tab, role }
+import ../playing {
+  finish_with, gala_77, label, open_page, peek_after, pull, raise_anyway, text, tie,
+}
 import ../touching { middle, open_phone, scrolled }
 
 with test_tabs
@@ -22,6 +24,18 @@ test "a half-tied thread is dropped by a second press or by Escape" {
   if each(true, false) { tab.click("Sun from peg 1") } else { tab.press("escape") }
   tab.click("Sun to peg 2")
   expect sun_threads(tab) == "Sun: no threads"
+}
+
+test "a half-tied thread outlasts a move, but not a change of show" {
+  set_time_limit(120s)
+  tab = open_page(gala_77)
+  pull(tab, "Sun")
+  tab.click(role(:tab, "I Rehearsal"))
+  tab.click("Sun from peg 1")
+  if each(true, false) { peek_after(tab, "Moon") }
+  expect tab.count(css(".loose")) == 1
+  if each(true, false) { tab.click(role(:tab, "IV Gala")) } else { finish_with(tab, "Sun") }
+  expect tab.count(css(".loose")) == 0
 }
 
 test "a thread can be replaced, or cut from either end" {

@@ -91,13 +91,7 @@ test "a guess that's right is left alone, beside one that's wrong" {
   expect_bravo(tab, gala_77_answer, "2 roses")
 }
 
-test "a row that rests on a guess gets a peek, or a warning once the purse is empty" {
-  set_time_limit(120s)
-  tab = open_page(gala_77)
-  tie_gala_77(tab)
-  tab.click("Wake the prompter")
-  expect text(tab, "#prompt").starts_with("Pull Sun and then peek.")
-
+fn empty_purse_without_star(tab: BrowserTab) {
   // These count in binary, so each is new, and none uses Star.
   for code in 2..22 {
     var ropes = List<Text>(), rest = code
@@ -108,11 +102,33 @@ test "a row that rests on a guess gets a peek, or a warning once the purse is em
 
     peek_after(tab, ropes.join(", "))
   }
+}
 
+test "a row that rests on a guess gets a peek, or a warning once the purse is empty" {
+  set_time_limit(120s)
+  tab = open_page(gala_77)
+  tie_gala_77(tab)
+  tab.click("Wake the prompter")
+  expect text(tab, "#prompt").starts_with("Pull Sun and then peek.")
+  empty_purse_without_star(tab)
   expect text(tab, "#purse") == "0 coins"
   expect text(tab, "#prompt").starts_with("There's no more peeking, and the row rests on a guess.")
   expect not follow_prompt(tab)
   expect_bravo(tab, gala_77_answer, "1 rose")
+}
+
+test "with an empty purse, the prompter gives what the peeks show, and then says to guess" {
+  set_time_limit(120s)
+  tab = open_page(gala_77)
+  empty_purse_without_star(tab)
+  pull(tab, "Star")
+  expect text(tab, "#news")
+    == "Your purse is empty. Set the row as best you can, and raise the curtain."
+  tab.click("Wake the prompter")
+  _ = follow_prompts(tab)
+  expect text(tab, "#prompt")
+    == "There's no more peeking. Guess the missing threads, and see which guesses suit your peeks."
+  expect label(tab, ".rope-star .loom svg") == "Star: no threads"
 }
 
 test "the prompter points at each control in turn, until it's hushed" {

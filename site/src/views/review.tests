@@ -45,6 +45,21 @@ test "someone who isn't sure can leave the curtain down" {
   expect label(tab, "#pulls") == "Pulled: Moon, Sun, Star"
 }
 
+test "the question counts the masks that the notes have in place, and a yes can still win" {
+  set_time_limit(120s)
+  tab = open_page("/")
+  tie(tab, "Moon", "1 to 1, 2 to 5")
+  tie(tab, "Sun", "1 to 3, 5 to 5")
+  tie(tab, "Star", "3 to 3, 5 to 5")
+  pull(tab, "Moon, Sun, Star")
+  tab.click("Raise the curtain")
+  expect tab.is_visible(
+    "By your notes, 2 of 7 masks are in place. Right or wrong, this ends the night."
+  )
+  tab.click("Raise it anyway")
+  expect text(tab, "#roses, #verdict") == "3 roses | Bravo!"
+}
+
 test "afterward the ropes work in plain sight, but can't change the verdict" {
   tab = open_page("/")
   finish_with(tab, "Moon, Sun")
@@ -141,6 +156,25 @@ test "no button of the ending takes a tap before it shows, and each does then" {
   wait(1.5s)
   tap_at(tab, spot)
   expect tab.screen() != ending
+}
+
+test "the ending's buttons wait as long with reduced motion, and after a reload" {
+  set_time_limit(120s)
+  tab = open_phone("/", 390, 1000)
+  tab.set_reduced_motion(true)
+  pull(tab, "Moon, Sun, Star")
+  tab.click("Raise the curtain")
+  tab.press_in("Raise it anyway", "enter")
+  if each(false, true) {
+    wait_for_ending()
+    tab.reload()
+  }
+
+  for (gap, night) in [(800ms, "Night 1"), (1.5s, "Night 2")] {
+    wait(gap)
+    tap_at(tab, middle(tab.bounding_box("Next night")))
+    expect text(tab, "#night") == night
+  }
 }
 
 test "a player who scrolls on while the curtain rises isn't pulled back to the verdict" {
