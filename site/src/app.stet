@@ -4,6 +4,7 @@ import widgets/tabs
 import widgets/toasts
 import widgets/tooltips
 import ./game
+import ./invitations { BrowserCopier, Copier }
 import ./keyboard
 import ./orchestra
 import ./rules/season { Season }
@@ -29,6 +30,8 @@ claim before game.open(_, _, giving_up, _, _) { giving_up is none or dialog.conf
 claim before game.start_over(seen) {
   not seen.show.is_unfinished() or dialog.confirm returned true
 }
+
+with Copier = BrowserCopier {}
 
 view Page() {
   <main class="dark" on.keydown={keyboard.press(event)} on.mount={watch_taps(element)}>

@@ -7,12 +7,25 @@ import ./game
 import ./rules/acts { Act }
 import ./rules/deal { Night }
 
+// A test can't make the browser refuse its clipboard, so it fakes this instead.
+pub port Copier {
+  write(text: Str) within forever -> copied | refused
+}
+
+pub data BrowserCopier {}
+
+pub BrowserCopier is Copier {
+  fn write(self, text: Str) -> Copier.write {
+    if await Clipboard.write(text) { :copied } else { :refused }
+  }
+}
+
 pub action copy_link() {
   skip if running
 
   var link = "{window.origin}/?act={game.show.act.name}&night={game.show.night}"
   if game.tonights_honors?.record is some(record) { link += "&beat={record}" }
-  if await Clipboard.write(link) {
+  if await Copier.write(link) is :copied {
     toasts.show("Link copied. Your friend will get the same ropes.", kind: :success)
   } else {
     toasts.show("Send your friend this link: {link}", duration: 0s)

@@ -34,6 +34,18 @@ test "the page says that the link has been copied" {
   expect (tab.copied() else "").ends_with("/?act=gala&night=77&beat=1")
 }
 
+type RefusingCopier {}
+
+RefusingCopier is Copier {
+  fn write(self, _text: Str) -> Copier.write { :refused }
+}
+
+test "a link that can't be copied is shown, and stays" with Copier = RefusingCopier {} {
+  tab = challenge_from_gala_77()
+  wait(10s)
+  expect tab.is_visible("Send your friend this link: https://page.test/?act=gala&night=77&beat=1")
+}
+
 // rules/deal.tests pins every night, but not in the JavaScript that a browser runs.
 test "an old link leads to the puzzle that it always did" {
   (link, request, answer) = each(
