@@ -9,13 +9,13 @@ import ./keyboard
 import ./orchestra
 import ./rules/season { Season }
 import ./views/desk { Desk }
+import ./views/ending { Ending }
 import ./views/forecast { Forecast }
 import ./views/marquee { Marquee }
 import ./views/notebook { Notebook }
 import ./views/peeks { Peeks }
 import ./views/prompter { PrompterBox }
 import ./views/question { Question, watch_taps }
-import ./views/review { Review }
 import ./views/stage { Stage }
 import ./views/wings { Wings }
 
@@ -41,7 +41,7 @@ view Page() {
         <div class="theater">
           <Stage/>
           <Wings/>
-          if game.show.revealed() is some(puzzle) { <Review puzzle={puzzle}/> } else { <Desk/> }
+          if game.show.revealed() is some(puzzle) { <Ending puzzle={puzzle}/> } else { <Desk/> }
         </div>
         if game.show.phase != :over { <PrompterBox/> }
         <Notebook/>

@@ -33,7 +33,7 @@ test "the Gala's laurel takes three roses and at most 15 peeks" {
   if is_prompted { tab.click("Wake the prompter") }
   finish_with(tab, gala_77_answer)
   for _ in 0..2 {
-    expect text(tab, "#roses, #laurels") == top and tab.count(css(".review li")) == 4
+    expect text(tab, "#roses, #laurels") == top and tab.count(css(".ending li")) == 4
     expect laurel(tab) == "Laurel {outcome}: Win three roses in 15 peeks or fewer"
     tab.reload()
   }
@@ -89,7 +89,7 @@ test "a night that an old save has spent shows no laurel, even on stage" {
   saved = fetch_save(tab)
   load_save(tab, saved.cut_text(`,"records":`).0 + "}")
   expect text(tab, "#night, #roses, #laurels") == "Night 77 | {top}"
-  expect tab.count(css(".review li")) == 3 and laurel(tab) == "" and target(tab) == ""
+  expect tab.count(css(".ending li")) == 3 and laurel(tab) == "" and target(tab) == ""
   wait_for_ending()
   tab.click("Next night")
   expect target(tab) == "Win three roses in 15 peeks or fewer."

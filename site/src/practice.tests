@@ -54,8 +54,8 @@ test "a first playing never turns into practice, and practice can't better it" {
   for _ in 0..2 {
     expect text(tab, "#night, #roses, #verdict") == "Night 1 · practice | 2 roses | Bravo!"
     expect text(tab, "#practice") == "Practice wins no roses. This night earned you 2 roses."
-    expect tab.count(css("#ovation, .review li")) == 0
-    expect text(tab, ".review button")
+    expect tab.count(css("#ovation, .ending li")) == 0
+    expect text(tab, ".ending button")
       == "Watch the answer | Challenge a friend | Next night | On to the Matinee | Start over"
     tab.reload()
   }
@@ -79,7 +79,7 @@ test "“Next night” skips a spent night, whose practice keeps its own roses w
   expect text(tab, "#night") == "Night 2 · practice"
   finish_with(tab, "Sun")
   expect text(tab, "#roses, #verdict") == "5 roses | A polite cough."
-  expect text(tab, "#review").ends_with("The row needed Sun, Star, Moon.")
+  expect text(tab, "#recap").ends_with("The row needed Sun, Star, Moon.")
   expect text(tab, "#practice") == "Practice wins no roses. This night earned you 2 roses."
 }
 

@@ -1,6 +1,6 @@
 // What the prompter says for each piece of advice.
 import ./rules/acts { tag_on }
-import ./rules/advice { Advice, Question }
+import ./rules/advice { Advice, Suggestion }
 import ./rules/notes { Thread }
 import ./rules/ropes { Cue }
 import ./rules/show { Show }
@@ -17,8 +17,8 @@ pub fn whisper(advice: Advice, show: Show) -> Text {
     :tie_from_peek(index, thread) => "{lesson(show, index)} So tie {name(thread)}."
     :tie_from_tag(thread) => "{thread.rope.label} {tag_on(show.act, thread.rope).label}, so your other threads give you one for free. Tie {name(thread)}."
     :tie_the_rest(rope) => "There's only one way left to finish {rope.label}. Press “Tie the rest”."
-    :ask(question) => suggestion(question)
-    :guess =>
+    :suggest_peek(suggestion) => describe(suggestion)
+    :start_guessing =>
       "There's no more peeking. Guess the missing threads, and see which guesses suit your peeks."
     :set_row(cue) => "{promise(cue)} {hint(cue)} Then raise the curtain."
     :dictate_row(cue) => "{promise(cue)} Begin with {words.pulls(cue)}, and stop there, since another way may rest on a guess. Then raise the curtain."
@@ -51,13 +51,13 @@ fn lesson(show: Show, index: Int) -> Text {
   }
 }
 
-fn suggestion(question: Question) -> Text {
-  (rope, peg) = (question.rope.label, question.peg + 1)
-  reason = if question.route.is_empty() {
+fn describe(suggestion: Suggestion) -> Text {
+  (rope, peg) = (suggestion.rope.label, suggestion.peg + 1)
+  reason = if suggestion.route.is_empty() {
     "You'll see which mask it brings to the tear."
   } else {
     "{rope} brings some mask to peg {peg}, and the rest of the chain carries it on to the tear."
   }
 
-  "Pull {words.pulls(question.pulls())} and then peek. {reason}"
+  "Pull {words.pulls(suggestion.pulls())} and then peek. {reason}"
 }

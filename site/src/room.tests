@@ -104,7 +104,7 @@ test "the latest peek isn't shown twice in a wide window, or once the curtain is
   peek_after(tab, "Sun")
   expect not tab.is_visible(css("#latest"))
   tab.resize(390, 800)
-  expect text(tab, "#latest .journey, #latest .verdict") == "1 → 3 | clue"
+  expect text(tab, "#latest .journey, #latest .standing") == "1 → 3 | clue"
   finish_with(tab, "Sun")
   expect not tab.is_visible(css("#latest"))
 }

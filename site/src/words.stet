@@ -39,7 +39,7 @@ pub fn news(show: Show) -> Text {
   }
 }
 
-pub fn review(show: Show, puzzle: Puzzle) -> Text {
+pub fn recap(show: Show, puzzle: Puzzle) -> Text {
   if show.is_triumph() {
     return "You set the row with {pulls(show.cue)}, after {peeks(show.peeks.size)}."
   }

@@ -15,8 +15,9 @@ pub type Advice =
   | tie_from_peek(index: Int, thread: Thread)
   | tie_from_tag(Thread)
   | tie_the_rest(Rope)
-  | ask(Question)
-  | guess
+  | suggest_peek(Suggestion)
+  // The purse is empty, and the notes have no guess yet, though the row needs one.
+  | start_guessing
   | set_row(Cue)
   // The row is certain, but a player who searched for it might find a false one among the guesses.
   | dictate_row(Cue)
@@ -26,9 +27,9 @@ pub type Advice =
   | baffled
 
 // To see what `rope` brings to `peg`, pull it and then `route`, which leads on to the tear.
-pub data Question { rope: Rope, peg: Peg, route: List<Rope> }
+pub data Suggestion { rope: Rope, peg: Peg, route: List<Rope> }
 
-pub fn Question.pulls(self) -> List<Rope> { [@rope] + @route }
+pub fn Suggestion.pulls(self) -> List<Rope> { [@rope] + @route }
 
 // The one control that the prompter points at.
 pub type Step = pull(Rope) | take_back | peek | tie(Thread) | cut(Thread) | tie_the_rest(Rope)
@@ -38,8 +39,8 @@ pub fn Advice.next_step(self, cue: Cue) -> Step? {
     :cut(thread) => :cut(thread)
     :tie_from_peek(_, thread) | :tie_from_tag(thread) => :tie(thread)
     :tie_the_rest(rope) => :tie_the_rest(rope)
-    :ask(question) => {
-      wanted = question.pulls()
+    :suggest_peek(suggestion) => {
+      wanted = suggestion.pulls()
       if cue.size > wanted.size or wanted[..cue.size] != cue { return :take_back }
       if wanted.get(cue.size) is some(rope) { :pull(rope) } else { :peek }
     }
@@ -56,8 +57,8 @@ spec fn Advice.is_sound(self, show: Show, rigging: Rigging) -> Bool {
     // The player searches the notes for this row, so all of them have to be true.
     :set_row(cue) => rigging.row_after(cue) == show.request() and are_true(show.notes, rigging)
     :dictate_row(cue) => rigging.row_after(cue) == show.request()
-    :ask(_) => show.coins > 0
-    :guess | :risk_row(_) => show.coins == 0
+    :suggest_peek(_) => show.coins > 0
+    :start_guessing | :risk_row(_) => show.coins == 0
     :baffled => true
   }
 }
@@ -87,9 +88,9 @@ pub fn advise(show: Show) -> Advice {
     return if has_guess { :dictate_row(cue) } else { :set_row(cue) }
   }
 
-  question = best_question(show.tear(), found) else return :baffled
-  if show.coins > 0 { return :ask(question) }
-  if not has_guess { return :guess }
+  suggestion = best_suggestion(show.tear(), found) else return :baffled
+  if show.coins > 0 { return :suggest_peek(suggestion) }
+  if not has_guess { return :start_guessing }
   :risk_row(if clues.allow(show.notes) { plan(show, show.notes) } else { none })
 }
 
@@ -121,9 +122,9 @@ fn advise_from_tags(show: Show, sure: Notes) -> Advice? {
   none
 }
 
-// The best question has the most possible answers, and then the fewest pulls.
-fn best_question(tear: Peg, found: Findings) -> Question? {
-  var best: Question? = none, most_answers = 1
+// The best suggestion has the most possible answers, and then the fewest pulls.
+fn best_suggestion(tear: Peg, found: Findings) -> Suggestion? {
+  var best: Suggestion? = none, most_answers = 1
   ways_back =
     shortest_cues<Peg>(tear, max_pulls - 1, (peg, rope) => found.known.sketch(rope).source(peg))
   for peg, way_back in ways_back {
@@ -131,7 +132,7 @@ fn best_question(tear: Peg, found: Findings) -> Question? {
       answers = sources(found.possible[Int(rope)], peg).size
       if answers > most_answers {
         most_answers = answers
-        best = Question { rope, peg, route: way_back.reversed() }
+        best = Suggestion { rope, peg, route: way_back.reversed() }
       }
     }
   }

@@ -14,7 +14,7 @@ fn obey(take show: Show) -> Show {
       :cut(thread) => make(edit show, :cut(thread.rope, thread.from))
       :tie_from_peek(_, thread) | :tie_from_tag(thread) => make(edit show, :tie(thread))
       :tie_the_rest(rope) => make(edit show, :tie_the_rest(rope))
-      :ask(question) => peek_after(edit show, question.pulls())
+      :suggest_peek(suggestion) => peek_after(edit show, suggestion.pulls())
       :set_row(cue) | :dictate_row(cue) => {
         pull_all(edit show, cue)
         show.raise_curtain()
@@ -90,7 +90,7 @@ test "a thread that defies a peek or a tag is cut by name, but not while it may 
   var show = with_threads(:rehearsal, 1, threads)
 
   // The tag doesn't allow both of the last two, but either could be the wrong one.
-  expect advise(show) is :ask(_)
+  expect advise(show) is :suggest_peek(_)
 
   // This shows that Sun carries peg 0 to 2, so it swaps them.
   peek_after(edit show, [:sun])
@@ -117,7 +117,7 @@ test "finished notes that can't make the row get a peek, like any other guesses"
 test "with an empty purse, the prompter doesn't ask for a peek" {
   var show = Show(:gala, 1)
   peek_times(edit show, 20)
-  expect advise(show) == :guess
+  expect advise(show) == :start_guessing
 }
 
 // Peeks at all that Sun and Moon do and at nothing of Star's, and ties their true threads.
@@ -156,7 +156,7 @@ test "the last coin goes on a guess, and only then is the row risked" {
   var show = knowing_all_but_star(77)
   guess_star(edit show, like: :star)
   for coin in 0..6 {
-    expect advise(show) is :ask(_)
+    expect advise(show) is :suggest_peek(_)
     peek_after(edit show, List.filled_by(8, at => if at == coin { Rope.moon } else { :sun }))
   }
 

@@ -14,7 +14,7 @@ pub data Peek { pulls: Cue, mask: Mask }
 
 // How a peek stands with the notes. It reveals a thread if just that one is missing from the path
 // that the mask took.
-pub type Verdict = agrees | conflicts | reveals(Thread) | unexplained
+pub type Standing = agrees | conflicts | reveals(Thread) | unexplained
 
 pub fn Notes.sketch(self, rope: Rope) -> Sketch { @sketches[Int(rope)] }
 
@@ -74,7 +74,7 @@ pub fn Notes.forecast(self, peg: Peg, pulls: [Rope]) -> Mask? {
 }
 
 // Follows the mask forward from its own peg and backward from the tear, to see if the two meet.
-pub fn Notes.judge(self, peek: Peek, tear: Peg) -> Verdict {
+pub fn Notes.judge(self, peek: Peek, tear: Peg) -> Standing {
   if @carry(peek.mask.home, peek.pulls) == tear { return :agrees }
   for at in 0..=peek.pulls.size {
     to = @origin(tear, peek.pulls[at..]) else continue

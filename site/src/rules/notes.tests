@@ -5,25 +5,25 @@ fn notes_of(threads: [(Rope, Peg, Peg)]) -> Notes {
 }
 
 // Joy starts on peg 2, and is seen at a tear on peg 5.
-fn verdict(threads: [(Rope, Peg, Peg)]) -> Verdict {
+fn standing(threads: [(Rope, Peg, Peg)]) -> Standing {
   notes_of(threads).judge(Peek { pulls: [:sun, :moon, :star], mask: :joy }, 5)
 }
 
 test "a peek agrees with an unbroken path to the tear" {
-  expect verdict([(:sun, 2, 0), (:moon, 0, 6), (:star, 6, 5)]) == :agrees
+  expect standing([(:sun, 2, 0), (:moon, 0, 6), (:star, 6, 5)]) == :agrees
 }
 
 test "a peek reveals the one missing thread, wherever it is" {
-  expect verdict([(:moon, 0, 6), (:star, 6, 5)]) == :reveals(Thread { rope: :sun, from: 2, to: 0 })
-  expect verdict([(:sun, 2, 0), (:star, 6, 5)]) == :reveals(Thread { rope: :moon, from: 0, to: 6 })
-  expect verdict([(:sun, 2, 0), (:moon, 0, 6)]) == :reveals(Thread { rope: :star, from: 6, to: 5 })
-  expect verdict([(:sun, 2, 0)]) == :unexplained
+  expect standing([(:moon, 0, 6), (:star, 6, 5)]) == :reveals(Thread { rope: :sun, from: 2, to: 0 })
+  expect standing([(:sun, 2, 0), (:star, 6, 5)]) == :reveals(Thread { rope: :moon, from: 0, to: 6 })
+  expect standing([(:sun, 2, 0), (:moon, 0, 6)]) == :reveals(Thread { rope: :star, from: 6, to: 5 })
+  expect standing([(:sun, 2, 0)]) == :unexplained
 }
 
 test "a peek conflicts if the paths from its two ends miss each other" {
-  expect verdict([(:sun, 2, 0), (:moon, 0, 6), (:star, 6, 4)]) == :conflicts
-  expect verdict([(:sun, 1, 0), (:moon, 0, 6), (:star, 6, 5)]) == :conflicts
-  expect verdict([(:sun, 2, 1), (:moon, 0, 6), (:star, 6, 5)]) == :conflicts
+  expect standing([(:sun, 2, 0), (:moon, 0, 6), (:star, 6, 4)]) == :conflicts
+  expect standing([(:sun, 1, 0), (:moon, 0, 6), (:star, 6, 5)]) == :conflicts
+  expect standing([(:sun, 2, 1), (:moon, 0, 6), (:star, 6, 5)]) == :conflicts
 }
 
 test "a new thread replaces those that share an end with it" {

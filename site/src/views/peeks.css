@@ -22,7 +22,7 @@ small { width: 1.1rem; color: var(--dim) }
 .seen { width: 1.7rem; height: 1.9rem }
 .journey { color: var(--paint); font-weight: 600; white-space: nowrap }
 
-.verdict {
+.standing {
   display: flex;
   align-items: center;
   gap: 0.2rem;

@@ -1,7 +1,7 @@
 // Every peek that has been paid for, and how it stands with the notes.
 import icons { Icon }
 import ../game
-import ../rules/notes { Peek, Verdict }
+import ../rules/notes { Peek, Standing }
 import ../words
 import ./emblems { Emblem }
 import ./faces { Face }
@@ -57,20 +57,20 @@ view Sighting(number: Int, peek: Peek) {
   <svg class="seen" viewBox="-60 -78 120 136" aria-hidden="true"><Face mask={peek.mask}/></svg>
   <span class="journey mask-{peek.mask.name}">"{peek.mask.home + 1} → {game.show.tear() + 1}"</span>
   match judge(peek) {
-    :agrees => <span class="verdict agrees"><Icon name={icons.check}/>"noted"</span>
-    :conflicts => <span class="verdict conflicts"><Icon name={icons.x}/>"clash"</span>
-    :reveals(_) => <span class="verdict reveals"><Icon name={icons.lightbulb}/>"clue"</span>
-    :unexplained => <span class="verdict"><Icon name={icons.hourglass}/>"later"</span>
+    :agrees => <span class="standing agrees"><Icon name={icons.check}/>"noted"</span>
+    :conflicts => <span class="standing conflicts"><Icon name={icons.x}/>"clash"</span>
+    :reveals(_) => <span class="standing reveals"><Icon name={icons.lightbulb}/>"clue"</span>
+    :unexplained => <span class="standing"><Icon name={icons.hourglass}/>"later"</span>
   }
 }
 
-fn judge(peek: Peek) -> Verdict { game.show.notes.judge(peek, game.show.tear()) }
+fn judge(peek: Peek) -> Standing { game.show.notes.judge(peek, game.show.tear()) }
 
 fn describe(number: Int, peek: Peek) -> Text {
   "Peek {number}: {words.pulls(peek.pulls)} showed {peek.mask.label}. {explain(judge(peek))}"
 }
 
-table explain(verdict: Verdict) -> Str {
+table explain(standing: Standing) -> Str {
   :agrees      => "Your threads explain it."
   :conflicts   => "One of your threads must be wrong."
   :reveals(_)  => "It gives away a thread that you haven't tied."

@@ -8,11 +8,11 @@ test "peeks are listed newest first, and checked against the notes" {
   peek_after(tab, "Moon")
   peek_after(tab, "Star, Moon")
   expect text(tab, ".journey") == "6 → 3 | 7 → 3"
-  expect text(tab, ".verdict") == "later | clue"
+  expect text(tab, ".standing") == "later | clue"
   tie(tab, "Moon", "7 to 3")
-  expect text(tab, ".verdict") == "clue | noted"
+  expect text(tab, ".standing") == "clue | noted"
   tie(tab, "Star", "5 to 7")
-  expect text(tab, ".verdict") == "clash | noted"
+  expect text(tab, ".standing") == "clash | noted"
 }
 
 test "pressing a peek chains all of its pulls on, or none if they wouldn't fit" {

@@ -165,7 +165,7 @@ test "in a later act, the prompter names its price and then helps" {
   expect text(tab, "#prompt").ends_with("it will cost you a rose.")
   tab.click("Wake the prompter")
   for _ in 0..4 { expect follow_prompt(tab) }
-  expect text(tab, ".verdict") == "noted | noted"
+  expect text(tab, ".standing") == "noted | noted"
 }
 
 fn hides_the_focus(tab: BrowserTab) -> Bool {

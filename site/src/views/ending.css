@@ -1,4 +1,4 @@
-.review {
+.ending {
   display: flex;
   flex-wrap: wrap;
   align-items: center;
@@ -11,8 +11,8 @@
 }
 
 /* The verdict waits for the curtain. */
-.review > * { animation: arrive 0.6s 0.9s backwards }
-.review > :first-child { flex: 1 1 18rem }
+.ending > * { animation: arrive 0.6s 0.9s backwards }
+.ending > :first-child { flex: 1 1 18rem }
 .row { flex-basis: 100% }
 .arriving { pointer-events: none }
 

@@ -12,7 +12,7 @@ import ./ovation { Laurel, Rose }
 // The styles take this long to raise the curtain and to show this panel.
 const curtain_time = 1.5s
 
-pub view Review(puzzle: Puzzle) {
+pub view Ending(puzzle: Puzzle) {
   var has_arrived = false
   var has_scrolled = false
 
@@ -30,7 +30,7 @@ pub view Review(puzzle: Puzzle) {
 
   // `autofocus` would scroll the stage away.
   <section
-    class="review"
+    class="ending"
     class.triumph={game.show.is_triumph()}
     tabindex="-1"
     on.mount={element.focus(prevent_scroll: true)}
@@ -39,7 +39,7 @@ pub view Review(puzzle: Puzzle) {
       <h2 id="verdict">
         if game.show.is_triumph() { "Bravo!" } else { "A polite cough." }
       </h2>
-      <p id="review">{words.review(game.show, puzzle)}</p>
+      <p id="recap">{words.recap(game.show, puzzle)}</p>
       if game.to_beat is some(to_beat) {
         <p id="rivalry">{words.rivalry(game.tonights_honors?.record, to_beat)}</p>
       }

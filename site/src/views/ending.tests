@@ -19,7 +19,7 @@ test "the right row is a triumph, and sure notes need no second thought" {
   expect text(tab, "#news") == "By your notes, this is the row. Raise the curtain!"
   tab.click("Raise the curtain")
   expect text(tab, "#verdict") == "Bravo!" and tab.count(css("#ovation")) == 1
-  expect text(tab, "#review") == "You set the row with Moon, Sun, Star, after 0 peeks."
+  expect text(tab, "#recap") == "You set the row with Moon, Sun, Star, after 0 peeks."
   expect label(tab, "#on-stage") == requested
 }
 
@@ -28,7 +28,7 @@ test "a wrong row ends the night, and the ropes are revealed" {
   tie(tab, "Sun", "1 to 3, 2 to 2")
   finish_with(tab, "Moon, Sun")
   expect text(tab, "#verdict") == "A polite cough." and tab.count(css("#ovation")) == 0
-  expect text(tab, "#review") == "You had 3 of 7 masks in place. The row needed Moon, Sun, Star."
+  expect text(tab, "#recap") == "You had 3 of 7 masks in place. The row needed Moon, Sun, Star."
   expect label(tab, "#on-stage") == "On stage: Love, Joy, Rage, Fright, Mischief, Slumber, Grief"
   expect text(tab, ".mark") == "✓ | ✗ | ✓ | ✗ | ✓ | ✗ | ✗"
   expect label(tab, ".rope-sun .loom svg")
@@ -183,7 +183,7 @@ test "a player who scrolls on while the curtain rises isn't pulled back to the v
   pull(tab, "Sun")
   tab.click("Raise the curtain")
   tab.press_in("Raise it anyway", "enter")
-  expect tab.is_focused(css(".review"))
+  expect tab.is_focused(css(".ending"))
   tab.scroll_by(css(".stage"), 0, 700)
   wait(3s)
   expect count_in_view(tab, css("#verdict"), 667) == 0
