@@ -13,8 +13,7 @@ pub fn Season.open(
 ) {
   spec current = (old self).show_in(act)
   spec has_score = score is some(peeks) and 0 <= peeks <= act.purse
-  spec would_spend =
-    current.phase != :over and current.peeks.size > 0 and not (old @spent).has((act, current.night))
+  spec would_spend = (old self).would_spend(act)
   claim if current.night == night {
     identical(self, Season { ..old self, act, to_beat: @to_beat })
       and @to_beat_in(act) == if has_score { score } else { (old self).to_beat_in(act) }
@@ -27,7 +26,6 @@ pub fn Season.open(
       and @to_beat_in(act) == if has_score { score } else { none }
   }
 
-  claim @keeps_other_acts(old self)
   claim if would_spend and @show_in(act).night != current.night {
     @spends_only(current, 0, none, old self)
   } else {
@@ -43,11 +41,8 @@ pub fn Season.open(
   leaving = @show_in(act).night
   if leaving != night {
     if @show_in(act).is_unfinished() and giving_up != leaving { return }
-    if @giving_up_spends(act) {
-      if not may_spend { return }
-      @spent[(act, leaving)] = 0
-    }
-
+    if @giving_up_spends(act) and not may_spend { return }
+    @give_up(act)
     @start(act, night)
   }
 
@@ -64,7 +59,7 @@ pub fn Season.start_over(edit self, seen: Playing) {
   spec goes_ahead = was == seen.show
     and was_practice == seen.is_practice
     and (was.phase != :opening or was.notes != Notes {})
-  spec would_spend = was.phase != :over and was.peeks.size > 0 and not was_spent
+  spec would_spend = (old self).would_spend(old @act)
   claim if goes_ahead {
     @show().restarts(was) and @is_practice_in(@act) == (was_spent or would_spend)
   } else {
@@ -87,12 +82,24 @@ pub fn Season.start_over(edit self, seen: Playing) {
 
   if @playing() != seen { return }
   if not @show().is_unfinished() and @show().phase != :over { return }
-  if @giving_up_spends(@act) { @spent[(@act, @show().night)] = 0 }
+  @give_up(@act)
   @shows[Int(@act)] = @show().as_dealt()
+}
+
+fn Season.give_up(edit self, act: Act) {
+  if @giving_up_spends(act) { @spent[(act, @show_in(act).night)] = 0 }
 }
 
 // Whether giving up the act's night would end its chance of roses.
 pub fn Season.giving_up_spends(self, act: Act) -> Bool {
+  claim result == @would_spend(act)
+
   show = @show_in(act)
   show.is_unfinished() and not show.peeks.is_empty() and not @is_practice_in(act)
+}
+
+// The act's night is in its first playing, and a peek has been paid for.
+spec fn Season.would_spend(self, act: Act) -> Bool {
+  show = @show_in(act)
+  show.phase != :over and show.peeks.size > 0 and not @spent.has((act, show.night))
 }
