@@ -124,7 +124,7 @@ pub fn Show.revealed(self) -> Puzzle? {
   if @phase == :over { @puzzle } else { none }
 }
 
-// Returns the mask that was seen, if the move paid for a peek.
+// This is the only way to make a move. It returns the mask that was seen, if it paid for a peek.
 pub fn Show.play(edit self, move: Move) -> Mask? {
   claim (@phase == :over) == (old @phase == :over)
   claim @coins == old @coins - if result is none { 0 } else { 1 }
@@ -177,11 +177,11 @@ pub fn Show.can_chain(self, pulls: [Rope]) -> Bool {
   @phase != :over and @cue.size + pulls.size <= max_pulls
 }
 
-pub fn Show.pull(edit self, rope: Rope) {
-  claim identical(@puzzle, old @puzzle)
-  claim if old @can_pull() { @cue == old @cue + [rope] } else { identical(self, old self) }
+fn Show.pull(edit self, rope: Rope) {
   claim if old @phase != :over and old @cue.size < 8 {
-    @cue.size > old @cue.size and identical(self, Show { ..old self, cue: @cue, phase: :backstage })
+    @cue == old @cue + [rope] and identical(self, Show { ..old self, cue: @cue, phase: :backstage })
+  } else {
+    identical(self, old self)
   }
 
   if not @can_pull() { return }
@@ -204,14 +204,14 @@ fn Show.chain(edit self, pulls: [Rope]) {
 }
 
 // Takes back all but the first `count` pulls.
-pub fn Show.rewind(edit self, count: Size) {
+fn Show.rewind(edit self, count: Size) {
   claim identical(self, Show { ..old self, cue: @cue })
   claim if @phase != :over { @cue == (old @cue)[..min(count, old @cue.size)] }
 
   if @phase != :over { @cue.truncate(count) }
 }
 
-pub fn Show.take_back(edit self) {
+fn Show.take_back(edit self) {
   claim identical(self, Show { ..old self, cue: @cue })
   claim if @phase != :over and (old @cue).last() is some(rope) { @cue + [rope] == old @cue }
 
@@ -233,8 +233,7 @@ pub fn Show.peek_refusal(self) -> PeekRefusal? {
 }
 
 // Pays to see the mask at the tear. The masks are then rehung in the opening row.
-pub fn Show.peek(edit self) -> Mask? {
-  claim identical(@puzzle, old @puzzle)
+fn Show.peek(edit self) -> Mask? {
   claim (result is none) == (old @peek_refusal() is not none)
   claim if result is none { identical(self, old self) }
   claim if result is some(mask) {
@@ -255,13 +254,13 @@ pub fn Show.peek(edit self) -> Mask? {
   mask
 }
 
-pub fn Show.tie(edit self, thread: Thread) {
+fn Show.tie(edit self, thread: Thread) {
   claim identical(self, Show { ..old self, notes: @notes })
 
   if @phase != :over { @notes.tie(thread) }
 }
 
-pub fn Show.cut(edit self, rope: Rope, from: Peg) {
+fn Show.cut(edit self, rope: Rope, from: Peg) {
   claim identical(self, Show { ..old self, notes: @notes })
 
   if @phase != :over { @notes.sketches[Int(rope)].cut(from) }
@@ -274,7 +273,7 @@ pub fn Show.forced_finish(self, rope: Rope) -> Shuffle? {
   only_candidate(@notes.sketch(rope), tag_on(@act, rope))
 }
 
-pub fn Show.tie_the_rest(edit self, rope: Rope) {
+fn Show.tie_the_rest(edit self, rope: Rope) {
   claim identical(self, Show { ..old self, notes: @notes })
 
   if @forced_finish(rope) is some(shuffle) {
@@ -287,7 +286,7 @@ pub fn Show.expected_matches(self) -> Int {
   pegs.count(peg => @notes.forecast(peg, @cue) == @puzzle.request.masks[peg])
 }
 
-pub fn Show.toggle_prompter(edit self) {
+fn Show.toggle_prompter(edit self) {
   claim identical(self, Show { ..old self, prompter: @prompter })
 
   if @phase != :over {
