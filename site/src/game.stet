@@ -2,12 +2,13 @@
 import storage
 import widgets/dialog
 import widgets/toasts
+import ./effects
 import ./orchestra
 import ./rules/acts { Act }
 import ./rules/advice { Advice, advise }
 import ./rules/deal { Night }
 import ./rules/laurels { Honors, laurel_target }
-import ./rules/masks { Mask, Row }
+import ./rules/masks { Mask }
 import ./rules/notes { Thread }
 import ./rules/playbill { Listing }
 import ./rules/ropes { Rope }
@@ -18,7 +19,7 @@ import ./rules/shuffle { Peg, peg_count }
 const save_key = "season"
 
 live season =
-  storage.slot(save_key, Season(), from_text: read_save, on.outside_change: clear_stage())
+  storage.slot(save_key, Season(), from_text: read_save, on.outside_change: effects.clear_stage())
 
 live on_stage = @season.value.playing()
 
@@ -45,39 +46,19 @@ pub live advice: Advice? = if @show.prompter == :speaking and @show.phase != :ov
 
 pub live prompted_step = @advice?.next_step(@show.cue)
 
-// These two last only a moment.
-pub var glimpse: Mask? = none
-pub var tugged: Rope? = none
-
-// After the show, the ropes can be pulled in plain sight. That moves this row, and not the show's.
-var encore: Row? = none
-
-// Backstage this is always the opening row, so nothing leaks while the curtain falls.
-pub live row_on_stage = if @show.final_row() is some(row) {
-  @encore else row
-} else {
-  Row.opening()
-}
-
 // The unreadable save that the player has been told of.
 var reported: Text? = none
 
 task check_save_on_opening { report_unreadable_save() }
 
 pub fn pull(rope: Rope) {
-  if @show.phase == :over {
-    play_answer.stop()
-    return pull_in_sight(rope)
-  }
-
-  chain([rope])
+  if @show.phase == :over { effects.pull_in_sight(@show, rope) } else { chain([rope]) }
 }
 
 pub fn chain(pulls: [Rope]) {
   if not @show.can_chain(pulls) { return }
   _ = play(:chain(pulls))
-  @glimpse = none
-  if pulls.last() is some(rope) { tug(rope) }
+  effects.pull_behind_curtain(pulls)
 }
 
 pub fn take_back() { _ = play(:take_back) }
@@ -85,7 +66,7 @@ pub fn take_back() { _ = play(:take_back) }
 pub fn rehang() { _ = play(:rehang) }
 
 pub fn peek() {
-  if play(:peek) is some(mask) { light_tear(mask) }
+  if play(:peek) is some(mask) { effects.light_tear(mask) }
 }
 
 pub fn tie(thread: Thread) { _ = play(:tie(thread)) }
@@ -112,24 +93,13 @@ pub action raise_curtain() {
     if not is_sure { return }
   }
 
-  clear_stage()
+  effects.clear_stage()
   _ = save(asked_about, :raise_curtain)
   if @show.phase == :over { orchestra.finale(@show.is_triumph()) }
 }
 
-pub action play_answer() {
-  restart if running
-
-  puzzle = @show.revealed() else return
-  @encore = Row.opening()
-  for rope in puzzle.solution {
-    await sleep(1.3s)
-    pull_in_sight(rope)
-  }
-}
-
 pub fn start_next_night() {
-  clear_stage()
+  effects.clear_stage()
   _ = save(@on_stage, :start_next_night)
 }
 
@@ -156,13 +126,13 @@ pub action offer_to_start_over() {
 }
 
 fn start_over(seen: Playing) {
-  clear_stage()
+  effects.clear_stage()
   report_unreadable_save()
   @season.change(it => it.start_over(seen))
 }
 
 pub fn choose(act: Act) {
-  clear_stage()
+  effects.clear_stage()
   _ = save(@on_stage, :choose(act))
 }
 
@@ -173,7 +143,7 @@ pub fn open(
   may_spend: Bool = false,
   score: Int? = none,
 ) {
-  clear_stage()
+  effects.clear_stage()
   report_unreadable_save()
   @season.change(it => it.open(act, night, giving_up, may_spend, score))
 }
@@ -206,34 +176,4 @@ fn report_unreadable_save() {
   }
 
   toasts.show(message, kind: :warning, duration: 0s)
-}
-
-fn pull_in_sight(rope: Rope) {
-  puzzle = @show.revealed() else return
-  @encore = @row_on_stage.after(puzzle.rigging.shuffle(rope))
-  tug(rope)
-}
-
-fn clear_stage() {
-  play_answer.stop()
-  @encore = none
-  @glimpse = none
-}
-
-action tug(rope: Rope) {
-  restart if running
-
-  orchestra.pluck(rope)
-  @tugged = rope
-  await sleep(160ms)
-  @tugged = none
-}
-
-action light_tear(mask: Mask) {
-  restart if running
-
-  orchestra.announce(mask)
-  @glimpse = mask
-  await sleep(3s)
-  @glimpse = none
 }

@@ -1,6 +1,7 @@
 // Takes the desk's place once the curtain is up.
 import browser
 import icons { Icon }
+import ../effects
 import ../game
 import ../invitations
 import ../rules/acts { Act }
@@ -51,7 +52,9 @@ pub view Ending(puzzle: Puzzle) {
       <Feats/>
     }
     <div class="row" class.arriving={not @has_arrived}>
-      <button on.click={game.play_answer()}><Icon name={icons.play}/>"Watch the answer"</button>
+      <button on.click={effects.play_answer(game.show)}>
+        <Icon name={icons.play}/>"Watch the answer"
+      </button>
       <button on.click={invitations.copy_link()}>
         <Icon name={icons.link}/>"Challenge a friend"
       </button>

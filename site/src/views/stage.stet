@@ -1,4 +1,5 @@
 // The stage: the masks, the curtain that hides them, and the row that the audience asks for.
+import ../effects
 import ../game
 import ../rules/masks { Mask, Row }
 import ../rules/shuffle { pegs }
@@ -9,17 +10,18 @@ import ./scenery { Apron, Backdrop, Paints, Proscenium, mask_height, peg_x }
 
 pub view Stage() {
   live is_curtain_down = game.show.phase == :backstage
+  live row = effects.row_on_stage(game.show)
 
   <svg class="stage" viewBox="0 0 840 372" role="group" aria-label="The stage">
     <Paints/>
     <Backdrop/>
-    <g class.covered={@is_curtain_down}><HangingMasks row={game.row_on_stage}/></g>
-    <Curtain is_down={@is_curtain_down} tear={game.show.tear()} glimpse={game.glimpse}/>
+    <g class.covered={@is_curtain_down}><HangingMasks row={@row}/></g>
+    <Curtain is_down={@is_curtain_down} tear={game.show.tear()} glimpse={effects.glimpse}/>
     <Proscenium tear={game.show.tear()}/>
     <Apron/>
     <Request request={game.show.request()} pulls={game.show.act.pulls}/>
     if game.show.phase == :over {
-      <Marks row={game.row_on_stage} request={game.show.request()}/>
+      <Marks row={@row} request={game.show.request()}/>
     }
     if game.show.is_triumph() and not game.is_practice { <Ovation/> }
   </svg>

@@ -1,4 +1,5 @@
 // The three ropes, which hang beside the stage.
+import ../effects
 import ../game
 import ../rules/ropes { Rope }
 import ./emblems { outline }
@@ -8,7 +9,7 @@ pub view Wings() {
     for rope in Rope.all {
       <button
         class="plain rope rope-{rope.name}"
-        class.tugged={game.tugged == rope}
+        class.tugged={effects.tugged == rope}
         class.prompted={game.prompted_step == :pull(rope)}
         aria-label="Pull {rope.label}"
         disabled={game.show.phase != :over and not game.show.can_pull()}
