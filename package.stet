@@ -10,8 +10,9 @@ limits site
   only site/src/rules/season may use site/src/rules/show.Show.new, site/src/rules/show.Show.play
   only site/src/rules/season may use site/src/rules/show.Show.peek, site/src/rules/show.Show.raise_curtain
   only site/src/rules/season may use site/src/rules/show.Show.as_dealt
-  only site/src/game may use site/src/rules/season.stet
-  only site/src/game, site/src/orchestra may use Storage, storage.slot, storage.records, json.encode
+  only site/src/game, site/src/saving may use site/src/rules/season.stet
+  only site/src/game may use site/src/saving.stet
+  only site/src/saving, site/src/orchestra may use Storage, storage.slot, storage.records, json.encode
   nobody may use json.encode_to, json.encode_raw, json.any_encode, json.Writer.put
   nobody may use json.encode_deep, json.encode_deep_to, json.fill, json.fill_raw
 

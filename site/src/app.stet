@@ -21,8 +21,14 @@ import ./views/wings { Wings }
 
 // Every handler changes the season by way of `Season.apply`, `Season.open` or `Season.start_over`,
 // and so keeps what they claim. Only the last two can lose an unfinished night, after a yes.
-claim never uses Storage.set except [game.save, game.open, game.start_over, orchestra.toggle_mute]
-claim never uses Season.apply except [game.save]
+claim never uses Storage.set except [
+  game.carry_out,
+  game.open,
+  game.start_over,
+  orchestra.toggle_mute,
+]
+
+claim never uses Season.apply except [game.carry_out]
 claim never uses Season.open except [game.open]
 claim never uses Season.start_over except [game.start_over]
 claim before game.open(_, _, giving_up, _, _) { giving_up is none or dialog.confirm returned true }

@@ -1,7 +1,5 @@
-// The page's state, and everything that changes it.
-import storage
+// What the page shows of the season, and what each control does to it.
 import widgets/dialog
-import widgets/toasts
 import ./effects
 import ./orchestra
 import ./rules/acts { Act }
@@ -12,27 +10,23 @@ import ./rules/masks { Mask }
 import ./rules/notes { Thread }
 import ./rules/playbill { Listing }
 import ./rules/ropes { Rope }
-import ./rules/season { Change, Playing, Season, read_save }
+import ./rules/season { Change, Playing }
 import ./rules/show { Move, Show }
 import ./rules/shuffle { Peg, peg_count }
+import ./saving
 
-const save_key = "season"
-
-live season =
-  storage.slot(save_key, Season(), from_text: read_save, on.outside_change: effects.clear_stage())
-
-live on_stage = @season.value.playing()
+live on_stage = saving.season.playing()
 
 pub live show = @on_stage.show
 pub live is_practice = @on_stage.is_practice
-pub live roses = @season.value.roses()
-pub live tonights_roses = @season.value.tonights_roses()
-pub live laurels = @season.value.laurels()
-pub live tonights_honors: Honors? = @season.value.honors(@show.act, @show.night)
-pub live to_beat = @season.value.to_beat_in(@show.act)
+pub live roses = saving.season.roses()
+pub live tonights_roses = saving.season.tonights_roses()
+pub live laurels = saving.season.laurels()
+pub live tonights_honors: Honors? = saving.season.honors(@show.act, @show.night)
+pub live to_beat = saving.season.to_beat_in(@show.act)
 
 // The most peeks that win tonight's laurel, if there's one at stake.
-pub live tonights_target = if @season.value.is_for_laurel() {
+pub live tonights_target = if saving.season.is_for_laurel() {
   laurel_target(@show.act)
 } else {
   none
@@ -45,11 +39,6 @@ pub live advice: Advice? = if @show.prompter == :speaking and @show.phase != :ov
 }
 
 pub live prompted_step = @advice?.next_step(@show.cue)
-
-// The unreadable save that the player has been told of.
-var reported: Text? = none
-
-task check_save_on_opening { report_unreadable_save() }
 
 pub fn pull(rope: Rope) {
   if @show.phase == :over { effects.pull_in_sight(@show, rope) } else { chain([rope]) }
@@ -94,13 +83,13 @@ pub action raise_curtain() {
   }
 
   effects.clear_stage()
-  _ = save(asked_about, :raise_curtain)
+  _ = carry_out(asked_about, :raise_curtain)
   if @show.phase == :over { orchestra.finale(@show.is_triumph()) }
 }
 
 pub fn start_next_night() {
   effects.clear_stage()
-  _ = save(@on_stage, :start_next_night)
+  _ = carry_out(@on_stage, :start_next_night)
 }
 
 pub action offer_to_start_over() {
@@ -127,13 +116,12 @@ pub action offer_to_start_over() {
 
 fn start_over(seen: Playing) {
   effects.clear_stage()
-  report_unreadable_save()
-  @season.change(it => it.start_over(seen))
+  saving.change(it => it.start_over(seen))
 }
 
 pub fn choose(act: Act) {
   effects.clear_stage()
-  _ = save(@on_stage, :choose(act))
+  _ = carry_out(@on_stage, :choose(act))
 }
 
 pub fn open(
@@ -144,36 +132,16 @@ pub fn open(
   score: Int? = none,
 ) {
   effects.clear_stage()
-  report_unreadable_save()
-  @season.change(it => it.open(act, night, giving_up, may_spend, score))
+  saving.change(it => it.open(act, night, giving_up, may_spend, score))
 }
 
-pub fn show_in(act: Act) -> Show { @season.value.show_in(act) }
+pub fn show_in(act: Act) -> Show { saving.season.show_in(act) }
 
-pub fn listings() -> List<Listing> { @season.value.listings() }
+pub fn listings() -> List<Listing> { saving.season.listings() }
 
-pub fn giving_up_spends(act: Act) -> Bool { @season.value.giving_up_spends(act) }
+pub fn giving_up_spends(act: Act) -> Bool { saving.season.giving_up_spends(act) }
 
-fn play(move: Move) -> Mask? { save(@on_stage, :play(move)) }
+fn play(move: Move) -> Mask? { carry_out(@on_stage, :play(move)) }
 
 // The claims in app.stet rule out any way to change the season but this, `open` and `start_over`.
-fn save(seen: Playing, change: Change) -> Mask? {
-  report_unreadable_save()
-  @season.change(it => it.apply(seen, change))
-}
-
-// This has to come before any change, which would save over the unreadable text.
-fn report_unreadable_save() {
-  @season.read_again()
-  if not @season.is_unreadable { return }
-  text = Storage.get(:local, save_key)
-  if text == @reported { return }
-  @reported = text
-  message = if @season.found is none {
-    "Your saved season couldn't be read, so a new one has begun."
-  } else {
-    "Your save couldn't be read, so this tab has kept the season that it had."
-  }
-
-  toasts.show(message, kind: :warning, duration: 0s)
-}
+fn carry_out(seen: Playing, change: Change) -> Mask? { saving.change(it => it.apply(seen, change)) }
