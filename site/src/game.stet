@@ -1,7 +1,7 @@
 // What the page shows of the season, and what each control does to it.
-import widgets/dialog
 import ./effects
 import ./orchestra
+import ./questions
 import ./rules/acts { Act }
 import ./rules/advice { Advice, advise }
 import ./rules/deal { Night }
@@ -71,17 +71,7 @@ pub action raise_curtain() {
 
   asked_about = copy @on_stage
   expected = @show.expected_matches()
-  if expected < peg_count {
-    detail = "By your notes, {expected} of {peg_count} masks are in place. Right or wrong, this ends the night."
-    is_sure = await dialog.confirm(
-      "Raise the curtain?",
-      detail: detail,
-      accept: "Raise it anyway",
-      decline: "Not yet",
-    )
-    if not is_sure { return }
-  }
-
+  if expected < peg_count and not await questions.confirm_raising(expected) { return }
   effects.clear_stage()
   _ = carry_out(asked_about, :raise_curtain)
   if @show.phase == :over { orchestra.finale(@show.is_triumph()) }
@@ -97,17 +87,7 @@ pub action offer_to_start_over() {
 
   asked_about = copy @on_stage
   if asked_about.show.is_unfinished() {
-    var detail = "You'd lose this night's pulls, peeks and threads."
-    if giving_up_spends(@show.act) {
-      detail += " You've paid for a peek, so it would become practice, and win no roses."
-    }
-
-    is_sure = await dialog.confirm(
-      "Start night {@show.night} over?",
-      detail: detail,
-      accept: "Yes, start over",
-      decline: "Keep mine",
-    )
+    is_sure = await questions.confirm_starting_over(@show.night, giving_up_spends(@show.act))
     if not is_sure { return }
   }
 

@@ -1,9 +1,9 @@
 // Links that let a friend play the same night, and try to beat its record.
 import browser
 import router
-import widgets/dialog
 import widgets/toasts
 import ./game
+import ./questions
 import ./rules/acts { Act }
 import ./rules/deal { Night }
 
@@ -60,15 +60,7 @@ fn follow(act: Act, night: Night, score: Int?) {
   while game.show_in(act).night != night {
     unfinished = game.show_in(act).night
     would_spend = game.giving_up_spends(act)
-    var detail = "You'd lose your unfinished night {unfinished}."
-    if would_spend { detail += " It won't win roses if you come back to it." }
-    is_sure = await dialog.confirm(
-      "Play night {night} of the {act.title}?",
-      detail: detail,
-      accept: "Play it",
-      decline: "Keep mine",
-    )
-    if not is_sure { return }
+    if not await questions.confirm_playing(act, night, unfinished, would_spend) { return }
     game.open(act, night, giving_up: unfinished, may_spend: would_spend, score: score)
   }
 }

@@ -1,5 +1,5 @@
-// The page's yes-or-no question. It can open under the finger that asked for it, so it ignores a
-// quick second tap on the same spot.
+// The dialog that asks whatever is in questions.stet. It can open under the finger that asked for
+// it, so it ignores a quick second tap on the same spot.
 import browser
 import widgets/dialog
 
