@@ -71,6 +71,8 @@ pub view Loom(
           on.pointerdown={
             if event.button == 0 and not event.touch and truth is none { @grabbed = knot }
           }
+          // Having both handlers makes the peg follow the pointer beyond its edges. The moves and
+          // the release then bubble up to the loom, even from outside it.
           on.pointermove={}
           on.click={if not ends_a_drag(event) { press(knot) }}
         >

@@ -27,8 +27,7 @@ pub view Notebook() {
         </button>
       }
     </header>
-    // The key drops a half-tied thread when the show ends or changes.
-    <div class="cards" key={(game.show.act, game.show.night, @is_over)}>
+    <div class="cards">
       for rope in Rope.all { <Card rope={rope}/> }
     </div>
     if not @is_over { <LatestPeek/> }
@@ -38,6 +37,7 @@ pub view Notebook() {
 view Card(rope: Rope) {
   var held: Knot? = none
 
+  live scene = (game.show.act, game.show.night, game.show.phase == :over)
   live sketch = game.show.notes.sketch(rope)
   live tag = tag_on(game.show.act, rope)
   live held_thread = if @held is some(knot) { thread_start(@sketch, knot) } else { none }
@@ -57,10 +57,16 @@ view Card(rope: Rope) {
     []
   }
 
-  task drop_held_end_on_starting_over {
-    run while not game.show.is_unfinished()
+  // A half-tied thread is dropped when the show changes or ends, and when a night that was begun no
+  // longer is, as after starting over. Beginning the night doesn't drop it.
+  task drop_half_tied_thread {
+    restart on @scene
 
-    @held = none
+    loop {
+      @held = none
+      await until game.show.is_unfinished()
+      await until not game.show.is_unfinished()
+    }
   }
 
   <article class="rope-{rope.name}" tabindex="-1">
@@ -93,7 +99,9 @@ view Card(rope: Rope) {
         </button>
       }
     </div>
+    // A new loom has no drag under way, and its pegs don't fade in from the last show's colors.
     <Loom
+      key={@scene}
       rope={rope}
       sketch={@sketch}
       truth={game.show.revealed()?.rigging.shuffle(rope)}
