@@ -8,6 +8,7 @@ import ./invitations { BrowserCopier, Copier }
 import ./keyboard
 import ./orchestra
 import ./rules/season { Season }
+import ./views/curtain { curtain_time }
 import ./views/desk { Desk }
 import ./views/ending { Ending }
 import ./views/forecast { Forecast }
@@ -44,7 +45,7 @@ view Page() {
     <Marquee/>
     <tabs.Panel id="acts" class="house">
       <div>
-        <div class="theater">
+        <div class="theater" style.--curtain-time="{curtain_time.ms()}ms">
           <Stage/>
           <Wings/>
           if game.show.revealed() is some(puzzle) { <Ending puzzle={puzzle}/> } else { <Desk/> }

@@ -1,9 +1,10 @@
 .curtain { transition: translate 0.6s cubic-bezier(0.5, 0, 0.6, 1) }
 
+/* --curtain-time is curtain_time, in curtain.stet. */
 .curtain.raised {
   translate: 0 -275px;
   visibility: hidden;
-  transition: translate 1.5s ease-in-out, visibility 0s 1.5s;
+  transition: translate var(--curtain-time) ease-in-out, visibility 0s var(--curtain-time);
 }
 
 .fringe { stroke: var(--brass); stroke-width: 12; stroke-dasharray: 2 2; opacity: 0.8 }

@@ -4,6 +4,9 @@ import ../rules/shuffle { Peg }
 import ./faces { Face }
 import ./scenery { mask_height, peg_x }
 
+// How long the curtain takes to rise. The page gives this to the styles as `--curtain-time`.
+pub const curtain_time = 1.5s
+
 const ragged_edge = "M2-100L15-76 33-68 38-50 54-36 50-14 57 6 44 26 40 48 20 58 12 74-3 88-12 66-32 54-36 34-53 14-50-8-57-30-41-46-35-66-14-76Z"
 
 pub view Curtain(is_down: Bool, tear: Peg, glimpse: Mask?) {

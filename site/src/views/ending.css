@@ -10,8 +10,8 @@
   background: var(--panel);
 }
 
-/* The verdict waits for the curtain. */
-.ending > * { animation: arrive 0.6s 0.9s backwards }
+/* The verdict finishes fading in just as the curtain is up (curtain_time, in curtain.stet). */
+.ending > * { animation: arrive 0.6s calc(var(--curtain-time) - 0.6s) backwards }
 .ending > :first-child { flex: 1 1 18rem }
 .row { flex-basis: 100% }
 .arriving { pointer-events: none }

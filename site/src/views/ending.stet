@@ -8,10 +8,8 @@ import ../rules/acts { Act }
 import ../rules/puzzle { Puzzle }
 import ../rules/roses { Feat }
 import ../words
+import ./curtain { curtain_time }
 import ./ovation { Laurel, Rose }
-
-// The styles take this long to raise the curtain and to show this panel.
-const curtain_time = 1.5s
 
 pub view Ending(puzzle: Puzzle) {
   var has_arrived = false
