@@ -24,9 +24,9 @@ p + p { color: var(--dim) }
 
 ul { display: flex; gap: 0.5rem; min-width: 0; margin: 0; padding: 0; list-style: none }
 li { width: 6.2rem; margin: 0; color: var(--dim); font-size: 0.8rem; line-height: 1.2; text-align: center }
-li svg { display: block; height: 2.9rem; margin: 0 auto 0.2rem; filter: grayscale(1) opacity(0.3) }
+li :global(svg) { display: block; height: 2.9rem; margin: 0 auto 0.2rem; filter: grayscale(1) opacity(0.3) }
 .earned { color: var(--cream) }
-.earned svg { filter: none }
+.earned :global(svg) { filter: none }
 
 @keyframes arrive {
   from { filter: opacity(0) }

@@ -74,26 +74,14 @@ view Feats() {
     for feat in Feat.all {
       is_earned = feat.is_earned(game.show)
       <li class.earned={is_earned}>
-        <svg
-          viewBox="-10 -18 20 36"
-          role="img"
-          aria-label={if is_earned { "Rose won:" } else { "Rose missed:" }}
-        >
-          <Rose/>
-        </svg>
+        <Rose role="img" aria-label={if is_earned { "Rose won:" } else { "Rose missed:" }}/>
         {words.feat(feat, game.show.act)}
       </li>
     }
     if game.tonights_target is some(target) {
       is_won = game.tonights_honors?.has_laurel == true
       <li id="laurel" class.earned={is_won}>
-        <svg
-          viewBox="-18 -18 36 36"
-          role="img"
-          aria-label={if is_won { "Laurel won:" } else { "Laurel missed:" }}
-        >
-          <Laurel/>
-        </svg>
+        <Laurel role="img" aria-label={if is_won { "Laurel won:" } else { "Laurel missed:" }}/>
         {words.laurel(target)}
       </li>
     }

@@ -12,8 +12,8 @@ b { color: var(--brass); font-family: var(--font-heading) }
 .tonight { line-height: 1.2 }
 #to-beat { color: var(--brass) }
 #night { color: var(--dim); font-weight: 400 }
-#roses svg { height: 1.5rem; rotate: 20deg }
-#laurels svg { height: 1.4rem }
+#roses :global(svg) { height: 1.5rem; rotate: 20deg }
+#laurels :global(svg) { height: 1.4rem }
 
 #purse::before {
   content: "";

@@ -34,12 +34,12 @@ pub view Marquee() {
         if game.to_beat is some(to_beat) { <p id="to-beat">"To beat: {words.peeks(to_beat)}"</p> }
       </div>
       <p id="roses">
-        <svg viewBox="-10 -18 20 36" aria-hidden="true"><Rose/></svg>
+        <Rose aria-hidden="true"/>
         {game.roses.with_noun("rose", "roses")}
       </p>
       if game.laurels > 0 {
         <p id="laurels">
-          <svg viewBox="-18 -18 36 36" aria-hidden="true"><Laurel/></svg>
+          <Laurel aria-hidden="true"/>
           {game.laurels.with_noun("laurel", "laurels")}
         </p>
       }

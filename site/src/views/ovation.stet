@@ -12,31 +12,38 @@ pub view Ovation() {
           style.rotate="{60 + n * 37 % 60 + n % 2 * 180}deg"
           style.animation-delay="{1100 + n * 70}ms"
         >
-          <Rose/>
+          <LooseRose/>
         </g>
       </g>
     }
   </g>
 }
 
-// It fits a box of 20 by 36, round the origin.
-pub view Rose() {
+pub view Rose(...svg) {
+  <svg viewBox="-10 -18 20 36" ...>
+    <LooseRose/>
+  </svg>
+}
+
+// A rose that's drawn round the origin, for use inside another drawing.
+view LooseRose() {
   <path class="stem" d="M0-5Q2 6-1 17M1 8Q8 7 8 0Q2 1 1 8M0 11Q-7 10-7 4Q-1 5 0 11"/>
   <path class="bloom" d="M-7-15Q0-20 7-15Q9-3 0-3T-7-15M-7-15Q3-13 3-4M7-15Q2-14 0-11"/>
 }
 
-// It fits a box of 36 by 36, round the origin.
-pub view Laurel() {
-  for side in [1, -1] {
-    <g transform="scale({side} 1)">
-      <path class="bough" d="M3 16Q0 13-3 12.2A12.5 12.5 0 0 1-8-9.6"/>
-      for pair in 0..5 {
-        <path
-          class="leaves"
-          transform="rotate({18 + pair * 27}) translate(0 12.5)"
-          d="M0 0Q-2 5-8 4Q-6-1 0 0Q-1-5-6-5.5Q-6-1 0 0"
-        />
-      }
-    </g>
-  }
+pub view Laurel(...svg) {
+  <svg viewBox="-18 -18 36 36" ...>
+    for side in [1, -1] {
+      <g transform="scale({side} 1)">
+        <path class="bough" d="M3 16Q0 13-3 12.2A12.5 12.5 0 0 1-8-9.6"/>
+        for pair in 0..5 {
+          <path
+            class="leaves"
+            transform="rotate({18 + pair * 27}) translate(0 12.5)"
+            d="M0 0Q-2 5-8 4Q-6-1 0 0Q-1-5-6-5.5Q-6-1 0 0"
+          />
+        }
+      </g>
+    }
+  </svg>
 }

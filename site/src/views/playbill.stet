@@ -89,9 +89,9 @@ view Line(listing: Listing) {
   <span class="leader"></span>
   if listing.honors is some(honors) {
     for rose in 0..3 {
-      <svg class="rose" class.missed={rose >= honors.roses} viewBox="-10 -18 20 36"><Rose/></svg>
+      <Rose class="rose" class.missed={rose >= honors.roses}/>
     }
     if honors.record is some(record) { <span class="record">{words.peeks(record)}</span> }
-    if honors.has_laurel { <svg class="laurel" viewBox="-18 -18 36 36"><Laurel/></svg> }
+    if honors.has_laurel { <Laurel class="laurel"/> }
   }
 }
