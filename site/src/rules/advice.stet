@@ -1,6 +1,5 @@
 // The prompter's next piece of advice. It knows only what the player knows, and relies on no
 // *guess*, which is any thread that it can't work out from the peeks and the tags.
-import ./acts { tag_on }
 import ./deduce { sources }
 import ./findings { Clues, Findings }
 import ./masks { Row }
@@ -8,7 +7,7 @@ import ./notes { Notes, Thread, are_true }
 import ./ropes { Cue, Rigging, Rope, max_pulls }
 import ./search { reached, shortest_cues }
 import ./show { Show }
-import ./shuffle { Peg, Shuffle, pegs }
+import ./shuffle { Peg }
 
 pub type Advice =
   | cut(Thread)
@@ -111,12 +110,7 @@ fn advise_from_tags(show: Show, sure: Notes) -> Advice? {
       return :tie_the_rest(rope)
     }
 
-    possible = clues_in(show).candidates(sure, rope)
-    for to in pegs {
-      if sure.sketch(rope).source(to) is none and sources(possible, to) is [from] {
-        return :tie_from_tag(Thread { rope, from, to })
-      }
-    }
+    if clues_in(show).first_forced(sure, rope) is some(thread) { return :tie_from_tag(thread) }
   }
 
   none

@@ -2,6 +2,7 @@ import json
 import ./acts { Act }
 import ./deal { Night, deal }
 import ./roses { roses_for }
+import ./shuffle { pegs }
 import ./steps { make, peek_after, peek_times, pull_all }
 
 // Plays the rest of a night by doing as the prompter says, which may add only true threads and

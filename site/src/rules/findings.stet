@@ -45,7 +45,7 @@ pub fn Clues.work_out(self) -> Findings {
   }
 }
 
-pub fn Clues.candidates(self, notes: Notes, rope: Rope) -> List<Shuffle> {
+fn Clues.candidates(self, notes: Notes, rope: Rope) -> List<Shuffle> {
   claim every rigging: Rigging {
     if @suit(rigging) and are_true(notes, rigging) { result.has(rigging.shuffle(rope)) }
   }
@@ -74,6 +74,17 @@ pub fn Clues.first_revealed(self, notes: Notes) -> (Int, Thread)? {
   }
 
   none
+}
+
+// The first thread that the rope's tag adds to these notes.
+pub fn Clues.first_forced(self, notes: Notes, rope: Rope) -> Thread? {
+  claim if result is some(thread) {
+    every rigging: Rigging {
+      if @suit(rigging) and are_true(notes, rigging) { thread.is_true(rigging) }
+    }
+  }
+
+  forced_threads(notes, rope, @candidates(notes, rope)).first()
 }
 
 pub fn Clues.clash_with(self, notes: Notes) -> Bool {
@@ -123,10 +134,24 @@ fn read_tags(take notes: Notes, possible: [List<Shuffle>]) -> Notes {
   }
 
   for rope in Rope.all {
-    for to in pegs {
-      if sources(possible[Int(rope)], to) is [from] { notes.tie(Thread { rope, from, to }) }
-    }
+    for thread in forced_threads(notes, rope, possible[Int(rope)]) { notes.tie(thread) }
   }
 
   notes
+}
+
+// The rope's threads that these notes lack, and that all of its possible shuffles have.
+fn forced_threads(notes: Notes, rope: Rope, possible: [Shuffle]) -> List<Thread> {
+  claim every thread in result {
+    thread.rope == rope and every shuffle in possible { shuffle.target(thread.from) == thread.to }
+  }
+
+  var forced = List<Thread>()
+  for to in pegs {
+    if notes.sketch(rope).source(to) is none and sources(possible, to) is [from] {
+      forced.push(Thread { rope, from, to })
+    }
+  }
+
+  forced
 }
