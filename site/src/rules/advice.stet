@@ -62,6 +62,10 @@ spec fn Advice.is_sound(self, show: Show, rigging: Rigging) -> Bool {
   }
 }
 
+// The first stage that has something to say gives the advice. They go by three sets of threads:
+// - `show.notes` has those that the player has tied, guesses too.
+// - `found.deduced` has those that follow from the peeks and the tags, tied or not.
+// - `confirmed` has those that are in both. Any other thread in the notes is a guess.
 pub fn advise(show: Show) -> Advice {
   // Whatever has been tied, the advice is right of any ropes that the player can't rule out.
   claim every rigging: Rigging {
@@ -70,57 +74,68 @@ pub fn advise(show: Show) -> Advice {
 
   clues = clues_in(show)
   found = clues.work_out()
-  if clues.clash_with(found.known) or found.possible.any(it => it.is_empty()) { return :baffled }
-  if show.notes.threads().first_where(it => clues.rule_out(it, found)) is some(thread) {
-    return :cut(thread)
-  }
-
-  // The player is led to the findings a step at a time, from those that they have tied.
-  sure = show.notes.shared_with(found.known)
-  if sure != found.known {
-    if clues.first_revealed(sure) is some((index, thread)) { return :tie_from_peek(index, thread) }
-    if advise_from_tags(show, sure) is some(advice) { return advice }
-  }
-
-  has_guess = sure != show.notes
-  if plan(show, sure) is some(cue) {
-    return if has_guess { :dictate_row(cue) } else { :set_row(cue) }
-  }
-
-  suggestion = best_suggestion(show.tear(), found) else return :baffled
-  if show.coins > 0 { return :suggest_peek(suggestion) }
-  if not has_guess { return :start_guessing }
-  :risk_row(if clues.allow(show.notes) { plan(show, show.notes) } else { none })
+  if clues.clash_with(found.deduced) or found.possible.any(it => it.is_empty()) { return :baffled }
+  confirmed = show.notes.shared_with(found.deduced)
+  advise_cutting(show, clues, found)
+    else advise_tying(show, clues, found, confirmed)
+    else advise_setting_row(show, confirmed)
+    else advise_finding_out(show, clues, found, confirmed)
 }
 
 fn clues_in(show: Show) -> Clues {
   Clues { act: show.act, tear: show.tear(), peeks: show.peeks }
 }
 
-fn advise_from_tags(show: Show, sure: Notes) -> Advice? {
+fn advise_cutting(show: Show, clues: Clues, found: Findings) -> Advice? {
+  :cut(try show.notes.threads().first_where(it => clues.rule_out(it, found)))
+}
+
+// The player is led to the deduced threads a step at a time, from those that they have tied.
+fn advise_tying(show: Show, clues: Clues, found: Findings, confirmed: Notes) -> Advice? {
+  if confirmed == found.deduced { return none }
+  (index, thread) = clues.first_revealed(confirmed) else return advise_from_tags(show, confirmed)
+  :tie_from_peek(index, thread)
+}
+
+fn advise_from_tags(show: Show, confirmed: Notes) -> Advice? {
   claim every rigging: Rigging {
-    if clues_in(show).suit(rigging) and are_true(sure, rigging) and result is some(advice) {
+    if clues_in(show).suit(rigging) and are_true(confirmed, rigging) and result is some(advice) {
       advice.is_sound(show, rigging)
     }
   }
 
   for rope in Rope.all {
     // “Tie the rest” goes by all of a rope's threads, so none may be a guess.
-    if sure.sketch(rope) == show.notes.sketch(rope) and show.forced_finish(rope) is not none {
+    if confirmed.sketch(rope) == show.notes.sketch(rope) and show.forced_finish(rope) is not none {
       return :tie_the_rest(rope)
     }
 
-    if clues_in(show).first_forced(sure, rope) is some(thread) { return :tie_from_tag(thread) }
+    if clues_in(show).first_forced(confirmed, rope) is some(thread) { return :tie_from_tag(thread) }
   }
 
   none
+}
+
+fn advise_setting_row(show: Show, confirmed: Notes) -> Advice? {
+  cue = try plan(show, confirmed)
+  has_guess = confirmed != show.notes
+  if has_guess { :dictate_row(cue) } else { :set_row(cue) }
+}
+
+// The confirmed threads can't make the row, so it takes a peek, or with an empty purse a guess.
+fn advise_finding_out(show: Show, clues: Clues, found: Findings, confirmed: Notes) -> Advice {
+  suggestion = best_suggestion(show.tear(), found) else return :baffled
+  if show.coins > 0 { return :suggest_peek(suggestion) }
+  has_guess = confirmed != show.notes
+  if not has_guess { return :start_guessing }
+  :risk_row(if clues.allow(show.notes) { plan(show, show.notes) } else { none })
 }
 
 // The best suggestion has the most possible answers, and then the fewest pulls.
 fn best_suggestion(tear: Peg, found: Findings) -> Suggestion? {
   var best: Suggestion? = none, most_answers = 1
   ways_back =
-    shortest_cues<Peg>(tear, max_pulls - 1, (peg, rope) => found.known.sketch(rope).source(peg))
+    shortest_cues<Peg>(tear, max_pulls - 1, (peg, rope) => found.deduced.sketch(rope).source(peg))
   for peg, way_back in ways_back {
     for rope in Rope.all {
       answers = sources(found.possible[Int(rope)], peg).size

@@ -14,11 +14,12 @@ pub spec fn Clues.suit(self, rigging: Rigging) -> Bool {
   suits_tags and every peek in @peeks { rigging.row_after(peek.pulls).masks[@tear] == peek.mask }
 }
 
-// `possible` has, for each rope, the shuffles that suit its tag and its `known` threads.
-pub data Findings { known: Notes, possible: List<List<Shuffle>> }
+// `deduced` has the threads that follow from the clues, whether or not the player has tied them.
+// `possible` has, for each rope, the shuffles that suit its tag and those threads.
+pub data Findings { deduced: Notes, possible: List<List<Shuffle>> }
 
 pub spec fn Findings.are_true(self, rigging: Rigging) -> Bool {
-  are_true(@known, rigging) and has_all(@possible, rigging)
+  are_true(@deduced, rigging) and has_all(@possible, rigging)
 }
 
 spec fn has_all(possible: [List<Shuffle>], rigging: Rigging) -> Bool {
@@ -31,17 +32,17 @@ pub fn Clues.work_out(self) -> Findings {
     if @suit(rigging) { result.are_true(rigging) }
   }
 
-  var known = @read_peeks(Notes {})
-  var possible = Rope.all.map(rope => @candidates(known, rope))
+  var deduced = @read_peeks(Notes {})
+  var possible = Rope.all.map(rope => @candidates(deduced, rope))
   loop {
     invariant every rigging: Rigging {
-      if @suit(rigging) { are_true(known, rigging) and has_all(possible, rigging) }
+      if @suit(rigging) { are_true(deduced, rigging) and has_all(possible, rigging) }
     }
 
-    more = @read_peeks(read_tags(known, possible))
-    if more == known { return Findings { known, possible } }
-    known = more
-    possible = Rope.all.map(rope => possible[Int(rope)].filter(it => known.sketch(rope).fits(it)))
+    more = @read_peeks(read_tags(deduced, possible))
+    if more == deduced { return Findings { deduced, possible } }
+    deduced = more
+    possible = Rope.all.map(rope => possible[Int(rope)].filter(it => deduced.sketch(rope).fits(it)))
   }
 }
 
@@ -114,7 +115,7 @@ pub fn Clues.rule_out(self, thread: Thread, found: Findings) -> Bool {
     if @suit(rigging) and found.are_true(rigging) and thread.is_true(rigging) { not result }
   }
 
-  var supposed = copy found.known
+  var supposed = copy found.deduced
   supposed.tie(thread)
   not sources(found.possible[Int(thread.rope)], thread.to).has(thread.from) or @clash_with(supposed)
 }
